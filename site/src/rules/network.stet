@@ -1,0 +1,46 @@
+// A plan as drivers see it: one-way streets, measured in whole ticks and whole cars.
+import ./clock { Ticks }
+import ./plan { JunctionId, Plan, Road, RoadId }
+import ./traffic { StreetId }
+
+// `ticks` is how long the street takes when it's empty, `flow` is how many cars can leave it in a
+// tick, and `room` is how many fit on it.
+pub data Street { from: JunctionId, to: JunctionId, ticks: Ticks, flow: Size, room: Size }
+
+pub fn Street.is_open(self) -> Bool { @room > 0 }
+
+// `exits` has the open streets that leave each junction.
+pub data Network { streets: List<Street>, exits: List<List<StreetId>> }
+
+pub fn Network.of(plan: Plan) -> Network {
+  var streets = List<Street>(), exits = List.filled(plan.junctions.size, List<StreetId>())
+  for road in plan.roads {
+    outward = street_along(road, plan)
+    streets.extend([outward, Street { ..outward, from: road.to, to: road.from }])
+  }
+
+  for id, street in streets {
+    if street.is_open() { exits[street.from].push(id) }
+  }
+
+  Network { streets, exits }
+}
+
+fn street_along(road: Road, plan: Plan) -> Street {
+  (start, end) = plan.ends(road)
+  length = (end - start).length()
+  Street {
+    from: road.from,
+    to: road.to,
+    ticks: at_least_one(length * road.kind.pace),
+    flow: road.kind.flow * road.lanes,
+    room: at_least_one(length * road.kind.density) * road.lanes,
+  }
+}
+
+fn at_least_one(amount: F32) -> Size { max(amount.round().to_int_clamped(), 1) }
+
+// Each road is two streets, and the first runs from the road's `from` to its `to`.
+pub fn streets_of(road: RoadId) -> (StreetId, StreetId) { (2 * road, 2 * road + 1) }
+
+pub fn road_of(street: StreetId) -> RoadId { street / 2 }
