@@ -1,0 +1,98 @@
+// One morning's rush. A car can leave a street once it has driven the street's length and reached
+// the front of the queue, if the street's flow allows and the next street has room.
+import ./clock { Ticks }
+import ./driver { Driver }
+import ./network { Network, Street }
+import ./traffic { CarId, StreetId, Traffic }
+import ./travel_times { Stopwatch }
+
+// `leg` counts the streets that a car has finished, and `since` is when it got to where it is.
+pub data Progress { leg: Size = 0, since: Ticks = 0 }
+
+// `in_driveways` has the cars that are ready to leave. They're at home until their street has room.
+pub type Morning {
+  pub readonly now: Ticks = 0,
+  pub readonly traffic: Traffic,
+  pub readonly progress: List<Progress>,
+  pub readonly stopwatch: Stopwatch,
+  pub readonly at_work: Size = 0,
+  next_to_wake: CarId = 0,
+  in_driveways: List<CarId> = [],
+}
+
+pub fn Morning.new(network: Network, car_count: Size) -> Morning {
+  Morning {
+    traffic: Traffic(car_count, network.streets.map(street => street.room)),
+    progress: List.filled(car_count, Progress {}),
+    stopwatch: Stopwatch(network.streets.size),
+  }
+}
+
+pub fn Morning.at_home(self) -> Int { @progress.size - @next_to_wake + @in_driveways.size }
+
+pub fn Morning.on_the_road(self) -> Int { @traffic.queues.sum(queue => queue.cars.size) }
+
+pub fn Morning.is_over(self) -> Bool { @at_work == @progress.size or @now >= clock.noon }
+
+// The time from being ready to leave until getting to work, or until now if the car hasn't.
+pub fn Morning.commute(self, car: CarId, driver: Driver) -> Ticks {
+  until = if @traffic.places[car] is :work { @progress[car].since } else { @now }
+  max(until - driver.trip.leaves, 0)
+}
+
+// The drivers have to be in order of when they leave.
+pub fn Morning.tick(edit self, network: Network, drivers: [Driver]) {
+  @leave_homes(drivers)
+
+  // Where two streets feed a full one, whichever moves first gets the room. So they take turns.
+  count = network.streets.size
+  for turn in 0..count {
+    id = if @now % 2 == 0 { turn } else { count - 1 - turn }
+    if @traffic.queues[id].cars.size > 0 { @release(id, network.streets[id], drivers) }
+  }
+
+  @now += 1
+  if @now == clock.noon { @time_stranded_cars() }
+}
+
+fn Morning.leave_homes(edit self, drivers: [Driver]) {
+  while @next_to_wake < drivers.size and drivers[@next_to_wake].trip.leaves <= @now {
+    @in_driveways.push(@next_to_wake)
+    @next_to_wake += 1
+  }
+
+  for car in replace(edit @in_driveways, []) {
+    if @traffic.set_out(car, drivers[car].route[0]) {
+      @progress[car].since = @now
+    } else {
+      @in_driveways.push(car)
+    }
+  }
+}
+
+// Lets cars off the front of a street. One that can't go holds up all of those behind it.
+fn Morning.release(edit self, id: StreetId, street: Street, drivers: [Driver]) {
+  for _ in 0..street.flow {
+    car = @traffic.queues[id].cars.first() else return
+    (leg, since) = (@progress[car].leg, @progress[car].since)
+    if @now < since + street.ticks { return }
+
+    if drivers[car].route.get(leg + 1) is some(next) {
+      if not @traffic.turn(id, next) { return }
+    } else {
+      @traffic.arrive(id)
+      @at_work += 1
+    }
+
+    @stopwatch.record(id, since, @now)
+    @progress[car].leg += 1
+    @progress[car].since = @now
+  }
+}
+
+// Without this, a street that nobody ever got out of would seem to have been empty.
+fn Morning.time_stranded_cars(edit self) {
+  for id, queue in @traffic.queues {
+    for car in queue.cars { @stopwatch.record(id, @progress[car].since, @now) }
+  }
+}
