@@ -1,0 +1,79 @@
+// Finds a quick way to work, by an A* search. It only proposes routes, and each driver decides.
+import ./clock { Ticks }
+import ./network { Network }
+import ./plan { JunctionId }
+import ./traffic { StreetId }
+import ./travel_times { TravelTimes, Trip }
+
+const unreached = 1_000_000_000
+
+// `to_job` has the time from each junction to a job when the streets are empty. Traffic can only
+// add to that, which makes it a safe guide for the search. A router suits only one network.
+pub type Router { to_job: Map<JunctionId, List<Ticks>> }
+
+pub fn Router.new() -> Router { Router { to_job: Map() } }
+
+// A junction to search on from. `best_case` is the soonest that a route through it could arrive.
+type Lead { junction: JunctionId, reached: Ticks, best_case: Ticks }
+
+fn is_more_promising(a: Lead, b: Lead) -> Bool { a.best_case < b.best_case }
+
+// When each junction was reached, and by which street.
+type Search { reached: List<Ticks>, came_by: List<StreetId> }
+
+pub fn Router.propose(edit self, trip: Trip, times: TravelTimes) -> List<StreetId>? {
+  if not @to_job.has(trip.job) { @to_job[trip.job] = empty_times_to(trip.job, times.network) }
+  remaining = @to_job[trip.job]
+  found = search(
+    times.network,
+    trip.home,
+    trip.leaves,
+    trip.job,
+    (street, entered) => times.along(street, entered),
+    junction => remaining[junction],
+  )
+  if found.reached[trip.job] == unreached { return none }
+
+  var route = List<StreetId>(), at = trip.job
+  while at != trip.home {
+    route.push(found.came_by[at])
+    at = times.network.streets[found.came_by[at]].from
+  }
+
+  route.reversed()
+}
+
+// An empty road takes as long in one direction as in the other, so this searches from the job.
+fn empty_times_to(job: JunctionId, network: Network) -> List<Ticks> {
+  search(network, job, 0, none, (street, _) => network.streets[street].ticks, _ => 0).reached
+}
+
+fn search(
+  network: Network,
+  start: JunctionId,
+  leaves: Ticks,
+  goal: JunctionId?,
+  time_along: fn(StreetId, Ticks) -> Ticks,
+  time_remaining: fn(JunctionId) -> Ticks,
+) -> Search {
+  var reached: List<Ticks> = List.filled(network.exits.size, unreached)
+  var came_by: List<StreetId> = List.filled(network.exits.size, 0)
+  var leads = Heap<Lead>()
+  reached[start] = leaves
+  leads.push(Lead { junction: start, reached: leaves, best_case: leaves }, is_more_promising)
+
+  while leads.pop(is_more_promising) is some(lead) and goal != lead.junction {
+    if lead.reached > reached[lead.junction] { continue }
+    for street in network.exits[lead.junction] {
+      junction = network.streets[street].to
+      arrival = lead.reached + time_along(street, lead.reached)
+      if arrival < reached[junction] {
+        (reached[junction], came_by[junction]) = (arrival, street)
+        best_case = arrival + time_remaining(junction)
+        leads.push(Lead { junction, reached: arrival, best_case }, is_more_promising)
+      }
+    }
+  }
+
+  Search { reached, came_by }
+}
