@@ -11,17 +11,27 @@ pub fn finish_day(edit city: City, plan: Plan) {
   while city.night is not none { city.pass_night() }
 }
 
-// A hundred drivers, who leave far enough apart that they never queue.
+// A thousand drivers, who leave far enough apart that they never queue.
 fn quiet_town(route: [Size]) -> City {
-  City(ring(), List.filled_by(100, leaves => Driver(Trip { ..across_the_ring, leaves }, route)))
+  City(ring(), List.filled_by(1000, leaves => Driver(Trip { ..across_the_ring, leaves }, route)))
 }
 
-test "a tenth of the drivers find a quicker way each night" {
+fn drivers_on(city: City, route: [Size]) -> Int {
+  city.drivers.count(driver => driver.route == route)
+}
+
+// This allows for three standard deviations of luck.
+fn is_about_a_tenth(part: Int, whole: Int) -> Bool {
+  (F64(part) - F64(whole) / 10).abs() <= 3 * (F64(whole) * 0.09).sqrt()
+}
+
+test "each night, about a tenth of those on a slow route find the quick one" {
   var city = quiet_town(by_side_streets)
-  for nights in 1..=10 {
+  for nights in 1..=5 {
+    before = drivers_on(city, by_side_streets)
     finish_day(edit city, ring())
-    expect city.drivers.count(driver => driver.route == by_avenues) == 10 * nights
-    expect city.day == nights + 1 and city.morning.at_home() == 100
+    expect is_about_a_tenth(before - drivers_on(city, by_side_streets), before)
+    expect city.day == nights + 1 and city.morning.at_home() == 1000
   }
 }
 
@@ -29,7 +39,7 @@ test "a new road is tried on the morning after it's drawn" {
   var city = quiet_town(by_avenues), plan = ring()
   plan.draw(0, 2)
   finish_day(edit city, plan)
-  expect city.drivers.count(driver => driver.route == [10]) == 10
+  expect is_about_a_tenth(drivers_on(city, [10]), 1000)
 }
 
 test "everyone whose street is erased finds another way that night" {
@@ -38,11 +48,11 @@ test "everyone whose street is erased finds another way that night" {
   finish_day(edit city, plan)
   expect city.drivers.all(driver => driver.route == by_side_streets)
   finish_morning(edit city)
-  expect city.morning.at_work == 100
+  expect city.morning.at_work == 1000
 }
 
 test "a jam drives people off the route that's quickest when it's empty" {
   var city = City(ring(), List.filled(600, Driver(across_the_ring, by_avenues)))
   finish_day(edit city, ring())
-  expect city.drivers.count(driver => driver.route == by_side_streets) == 60
+  expect is_about_a_tenth(drivers_on(city, by_side_streets), 600)
 }

@@ -1,34 +1,35 @@
 // One night, in which a few drivers reconsider their routes. It goes a driver at a time, so that a
 // page can spread the searching over many frames.
+import random { Rng }
 import ./driver { Driver, is_quicker }
 import ./router { Router }
 import ./traffic { CarId }
 import ./travel_times { TravelTimes }
 
 // If everyone reconsidered at once, they'd all jam whichever street was empty yesterday.
-pub const nights_between_turns = 10
+const one_driver_in = 10
 
 pub type Night {
   pub readonly times: TravelTimes,
   pub readonly next: CarId = 0,
   pub readonly switched: Size = 0,
-  day: Size,
+  luck: Rng,
   router: Router,
 }
 
 pub fn Night.new(day: Size, take times: TravelTimes) -> Night {
-  Night { times, day, router: Router() }
+  Night { times, luck: random.new(day), router: Router() }
 }
 
-// The next driver reconsiders if it's their turn, or if a street on their route is being erased.
+// The next driver reconsiders if chance picks them, or if a street on their route is being erased.
 pub fn Night.visit_next(edit self, edit drivers: [Driver]) {
   claim identical(@times, old @times)
   claim only_improves(old drivers, drivers, @times)
 
   edit driver = drivers[@next]
-  is_turn = (@next + @day) % nights_between_turns == 0
+  is_chosen = @luck.below(one_driver_in) == 0
   is_cut_off = driver.route.any(street => not @times.network.streets[street].is_open())
-  if (is_turn or is_cut_off) and @router.propose(driver.trip, @times) is some(route) {
+  if (is_chosen or is_cut_off) and @router.propose(driver.trip, @times) is some(route) {
     if driver.consider(route, @times) { @switched += 1 }
   }
 
