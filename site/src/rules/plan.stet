@@ -17,7 +17,7 @@ pub table Kind | pace: F32 | flow: Size | density: F32 {
   side_street  | 3.6       | 4          | 30
   avenue       | 2.0       | 7          | 34
   parkway      | 1.7       | 7          | 34
-  old_bridge   | 2.0       | 7          | 34
+  old_bridge   | 2.0       | 8          | 34
   new_road     | 1.3       | 7          | 34
 }
 

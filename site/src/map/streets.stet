@@ -1,0 +1,81 @@
+// The plan that the city starts with: its main roads, and a grid of side streets for each
+// neighborhood.
+import shading { Vec2, direction, noise, vec2 }
+import ../rules/plan { JunctionId, Plan, Road }
+import ./districts { District, district_at }
+import ./geometry { curve_through }
+import ./main_roads { MainRoad }
+import ./river
+
+const block: F32 = 4.2
+
+// No side street can cross the river, since junctions on opposite banks are farther apart than
+// this.
+const longest_side_street: F32 = 7
+const riverbank: F32 = 1.4
+
+pub const first_plan: Plan = lay_out()
+
+fn lay_out() -> Plan {
+  var plan = Plan { junctions: [], roads: [] }
+  for road in main_roads.all { add_main_road(edit plan, road) }
+  for district in District.all { add_corners(edit plan, district) }
+  add_side_streets(edit plan)
+  plan
+}
+
+fn add_main_road(edit plan: Plan, road: MainRoad) {
+  points = if road.kind is :old_bridge { road.anchors } else { curve_through(road.anchors, block) }
+  for k in 1..points.size {
+    from = junction_at(edit plan, points[k - 1])
+    to = junction_at(edit plan, points[k])
+    plan.roads.push(Road { from, to, kind: road.kind, lanes: road.lanes })
+  }
+}
+
+fn junction_at(edit plan: Plan, point: Vec2) -> JunctionId {
+  if plan.junctions.find(point) is some(id) { return id }
+  plan.junctions.push(point)
+  plan.junctions.size - 1
+}
+
+fn add_corners(edit plan: Plan, district: District) {
+  for row in -5..=5 {
+    for column in -5..=5 {
+      offset = vec2(F32(column), F32(row)).rotate(direction(district.tilt)) * block
+      point = bend(district.center + offset)
+      is_clear = plan.junctions.all(other => (other - point).length() > block * 0.66)
+      if is_clear and is_built_up(point, district) { plan.junctions.push(point) }
+    }
+  }
+}
+
+// Warps the grids gently, so that they look surveyed by hand.
+fn bend(point: Vec2) -> Vec2 {
+  point + (vec2(noise(point / 14), noise(point / 14 + 40)) - 0.5) * 2.6
+}
+
+fn is_built_up(point: Vec2, district: District) -> Bool {
+  (point - district.center).length() < district.radius * (0.85 + noise(point / 7) * 0.35)
+    and district_at(point) == district
+    and river.distance_from(point) > riverbank
+}
+
+fn add_side_streets(edit plan: Plan) {
+  for to in 0..plan.junctions.size {
+    for from in 0..to {
+      if are_neighbors(plan, from, to) and not plan.roads.any(road => road.joins(from, to)) {
+        plan.roads.push(Road { from, to, kind: :side_street, lanes: 1 })
+      }
+    }
+  }
+}
+
+// Two junctions are neighbors if no third is in or near the circle that they span. That joins the
+// sides of a block and leaves out its diagonals.
+fn are_neighbors(plan: Plan, from: JunctionId, to: JunctionId) -> Bool {
+  (start, end) = (plan.junctions[from], plan.junctions[to])
+  (middle, length) = (start.mix(end, 0.5), (end - start).length())
+  length < longest_side_street
+    and plan.junctions.count(point => (point - middle).length() < length * 0.62) == 2
+}

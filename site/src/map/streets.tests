@@ -1,0 +1,12 @@
+test "every junction can be reached from every other" {
+  expect not first_plan.reachable_from(0).has(false)
+}
+
+test "only the two old bridges cross the water" {
+  wet = first_plan.roads.filter(road => {
+    (start, end) = first_plan.ends(road)
+    curve_through([start, end], 1).any(point => river.distance_from(point) < 0)
+  })
+
+  expect wet.map(road => first_plan.ends(road)) == [main_roads.west_bridge, main_roads.east_bridge]
+}
