@@ -16,6 +16,11 @@ const riverbank: F32 = 1.4
 
 pub const first_plan: Plan = lay_out()
 
+pub const quay_junctions: (JunctionId, JunctionId) = (
+  first_plan.junctions.find(main_roads.quays.0) else never,
+  first_plan.junctions.find(main_roads.quays.1) else never,
+)
+
 fn lay_out() -> Plan {
   var plan = Plan { junctions: [], roads: [] }
   for road in main_roads.all { add_main_road(edit plan, road) }

@@ -1,0 +1,94 @@
+// The figures that are taken after each morning, and how they compare with those from before the
+// roads were changed.
+import ./map/districts { District }
+import ./map/people { district_of_junction }
+import ./rules/city { City }
+import ./rules/clock { Ticks }
+import ./rules/network { road_of }
+import ./rules/plan { Plan }
+
+// One morning. `commutes` has a time for each car, and `cars_by_road` counts both directions.
+pub data Census {
+  day: Size,
+  plan: Plan,
+  commutes: List<Ticks>,
+  minutes: F64,
+  minutes_by_district: List<F64>,
+  cars_by_road: List<Size>,
+  stranded: Size,
+}
+
+pub fn Census.of(city: City) -> Census {
+  var commutes = List<Ticks>(), totals = List.filled(District.all.size, 0), residents = copy totals
+  var cars_by_road: List<Size> = List.filled(city.plan.roads.size, 0)
+  for car, driver in city.drivers {
+    commute = city.morning.commute(car, driver)
+    district = Int(district_of_junction[driver.trip.home])
+    commutes.push(commute)
+    totals[district] += commute
+    residents[district] += 1
+    for leg in 0..city.morning.progress[car].leg { cars_by_road[road_of(driver.route[leg])] += 1 }
+  }
+
+  Census {
+    day: city.day,
+    plan: city.plan,
+    commutes,
+    minutes: average_minutes(totals.sum(), city.drivers.size),
+    minutes_by_district: List.filled_by(totals.size, k => average_minutes(totals[k], residents[k])),
+    cars_by_road,
+    stranded: city.drivers.size - city.morning.at_work,
+  }
+}
+
+fn average_minutes(ticks: Int, cars: Int) -> F64 { clock.to_minutes(ticks) / F64(max(cars, 1)) }
+
+pub data Day { key number: Size, minutes: F64, has_new_roads: Bool }
+
+// How the latest morning differs from the last one before the roads changed. A driver is `later`
+// or `earlier` if the difference is a minute or more.
+pub data Comparison {
+  since: Size,
+  mornings: Int,
+  minutes: F64,
+  minutes_by_district: List<F64>,
+  later: Size,
+  earlier: Size,
+}
+
+const days_kept = 40
+
+// `before` is the last morning before the roads changed. Changes on one night after another count
+// as one, since drawing a few roads can take longer than a day does.
+pub type Survey {
+  pub readonly days: List<Day> = [],
+  pub readonly latest: Census? = none,
+  pub readonly before: Census? = none,
+}
+
+pub fn Survey.new() -> Survey { Survey {} }
+
+pub fn Survey.add(edit self, take census: Census) {
+  has_new_roads = @latest is some(latest) and latest.plan != census.plan
+  if has_new_roads and @days.last()?.has_new_roads != true { @before = @latest.take() }
+
+  @days.push(Day { number: census.day, minutes: census.minutes, has_new_roads })
+  if @days.size > days_kept { @days.remove(0) }
+  @latest = census
+}
+
+pub fn Survey.comparison(self) -> Comparison? {
+  (before, latest) = (try @before, try @latest)
+  delays = List.filled_by(latest.commutes.size, car => latest.commutes[car] - before.commutes[car])
+  Comparison {
+    since: before.day,
+    mornings: latest.day - before.day,
+    minutes: latest.minutes - before.minutes,
+    minutes_by_district: List.filled_by(
+      latest.minutes_by_district.size,
+      k => latest.minutes_by_district[k] - before.minutes_by_district[k],
+    ),
+    later: delays.count(delay => delay >= clock.minute),
+    earlier: delays.count(delay => delay <= -clock.minute),
+  }
+}
