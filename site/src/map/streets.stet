@@ -49,8 +49,9 @@ fn add_corners(edit plan: Plan, district: District) {
     for column in -5..=5 {
       offset = vec2(F32(column), F32(row)).rotate(direction(district.tilt)) * block
       point = bend(district.center + offset)
-      is_clear = plan.junctions.all(other => (other - point).length() > block * 0.66)
-      if is_clear and is_built_up(point, district) { plan.junctions.push(point) }
+      if is_built_up(point, district) and junctions_near(point, block * 0.66, plan).is_empty() {
+        plan.junctions.push(point)
+      }
     }
   }
 }
@@ -66,10 +67,18 @@ fn is_built_up(point: Vec2, district: District) -> Bool {
     and river.distance_from(point) > riverbank
 }
 
+fn junctions_near(point: Vec2, reach: F32, plan: Plan) -> List<Vec2> {
+  plan.junctions.filter(
+    other => (other.x - point.x).abs() < reach and (other - point).length() < reach
+  )
+}
+
 fn add_side_streets(edit plan: Plan) {
-  for to in 0..plan.junctions.size {
-    for from in 0..to {
-      if are_neighbors(plan, from, to) and not plan.roads.any(road => road.joins(from, to)) {
+  for to, end in copy plan.junctions {
+    nearby = junctions_near(end, longest_side_street, plan)
+    for start in nearby.filter(start => are_neighbors(start, end, nearby)) {
+      from = junction_at(edit plan, start)
+      if from < to and not plan.roads.any(road => road.joins(from, to)) {
         plan.roads.push(Road { from, to, kind: :side_street, lanes: 1 })
       }
     }
@@ -78,9 +87,7 @@ fn add_side_streets(edit plan: Plan) {
 
 // Two junctions are neighbors if no third is in or near the circle that they span. That joins the
 // sides of a block and leaves out its diagonals.
-fn are_neighbors(plan: Plan, from: JunctionId, to: JunctionId) -> Bool {
-  (start, end) = (plan.junctions[from], plan.junctions[to])
+fn are_neighbors(start: Vec2, end: Vec2, nearby: [Vec2]) -> Bool {
   (middle, length) = (start.mix(end, 0.5), (end - start).length())
-  length < longest_side_street
-    and plan.junctions.count(point => (point - middle).length() < length * 0.62) == 2
+  nearby.count(point => (point - middle).length() < length * 0.62) == 2
 }
