@@ -1,4 +1,4 @@
-// The page, which draws the city on each frame.
+// The page, which moves the city on and draws it on each frame.
 import browser
 import gpu
 import graphics
@@ -6,9 +6,11 @@ import shading { vec2 }
 import ./draw/camera
 import ./draw/scene { Scene }
 import ./map/streets { first_plan }
+import ./world { World }
 
 var screen: HTMLCanvasElement? = none
 var has_gpu: Bool? = none
+var gpu_was_lost = false
 
 // A browser may take its GPU away, as after a long sleep, and then have none for a while.
 task find_gpu {
@@ -16,21 +18,35 @@ task find_gpu {
     @has_gpu = await gpu.start()
     if @has_gpu == true {
       await gpu.lost()
-      @has_gpu = none
+      (@has_gpu, @gpu_was_lost) = (none, true)
     }
 
     await sleep(2s)
   }
 }
 
+// The world outlives the GPU, so losing that doesn't lose anyone's city.
 task play {
-  run while @has_gpu == true and @screen is some(canvas)
+  run while @screen is some(canvas)
 
-  scene = Scene(first_plan)
+  var world = World(), scene: Scene? = none
+  var last_frame = await Window.next_frame()
   loop {
     now = await Window.next_frame()
+
+    // A hidden tab gets no frames, so the gap is limited.
+    seconds = min(now - replace(edit last_frame, now), 250) / 1000
+    if replace(edit @gpu_was_lost, false) { scene = none }
+    if @has_gpu != true { continue }
+
+    world.advance(seconds, :normal, first_plan)
     graphics.resize_to_display(canvas)
-    scene.draw(canvas, camera.fit(vec2(F32(canvas.width), F32(canvas.height))), F32(now / 1000))
+    shown = camera.fit(vec2(F32(canvas.width), F32(canvas.height)))
+    if scene is none { scene = Scene(world, shown) }
+    if edit scene is some(picture) {
+      picture.aim(shown)
+      picture.draw(canvas, world, :normal, F32(seconds))
+    }
   }
 }
 

@@ -37,6 +37,28 @@ test "the map has dark land, a blue river and bridges over it" {
   expect bridge.r > water.r + 10
 }
 
+// The brightest color on a short line down the map, which is how to find a thread of traffic.
+fn brightest_near(tab: BrowserTab, x: F32, y: F32) -> TestColor {
+  colors = List.filled_by(5, k => color_at(tab, x, y + F32(k - 2) * 0.2))
+  colors.max_by(color => color.r + color.g + color.b) else never
+}
+
+test "headlights trace the busy side of a parkway, and leave a dead end dark" {
+  set_time_limit(2m)
+  tab = open_city()
+  eastbound = brightest_near(tab, 63, 92.6)
+  expect eastbound.r > 190 and eastbound.g > 140
+  expect color_at(tab, 63, 91.3).r < 150 and brightest_near(tab, 85.5, 50.4).r < 110
+}
+
+test "the picture comes back after the GPU has been taken away" {
+  set_time_limit(2m)
+  tab = open_city()
+  tab.lose_gpu(missing_for: 1s)
+  wait(3s)
+  expect brightest_near(tab, 63, 92.6).r > 190 and color_at(tab, 80, 50).b > 50
+}
+
 test "a browser with no GPU is told what's missing" {
   tab = open_tab("/")
   expect tab.is_visible("This page needs WebGPU.")

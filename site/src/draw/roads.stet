@@ -7,7 +7,7 @@ import ../rules/plan { Kind, Lanes, Plan }
 // A line with round ends.
 pub data Stroke { start: Vec2, end: Vec2, radius: F32, color: Rgb }
 
-pub fn half_width(lanes: Lanes) -> F32 { 0.06 + 0.17 * F32(lanes) }
+pub fn half_width(lanes: Lanes) -> F32 { 0.02 + 0.25 * F32(lanes) }
 
 const asphalt = rgb(0.012, 0.013, 0.022)
 

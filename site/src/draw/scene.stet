@@ -1,25 +1,87 @@
 // Puts the picture together, from the ground up.
 import browser
 import gpu
-import graphics { Frame }
-import shading { Camera2d, black }
-import ../rules/plan { Plan }
+import graphics { Frame, Texture }
+import shading { Camera2d, black, exp, transparent }
+import ../world { Speed, World }
+import ./film
 import ./ground { Ground }
+import ./headlights { Headlights }
 import ./roads { Stroke }
 
-// All that's kept on the GPU. It can be made again from the world if the GPU is lost.
-pub type Scene { ground: Ground, roads: gpu.Buffer<Stroke> }
-
-pub fn Scene.new(plan: Plan) -> Scene {
-  Scene { ground: Ground(), roads: gpu.Buffer.of(roads.surfaces(plan)) }
+// What's kept from frame to frame. It can be made again from the world if the GPU is lost.
+// `exposed` is how long the camera has been still, in seconds.
+pub type Scene {
+  ground: Ground,
+  roads: gpu.Buffer<Stroke>,
+  headlights: Headlights,
+  camera: Camera2d,
+  exposed: F32 = 0,
+  age: F32 = 0,
 }
 
-pub fn Scene.draw(self, canvas: HTMLCanvasElement, camera: Camera2d, seconds: F32) {
-  frame = Frame.new(canvas)
-  grain = camera.size.y / F32(frame.height)
-  frame.render_to_screen(black, (edit pass) => {
-    pass.camera = camera
-    pass.fill(pixel => @ground.color_at(pixel, grain, seconds, black))
+pub fn Scene.new(world: World, camera: Camera2d) -> Scene {
+  Scene {
+    ground: Ground(),
+    roads: gpu.Buffer.of(roads.surfaces(world.city.plan)),
+    headlights: Headlights(world.city.drivers.size),
+    camera,
+  }
+}
+
+// Moving the camera starts a new exposure, since the old one would smear.
+pub fn Scene.aim(edit self, camera: Camera2d) {
+  if camera != @camera { (@camera, @exposed) = (camera, 0) }
+}
+
+// How long a trail lasts, in seconds. When days fly by, a long one also keeps them from flashing.
+table shutter(speed: Speed) -> F32 {
+  :paused => 0.5
+  :slow   => 0.35
+  :normal => 0.16
+  :fast   => 0.6
+}
+
+// `seconds` is the time since the last frame.
+pub fn Scene.draw(edit self, canvas: HTMLCanvasElement, world: World, speed: Speed, seconds: F32) {
+  var frame = Frame.new(canvas)
+  grain = @camera.size.y / F32(frame.height)
+  kept = min(exp(-seconds / shutter(speed)), @exposed / max(@exposed + seconds, 0.001))
+  @exposed += seconds
+  @age += seconds
+
+  trails = @draw_trails(edit frame, world, grain, kept)
+  halo = film.halo(edit frame, trails)
+  city = @draw_city(edit frame, halo, grain)
+  frame.render_to_screen(
+    black,
+    (edit pass) => pass.fill(
+      pixel => film.develop(
+        pixel.sample(city, pixel.uv).rgb()
+          + film.lift_shadows(pixel.sample(trails, pixel.uv).rgb())
+          + pixel.sample(halo, pixel.uv).rgb() * 0.22
+      )
+    ),
+  )
+}
+
+fn Scene.draw_trails(edit self, edit frame: Frame, world: World, grain: F32, kept: F32) -> Texture {
+  streaks = gpu.Buffer.of(@headlights.streaks(world.city, world.now()))
+  film.expose(edit frame, kept, (edit pass) => {
+    pass.camera = @camera
+    pass.draw_quads(
+      streaks,
+      :add,
+      streak => streak.quad(grain),
+      (pixel, streak) => (streak.light_at(pixel, grain) * (1 - kept)).opaque(),
+    )
+  })
+}
+
+fn Scene.draw_city(self, edit frame: Frame, halo: Texture, grain: F32) -> Texture {
+  frame.render_to_texture(frame.width, frame.height, transparent, (edit pass) => {
+    pass.camera = @camera
+    pass.fill(pixel => @ground.color_at(pixel, grain, @age, pixel.sample(halo, pixel.uv).rgb()))
     pass.draw_quads(
       @roads,
       :alpha,
