@@ -3,9 +3,14 @@ import browser
 import gpu
 import graphics
 import shading { vec2 }
+import widgets/tooltips { Tooltips }
 import ./draw/camera
 import ./draw/scene { Scene }
 import ./map/streets { first_plan }
+import ./ui/figures
+import ./ui/panel { Panel }
+import ./ui/playback
+import ./ui/toolbar { Toolbar }
 import ./world { World }
 
 var screen: HTMLCanvasElement? = none
@@ -39,24 +44,30 @@ task play {
     if replace(edit @gpu_was_lost, false) { scene = none }
     if @has_gpu != true { continue }
 
-    world.advance(seconds, :normal, first_plan)
+    world.advance(seconds, playback.speed, first_plan)
+    figures.copy_from(world)
     graphics.resize_to_display(canvas)
-    shown = camera.fit(vec2(F32(canvas.width), F32(canvas.height)))
+    shown = camera.fit(vec2(F32(canvas.client_width), F32(canvas.client_height)).max(vec2(1, 1)))
     if scene is none { scene = Scene(world, shown) }
     if edit scene is some(picture) {
       picture.aim(shown)
-      picture.draw(canvas, world, :normal, F32(seconds))
+      picture.draw(canvas, world, playback.speed, F32(seconds))
     }
   }
 }
 
 view Page() {
-  <main>
-    <canvas
-      role="img"
-      aria-label="A map of a river city at night."
-      on.mount={@screen = element}
-    ></canvas>
-    if @has_gpu == false { <p>"This page needs WebGPU."</p> }
+  <main class="dark" on.keydown={toolbar.press_key(event)}>
+    <Panel/>
+    <div class="map">
+      <canvas
+        role="img"
+        aria-label="A map of a river city before dawn, traced by its commuters' headlights."
+        on.mount={@screen = element}
+      ></canvas>
+      if @has_gpu == false { <p class="no-gpu">"This page needs WebGPU."</p> }
+      <Toolbar/>
+    </div>
+    <Tooltips/>
   </main>
 }

@@ -59,6 +59,33 @@ test "the picture comes back after the GPU has been taken away" {
   expect brightest_near(tab, 63, 92.6).r > 190 and color_at(tab, 80, 50).b > 50
 }
 
+fn text(tab: BrowserTab, selector: Str) -> Text { tab.texts(css(selector)).join(" ") }
+
+// Those at home, those who are driving and those at work.
+fn car_counts(tab: BrowserTab) -> List<Int> {
+  tab.texts(css(".today dd")).filter_map(count => count.replace(",", "").to_int())
+}
+
+test "the panel accounts for all the cars, and its clock follows the chosen speed" {
+  set_time_limit(2m)
+  tab = open_city()
+  tab.set_gpu_drawing(false)
+  early = car_counts(tab)
+  expect early.sum() == 50_000 and early[0] > 30_000 and 8000 < early[1] < 11_000
+
+  tab.click("Pause")
+  paused_at = text(tab, ".today time")
+  wait(2s)
+  expect paused_at == "6:40" and text(tab, ".today time") == paused_at
+
+  tab.press("3")
+  wait(1s)
+  late = car_counts(tab)
+  expect text(tab, ".today time").starts_with("8:1") and late.sum() == 50_000 and late[2] > 45_000
+  wait(1s)
+  expect tab.is_visible("Day 2")
+}
+
 test "a browser with no GPU is told what's missing" {
   tab = open_tab("/")
   expect tab.is_visible("This page needs WebGPU.")

@@ -6,11 +6,11 @@ import ./rules/clock
 import ./rules/plan { Plan }
 import ./survey { Census, Survey }
 
-pub table Speed | title: Str | ticks_per_second: F64 | nights_per_second: F64 {
-  paused        | "Pause"    | 0                     | 0
-  slow          | "Slow"     | 10                    | 0.8
-  normal        | "Normal"   | 130                   | 1
-  fast          | "Fast"     | 1400                  | 3
+pub table Speed | ticks_per_second: F64 | nights_per_second: F64 {
+  paused        | 0                     | 0
+  slow          | 10                    | 0.8
+  normal        | 130                   | 1
+  fast          | 1400                  | 3
 }
 
 // `owed_ticks` is the part of a tick that has passed since the last whole one.

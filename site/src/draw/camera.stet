@@ -1,11 +1,12 @@
 // Which part of the map the canvas shows.
-import shading { Camera2d, Vec2 }
+import shading { Camera2d, Vec2, vec2 }
 import ../map/districts { map_size }
 
-const margin: F32 = 4
+// The pixels that are kept clear around the city, for the words above it and the buttons below.
+const margins = vec2(16, 96)
 
-// Shows the whole city in the middle of a window, whose size is in pixels.
+// Shows the whole city in the middle of a window, whose size is in the page's pixels.
 pub fn fit(window: Vec2) -> Camera2d {
-  size = window * ((map_size + margin * 2) / window).max_abs_component()
+  size = window * (map_size / (window - margins).max(window / 2)).max_abs_component()
   Camera2d { top_left: (map_size - size) / 2, size }
 }

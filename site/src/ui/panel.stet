@@ -1,0 +1,30 @@
+// The panel beside the map.
+import ./figures
+
+pub view Panel() {
+  <aside class="panel">
+    <header>
+      <h1>"One Road " <em>"Too Many"</em></h1>
+      <p class="muted">"50,000 people drive to work. Each night, a few look for a quicker way."</p>
+    </header>
+    <Today/>
+  </aside>
+}
+
+view Today() {
+  now = figures.now
+
+  <section class="today">
+    <h2><span>"Day {now.day}"</span><time>{now.time}</time></h2>
+    <div class="shares" aria-hidden="true">
+      <i class="at-home" style.flex-grow={now.at_home}></i>
+      <i class="driving" style.flex-grow={now.driving}></i>
+      <i class="at-work" style.flex-grow={now.at_work}></i>
+    </div>
+    <dl>
+      <div class="at-home"><dt>"at home"</dt><dd>{now.at_home.with_commas()}</dd></div>
+      <div class="driving"><dt>"driving"</dt><dd>{now.driving.with_commas()}</dd></div>
+      <div class="at-work"><dt>"at work"</dt><dd>{now.at_work.with_commas()}</dd></div>
+    </dl>
+  </section>
+}

@@ -1,0 +1,14 @@
+// How fast the days go by.
+import ../world { Speed }
+
+pub var speed = Speed.normal
+var speed_before_pause = Speed.normal
+
+pub fn choose(chosen: Speed) {
+  @speed = chosen
+  if chosen is not :paused { @speed_before_pause = chosen }
+}
+
+pub fn toggle_pause() {
+  choose(if @speed is :paused { @speed_before_pause } else { :paused })
+}
