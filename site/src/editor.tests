@@ -1,0 +1,51 @@
+import shading { vec2 }
+import ./rules/plan { ring }
+
+fn at(x: F32, y: F32) -> Pointer { Pointer { at: vec2(x, y), reach: 1 } }
+
+fn stroke(edit editor: Editor, tool: Tool, path: [Pointer]) {
+  editor.pick_up(tool)
+  editor.press(path[0])
+  for pointer in path { editor.drag(pointer) }
+  editor.lift(path[path.size - 1])
+}
+
+fn lanes(editor: Editor) -> List<Int> { editor.plan.roads.map(road => Int(road.lanes)) }
+
+test "a drawn road snaps to the junctions near its ends" {
+  var editor = Editor(ring())
+  stroke(edit editor, :draw, [at(1, -1), at(9, 11)])
+  expect editor.plan.roads.size == 6 and editor.plan.roads[5].joins(0, 2)
+}
+
+test "a road that ends in a field isn't built, and leaves nothing to undo" {
+  var editor = Editor(ring())
+  stroke(edit editor, :draw, [at(0, 0), at(5, 5)])
+  expect editor.plan == ring() and not editor.can_undo()
+}
+
+test "a drag widens each road that it runs along once, and none that it crosses" {
+  var editor = Editor(ring())
+  stroke(edit editor, :widen, [at(2.5, 9.5), at(18, 9.5), at(2.5, 9.5)])
+  expect lanes(editor) == [2, 1, 1, 2, 2]
+}
+
+test "undo takes back one whole stroke at a time" {
+  var editor = Editor(ring())
+  stroke(edit editor, :erase, [at(5, 0)])
+  stroke(edit editor, :widen, [at(2, 10), at(18, 10)])
+  editor.undo()
+  expect lanes(editor) == [0, 1, 1, 1, 1]
+  editor.undo()
+  expect editor.plan == ring() and not editor.can_undo()
+}
+
+test "a canceled stroke changes nothing" {
+  var editor = Editor(ring())
+  editor.pick_up(:erase)
+  editor.press(at(5, 0))
+  expect lanes(editor)[0] == 0
+  editor.cancel()
+  editor.lift(at(5, 0))
+  expect editor.plan == ring() and not editor.can_undo()
+}
