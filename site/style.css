@@ -13,15 +13,17 @@
 }
 
 html, body { margin: 0; height: 100%; overflow: hidden; color: var(--ink); background: #0b0e18; }
-main { position: fixed; inset: 0; display: grid; grid-template: minmax(0, 1fr) / 310px minmax(0, 1fr); font-variant-numeric: tabular-nums; }
+main { position: fixed; inset: 0; display: grid; grid-template: minmax(0, 1fr) / 310px minmax(0, 1fr); font-variant-numeric: tabular-nums; background: none; }
 
 /* The map */
 .map { position: relative; overflow: hidden; user-select: none; }
-.map canvas { position: absolute; inset: 0; width: 100%; height: 100%; touch-action: none; }
+.map canvas { position: absolute; inset: 0; width: 100%; height: 100%; touch-action: none; cursor: crosshair; }
 .no-gpu { position: absolute; inset: 40% 1rem auto; text-align: center; }
 .toolbar { position: absolute; inset: auto 6px 12px; display: flex; flex-wrap: wrap; justify-content: center; gap: 6px 12px; pointer-events: none; }
 .toolbar .segmented { background: #141827e6; box-shadow: 0 0 0 1px var(--line); pointer-events: auto; }
 .toolbar [aria-pressed="true"] { color: #1c1305; background: var(--gold); }
+
+.toasts { --toasts-inset: auto 1rem 4.5rem auto; }
 
 /* The panel */
 .panel { display: flex; flex-direction: column; gap: 18px; padding: 20px; overflow-y: auto; border-right: 1px solid var(--line); }

@@ -2,15 +2,16 @@
 import browser
 import gpu
 import graphics
-import shading { vec2 }
+import widgets/toasts { ToastList }
 import widgets/tooltips { Tooltips }
-import ./draw/camera
+import ./draw/marks
 import ./draw/scene { Scene }
-import ./map/streets { first_plan }
 import ./ui/figures
 import ./ui/panel { Panel }
 import ./ui/playback
 import ./ui/toolbar { Toolbar }
+import ./ui/tools
+import ./ui/viewport
 import ./world { World }
 
 var screen: HTMLCanvasElement? = none
@@ -44,16 +45,22 @@ task play {
     if replace(edit @gpu_was_lost, false) { scene = none }
     if @has_gpu != true { continue }
 
-    world.advance(seconds, playback.speed, first_plan)
-    figures.copy_from(world)
+    viewport.resize(canvas.client_width, canvas.client_height)
     graphics.resize_to_display(canvas)
-    shown = camera.fit(vec2(F32(canvas.client_width), F32(canvas.client_height)).max(vec2(1, 1)))
-    if scene is none { scene = Scene(world, shown) }
-    if edit scene is some(picture) {
-      picture.aim(shown)
-      picture.draw(canvas, world, playback.speed, F32(seconds))
-    }
+    if scene is none { scene = Scene(world, viewport.camera) }
+    if edit scene is some(picture) { show_frame(canvas, edit world, edit picture, seconds) }
   }
+}
+
+fn show_frame(canvas: HTMLCanvasElement, edit world: World, edit scene: Scene, seconds: F64) {
+  var strokes = marks.roadworks(tools.desk.plan, world.open_roads())
+  speed = playback.pace(has_roadworks: not strokes.is_empty() and not tools.desk.is_busy())
+  if tools.pointer is some(pointer) { strokes.extend(marks.cursor(tools.desk, pointer)) }
+
+  world.advance(seconds, speed, tools.desk.settled_plan())
+  figures.copy_from(world)
+  scene.aim(viewport.camera)
+  scene.draw(canvas, world, strokes, speed, F32(seconds))
 }
 
 view Page() {
@@ -64,10 +71,16 @@ view Page() {
         role="img"
         aria-label="A map of a river city before dawn, traced by its commuters' headlights."
         on.mount={@screen = element}
+        on.pointerdown={tools.press(event)}
+        on.pointermove={tools.move(event)}
+        on.pointerup={tools.lift(event)}
+        on.pointercancel={tools.cancel()}
+        on.pointerleave={tools.leave()}
       ></canvas>
       if @has_gpu == false { <p class="no-gpu">"This page needs WebGPU."</p> }
       <Toolbar/>
     </div>
     <Tooltips/>
+    <ToastList/>
   </main>
 }

@@ -1,5 +1,6 @@
-import shading { Vec2 }
+import shading { Vec2, vec2 }
 import test_tabs { BrowserTab, TestColor, css, open_blank_tab, open_tab, wait }
+import ./draw/camera
 
 with test_tabs
 
@@ -84,6 +85,76 @@ test "the panel accounts for all the cars, and its clock follows the chosen spee
   expect text(tab, ".today time").starts_with("8:1") and late.sum() == 50_000 and late[2] > 45_000
   wait(1s)
   expect tab.is_visible("Day 2")
+}
+
+fn point_at(tab: BrowserTab, x: F32, y: F32) {
+  pixel = on_canvas(tab, vec2(x, y))
+  tab.point_at(css("canvas"), pixel.0, pixel.1)
+}
+
+fn click_map(tab: BrowserTab, x: F32, y: F32) {
+  point_at(tab, x, y)
+  tab.pointer_down()
+  tab.pointer_up()
+}
+
+// Lets time pass without the cost of drawing it, and then draws enough for the trails to settle.
+fn skip(tab: BrowserTab, time: Duration) {
+  tab.set_gpu_drawing(false)
+  wait(time)
+  tab.set_gpu_drawing(true)
+  wait(1s)
+}
+
+test "a bridge is penciled in as it's dragged, and carries cars the next morning" {
+  set_time_limit(4m)
+  tab = open_city()
+  point_at(tab, 75, 49.5)
+  tab.pointer_down()
+  point_at(tab, 85, 50.5)
+  wait(250ms)
+  pencil = color_at(tab, 80, 50)
+  expect pencil.b > 240 and pencil.g < 190
+
+  tab.pointer_up()
+  wait(250ms)
+  expect List.filled_by(5, k => color_at(tab, 79 + F32(k) / 2, 50).b).any(blue => blue > 200)
+
+  skip(tab, 6s)
+  traffic = brightest_near(tab, 80, 50.4)
+  expect tab.is_visible("Day 2") and traffic.r > 120 and traffic.g > 100
+}
+
+test "a road that's widened or erased is marked, and looks that way once the work is done" {
+  set_time_limit(4m)
+  tab = open_city()
+  expect color_at(tab, 104, 48.45).r < 90
+  tab.click("Widen")
+  for _ in 0..4 { click_map(tab, 104, 50) }
+  wait(250ms)
+  expect color_at(tab, 104, 50).g > color_at(tab, 104, 50).r + 80
+
+  tab.press("e")
+  click_map(tab, 56, 50)
+  skip(tab, 2s)
+  wait(1s)  // Yesterday's trails take this long to fade from the water.
+  (parapet, water) = (brightest_near(tab, 104, 48.45), brightest_near(tab, 56, 50.2))
+  expect parapet.r > 100 and water.b > water.r + 15
+}
+
+test "the last bridge can't be erased, until the other is put back" {
+  set_time_limit(2m)
+  refusal = "That road has to stay: it's the only way to part of the city."
+  tab = open_city()
+  tab.set_gpu_drawing(false)
+  tab.click("Pause")
+  tab.click("Erase")
+  click_map(tab, 56, 50)
+  tab.click(each("Undo", "Put back the original roads"))
+  click_map(tab, 104, 50)
+  expect not tab.is_visible(refusal)
+  click_map(tab, 56, 50)
+  expect tab.is_visible(refusal)
 }
 
 test "a browser with no GPU is told what's missing" {

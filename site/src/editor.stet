@@ -26,6 +26,13 @@ pub fn Editor.pick_up(edit self, tool: Tool) {
   @tool = tool
 }
 
+pub fn Editor.is_busy(self) -> Bool { @stroke is not none }
+
+// The plan without any stroke that's under way, since that may yet be canceled.
+pub fn Editor.settled_plan(self) -> read Plan {
+  if @stroke is some(stroke) { stroke.before } else { @plan }
+}
+
 // The junction that a road is being drawn from.
 pub fn Editor.drawing_from(self) -> JunctionId? {
   if @tool is :draw { (try @stroke).start } else { none }

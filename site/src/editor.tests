@@ -44,7 +44,7 @@ test "a canceled stroke changes nothing" {
   var editor = Editor(ring())
   editor.pick_up(:erase)
   editor.press(at(5, 0))
-  expect lanes(editor)[0] == 0
+  expect lanes(editor)[0] == 0 and editor.settled_plan() == ring()
   editor.cancel()
   editor.lift(at(5, 0))
   expect editor.plan == ring() and not editor.can_undo()

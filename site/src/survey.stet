@@ -69,7 +69,7 @@ pub type Survey {
 pub fn Survey.new() -> Survey { Survey {} }
 
 pub fn Survey.add(edit self, take census: Census) {
-  has_new_roads = @latest is some(latest) and latest.plan != census.plan
+  has_new_roads = @latest is some(latest) and not census.plan.changes_since(latest.plan).is_empty()
   if has_new_roads and @days.last()?.has_new_roads != true { @before = @latest.take() }
 
   @days.push(Day { number: census.day, minutes: census.minutes, has_new_roads })

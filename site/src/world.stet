@@ -53,5 +53,10 @@ fn World.sleep(edit self, nights: F64) {
   }
 }
 
+// The roads that the cars were last driving on. Tonight's changes open in the morning.
+pub fn World.open_roads(self) -> read Plan {
+  if @city.night is not none and @survey.latest is some(today) { today.plan } else { @city.plan }
+}
+
 // The time that the picture shows, in ticks. It runs smoothly from the last tick to the next.
 pub fn World.now(self) -> F32 { F32(F64(@city.morning.now - 1) + @owed_ticks) }

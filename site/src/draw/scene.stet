@@ -1,7 +1,7 @@
 // Puts the picture together, from the ground up.
 import browser
 import gpu
-import graphics { Frame, Texture }
+import graphics { Frame, RenderPass, Texture }
 import shading { Camera2d, black, exp, transparent }
 import ../world { Speed, World }
 import ./film
@@ -13,6 +13,7 @@ import ./roads { Stroke }
 // `exposed` is how long the camera has been still, in seconds.
 pub type Scene {
   ground: Ground,
+  day: Size,
   roads: gpu.Buffer<Stroke>,
   headlights: Headlights,
   camera: Camera2d,
@@ -23,6 +24,7 @@ pub type Scene {
 pub fn Scene.new(world: World, camera: Camera2d) -> Scene {
   Scene {
     ground: Ground(),
+    day: world.city.day,
     roads: gpu.Buffer.of(roads.surfaces(world.city.plan)),
     headlights: Headlights(world.city.drivers.size),
     camera,
@@ -43,7 +45,18 @@ table shutter(speed: Speed) -> F32 {
 }
 
 // `seconds` is the time since the last frame.
-pub fn Scene.draw(edit self, canvas: HTMLCanvasElement, world: World, speed: Speed, seconds: F32) {
+pub fn Scene.draw(
+  edit self,
+  canvas: HTMLCanvasElement,
+  world: World,
+  marks: [Stroke],
+  speed: Speed,
+  seconds: F32,
+) {
+  if replace(edit @day, world.city.day) != @day {
+    @roads = gpu.Buffer.of(roads.surfaces(world.city.plan))
+  }
+
   var frame = Frame.new(canvas)
   grain = @camera.size.y / F32(frame.height)
   kept = min(exp(-seconds / shutter(speed)), @exposed / max(@exposed + seconds, 0.001))
@@ -53,16 +66,15 @@ pub fn Scene.draw(edit self, canvas: HTMLCanvasElement, world: World, speed: Spe
   trails = @draw_trails(edit frame, world, grain, kept)
   halo = film.halo(edit frame, trails)
   city = @draw_city(edit frame, halo, grain)
-  frame.render_to_screen(
-    black,
-    (edit pass) => pass.fill(
-      pixel => film.develop(
-        pixel.sample(city, pixel.uv).rgb()
-          + film.lift_shadows(pixel.sample(trails, pixel.uv).rgb())
-          + pixel.sample(halo, pixel.uv).rgb() * 0.22
-      )
-    ),
-  )
+  frame.render_to_screen(black, (edit pass) => {
+    pass.camera = @camera
+    pass.fill(pixel => {
+      lights = film.lift_shadows(trails.sample(pixel.uv).rgb()) + halo.sample(pixel.uv).rgb() * 0.22
+      film.develop(city.sample(pixel.uv).rgb() + lights)
+    })
+
+    draw_strokes(edit pass, gpu.Buffer.of(marks), grain)
+  })
 }
 
 fn Scene.draw_trails(edit self, edit frame: Frame, world: World, grain: F32, kept: F32) -> Texture {
@@ -82,11 +94,15 @@ fn Scene.draw_city(self, edit frame: Frame, halo: Texture, grain: F32) -> Textur
   frame.render_to_texture(frame.width, frame.height, transparent, (edit pass) => {
     pass.camera = @camera
     pass.fill(pixel => @ground.color_at(pixel, grain, @age, pixel.sample(halo, pixel.uv).rgb()))
-    pass.draw_quads(
-      @roads,
-      :alpha,
-      road => road.quad(grain),
-      (pixel, road) => road.color_at(pixel, grain),
-    )
+    draw_strokes(edit pass, @roads, grain)
   })
+}
+
+fn draw_strokes(edit pass: RenderPass, strokes: gpu.Buffer<Stroke>, grain: F32) {
+  pass.draw_quads(
+    strokes,
+    :alpha,
+    stroke => stroke.quad(grain),
+    (pixel, stroke) => stroke.color_at(pixel, grain),
+  )
 }

@@ -81,3 +81,22 @@ pub fn Plan.reachable_from(self, start: JunctionId) -> List<Bool> {
 
   is_reached
 }
+
+pub type Work = drawn | widened | narrowed | erased
+pub data Change { road: Road, lanes_before: Lanes }
+
+pub fn Change.work(self) -> Work {
+  if @lanes_before == 0 { return :drawn }
+  if @road.lanes == 0 { return :erased }
+  if @road.lanes > @lanes_before { :widened } else { :narrowed }
+}
+
+pub fn Plan.changes_since(self, earlier: Plan) -> List<Change> {
+  var changes = List<Change>()
+  for id, road in @roads {
+    lanes_before = earlier.roads.get(id)?.lanes else 0
+    if road.lanes != lanes_before { changes.push(Change { road, lanes_before }) }
+  }
+
+  changes
+}

@@ -61,3 +61,15 @@ test "going back to an earlier plan never gives a road's position to another" {
   plan.draw(1, 3)
   expect plan.roads.map(road => Int(road.lanes)) == [2, 1, 1, 1, 1, 0, 3]
 }
+
+test "changes are listed by kind, and a road that was drawn and then erased isn't one" {
+  var plan = ring()
+  plan.draw(0, 2)
+  plan.draw(1, 3)
+  plan.erase(6)
+  plan.roads[0].lanes = 1
+  plan.widen(1)
+  plan.erase(2)
+  works = plan.changes_since(ring()).map(change => change.work())
+  expect works == [:narrowed, :widened, :erased, :drawn]
+}

@@ -12,3 +12,8 @@ pub fn choose(chosen: Speed) {
 pub fn toggle_pause() {
   choose(if @speed is :paused { @speed_before_pause } else { :paused })
 }
+
+// Someone who has just changed a road wants to see it open, so the rest of that morning is hurried.
+pub fn pace(has_roadworks: Bool) -> Speed {
+  if has_roadworks and @speed is :normal { :fast } else { @speed }
+}

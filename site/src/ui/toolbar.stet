@@ -1,12 +1,20 @@
 // The buttons under the map, and their keys.
 import icons { Icon }
 import widgets/shortcuts { Command, Listener }
+import ../editor { Tool }
 import ../world { Speed }
 import ./playback
+import ./tools
 
-type Action = toggle_pause | play(Speed)
+type Action = pick_up(Tool) | undo | restore | cancel | toggle_pause | play(Speed)
 
 const commands: List<Command<Action>> = [
+  Command { id: :pick_up(:draw), label: "Draw", keys: "d" },
+  Command { id: :pick_up(:widen), label: "Widen", keys: "w" },
+  Command { id: :pick_up(:erase), label: "Erase", keys: "e" },
+  Command { id: :undo, label: "Undo", keys: "mod+z" },
+  Command { id: :restore, label: "Put back the original roads" },
+  Command { id: :cancel, label: "Cancel", keys: "escape" },
   Command { id: :toggle_pause, label: "Pause", keys: "p" },
   Command { id: :play(:slow), label: "Slow", keys: "1" },
   Command { id: :play(:normal), label: "Normal", keys: "2" },
@@ -21,6 +29,10 @@ pub fn press_key(key: KeyEvent) {
 
 fn perform(id: Action) {
   match id {
+    :pick_up(tool) => tools.pick_up(tool)
+    :undo => tools.undo()
+    :restore => tools.restore_first_plan()
+    :cancel => tools.cancel()
     :toggle_pause => playback.toggle_pause()
     :play(speed) => playback.choose(speed)
   }
@@ -28,6 +40,8 @@ fn perform(id: Action) {
 
 fn is_chosen(id: Action) -> Bool? {
   match id {
+    :pick_up(tool) => tools.desk.tool == tool
+    :undo | :restore | :cancel => none
     :toggle_pause => playback.speed is :paused
     :play(speed) => playback.speed == speed
   }
@@ -35,6 +49,17 @@ fn is_chosen(id: Action) -> Bool? {
 
 pub view Toolbar() {
   <div class="toolbar">
+    <div class="segmented" role="group" aria-label="Tool">
+      <Button does={:pick_up(:draw)}><Icon name={icons.pencil}/><span>"Draw"</span></Button>
+      <Button does={:pick_up(:widen)}>
+        <Icon name={icons.unfold_vertical}/><span>"Widen"</span>
+      </Button>
+      <Button does={:pick_up(:erase)}><Icon name={icons.eraser}/><span>"Erase"</span></Button>
+    </div>
+    <div class="segmented" role="group" aria-label="Second thoughts">
+      <Button does={:undo} disabled={not tools.desk.can_undo()}><Icon name={icons.undo_2}/></Button>
+      <Button does={:restore}><Icon name={icons.history}/></Button>
+    </div>
     <div class="segmented" role="group" aria-label="Speed">
       <Button does={:toggle_pause}><Icon name={icons.pause}/></Button>
       <Button does={:play(:slow)}><Icon name={icons.snail}/></Button>
@@ -50,7 +75,7 @@ view Button(does: Action, children: view(), ...button) {
     aria-label={command.label}
     aria-pressed={is_chosen(does)}
     data-tip={command.label}
-    data-tip-keys={command.keys}
+    data-tip-keys={command.keys.upper_ascii().replace("MOD", "Ctrl")}
     on.click={perform(does)}
     ...
   >

@@ -1,0 +1,71 @@
+// What's penciled over the city: tonight's roadworks, and whatever the pointer would act on.
+import shading { Rgb, Vec2, black, rgb, white }
+import ../editor { Editor, Pointer, Tool }
+import ../rules/plan { Plan, Work }
+import ./roads { Stroke, half_width }
+
+const violet = rgb(0.55, 0.38, 1)
+const green = rgb(0.2, 0.95, 0.45)
+const pink = rgb(1, 0.12, 0.4)
+
+table color_of_work(work: Work) -> Rgb {
+  :drawn               => violet
+  :widened             => green
+  :narrowed or :erased => pink
+}
+
+// `built` has the roads that the cars are driving today.
+pub fn roadworks(plan: Plan, built: Plan) -> List<Stroke> {
+  plan.changes_since(built).flat_map(change => {
+    (start, end) = plan.ends(change.road)
+    radius = half_width(max(change.road.lanes, change.lanes_before))
+    [Stroke { start, end, radius: radius + 0.15, color: black }]
+      + dashes(start, end, max(radius * 0.5, 0.2), color_of_work(change.work()))
+  })
+}
+
+fn dashes(start: Vec2, end: Vec2, radius: F32, color: Rgb) -> List<Stroke> {
+  count = ((end - start).length() / (0.8 + radius * 3)).to_int_clamped(1, 300)
+  step = (end - start) / F32(count)
+  List.filled_by(count, k => Stroke {
+    start: start + step * (F32(k) + 0.3),
+    end: start + step * (F32(k) + 0.7),
+    radius,
+    color,
+  })
+}
+
+pub fn cursor(editor: Editor, pointer: Pointer) -> List<Stroke> {
+  match editor.tool {
+    :draw => pencil(editor, pointer)
+    :widen => highlight(editor.plan, pointer, green)
+    :erase => highlight(editor.plan, pointer, pink)
+  }
+}
+
+fn highlight(plan: Plan, pointer: Pointer, color: Rgb) -> List<Stroke> {
+  id = pointer.road_in(plan) else return []
+  (start, end) = plan.ends(plan.roads[id])
+  [Stroke { start, end, radius: half_width(plan.roads[id].lanes) + 0.1, color }]
+}
+
+fn pencil(editor: Editor, pointer: Pointer) -> List<Stroke> {
+  var strokes = List<Stroke>()
+  target = pointer.junction_in(editor.plan).map(id => editor.plan.junctions[id])
+  if editor.drawing_from() is some(from) {
+    start = editor.plan.junctions[from]
+    radius: F32 = if target is none { 0.12 } else { 0.5 }
+    strokes.push(Stroke { start, end: target else pointer.at, radius, color: violet })
+    strokes.extend(pin(start, violet))
+  }
+
+  if target is some(at) { strokes.extend(pin(at, violet)) }
+  strokes
+}
+
+fn pin(at: Vec2, color: Rgb) -> List<Stroke> {
+  [
+    Stroke { start: at, end: at, radius: 1, color },
+    Stroke { start: at, end: at, radius: 0.5, color: white },
+  ]
+}

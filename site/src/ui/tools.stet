@@ -1,0 +1,47 @@
+// Passes the pointer's events to the editor, and tells the person when it refuses something.
+import widgets/toasts
+import ../editor { Editor, Pointer, Tool }
+import ../map/streets { first_plan }
+import ../rules/plan { Refusal }
+import ./viewport
+
+pub var desk = Editor(first_plan)
+pub var pointer: Pointer? = none
+
+fn pointer_of(event: PointerEvent) -> Pointer {
+  pixels: F32 = if event.touch { 18 } else { 12 }
+  Pointer { at: viewport.point_under(event), reach: max(pixels * viewport.grain, 1.5) }
+}
+
+pub fn press(event: PointerEvent) {
+  if event.button != 0 { return }
+  @pointer = pointer_of(event)
+  @desk.press(pointer_of(event)) catch refusal { explain(refusal) }
+}
+
+pub fn move(event: PointerEvent) {
+  @pointer = pointer_of(event)
+  @desk.drag(pointer_of(event)) catch refusal { explain(refusal) }
+}
+
+pub fn lift(event: PointerEvent) {
+  @desk.lift(pointer_of(event)) catch refusal { explain(refusal) }
+}
+
+pub fn leave() { @pointer = none }
+
+pub fn cancel() { @desk.cancel() }
+
+pub fn pick_up(tool: Tool) { @desk.pick_up(tool) }
+
+pub fn undo() { @desk.undo() }
+
+pub fn restore_first_plan() { @desk.change((edit plan) => plan.restore(first_plan)) }
+
+// One drag can be refused at street after street, and saying so once is enough.
+action explain(refusal: Refusal) {
+  skip if running for refusal
+
+  toasts.show(refusal.reason, duration: 4s)
+  await sleep(4s)
+}
