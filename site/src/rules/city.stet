@@ -14,8 +14,9 @@ pub type City {
   pub readonly morning: Morning,
   pub readonly night: Night? = none,
 }
-  // The times that drivers go by at night are the ones that were measured that morning.
-  claim if @night is some(night) { night.times.stopwatch == @morning.stopwatch }
+  // The traffic has a car for each driver, and each of its queues has just its street's room.
+  claim @morning.traffic.places.size == @drivers.size
+  claim @morning.traffic.rooms() == @network.streets.map(street => street.room)
 
 pub fn City.new(take plan: Plan, take drivers: List<Driver>) -> City {
   drivers.sort_by(driver => driver.trip.leaves)
@@ -32,28 +33,32 @@ pub fn City.drive(edit self) {
   @morning.tick(@network, @drivers)
 }
 
-// Roads only change at night. So no car is ever on a street as it's erased, and each morning's
-// times belong to a single plan.
+// Sends everyone home, and builds the plan. Roads only change at night, so no car is ever on a
+// street as it's erased, and each morning's times belong to a single plan.
 pub fn City.begin_night(edit self, take plan: Plan) {
   require @night is none and @morning.is_over()
   claim identical(@drivers, old @drivers)
 
+  // The times that drivers go by tonight are the ones that were measured this morning.
+  claim @night is some(night) and night.times.stopwatch == old @morning.stopwatch
+
   @network = Network.of(plan)
   @plan = plan
   @night = Night(@day, TravelTimes { network: @network, stopwatch: @morning.stopwatch })
+  @morning = Morning(@network, @drivers.size)
 }
 
-// Visits one more driver. After the last, the next morning begins with everyone at home.
+// Visits one more driver, or begins the next morning if there are none left.
 pub fn City.pass_night(edit self) {
   require @night is not none
   claim old @night is some(night) and only_improves(old @drivers, @drivers, night.times)
+  claim if @night is some(later) { old @night is some(night) and later.times == night.times }
 
   edit night = @night else never
   if night.next < @drivers.size {
     night.visit_next(edit @drivers)
   } else {
     @night = none
-    @morning = Morning(@network, @drivers.size)
     @day += 1
   }
 }

@@ -26,13 +26,15 @@ pub type Traffic { pub readonly places: List<Place>, pub readonly queues: List<Q
 // Everyone starts at home. `rooms` says how many cars fit on each street.
 pub fn Traffic.new(car_count: Size, rooms: [Size]) -> Traffic {
   claim result.places.size == car_count and result.places.all(place => place == :home)
-  claim result.queues.map(queue => queue.room) == rooms
+  claim result.rooms() == rooms
 
   Traffic {
     places: List.filled(car_count, Place.home),
     queues: rooms.map(room => Queue { cars: Deque(), room }),
   }
 }
+
+pub spec fn Traffic.rooms(self) -> [Size] { @queues.map(queue => queue.room) }
 
 pub fn Queue.is_full(self) -> Bool { @cars.size >= @room }
 
