@@ -157,6 +157,37 @@ test "the last bridge can't be erased, until the other is put back" {
   expect tab.is_visible(refusal)
 }
 
+test "a bridge too few brings brake lights and a warm glow, and putting it back a cool one" {
+  set_time_limit(6m)
+  tab = open_city()
+  calm = glow_of_northgate(tab)
+  tab.click("Erase")
+  click_map(tab, 56, 50)
+  skip(tab, 11s)
+  queue = brightest_near(tab, 96, 50.5)
+  expect queue.r > 200 and queue.g < queue.r - 70
+
+  tab.click("Fast")
+  skip(tab, 3s)
+  warm = glow_of_northgate(tab)
+  expect warm.r > calm.r + 40 and warm.r > warm.b + 30
+
+  tab.click("Undo")
+  skip(tab, 10s)
+  cool = glow_of_northgate(tab)
+  expect cool.b > calm.b + 25 and cool.b > cool.r + 25
+}
+
+// The average of a few places, so that no single lamp or street decides it.
+fn glow_of_northgate(tab: BrowserTab) -> TestColor {
+  colors = List.filled_by(6, k => color_at(tab, 38 + F32(k), 19 + F32(k) * 0.7))
+  TestColor {
+    r: colors.sum(it => it.r) / 6,
+    g: colors.sum(it => it.g) / 6,
+    b: colors.sum(it => it.b) / 6,
+  }
+}
+
 test "a browser with no GPU is told what's missing" {
   tab = open_tab("/")
   expect tab.is_visible("This page needs WebGPU.")

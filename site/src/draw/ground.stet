@@ -47,13 +47,22 @@ pub fn Ground.new() -> Ground {
   Ground { valley }
 }
 
-// `grain` is the width of a pixel on the map, and `city_light` is what the water has to reflect.
-pub fn Ground.color_at(self, pixel: Fragment, grain: F32, seconds: F32, city_light: Rgb) -> Rgb {
+// `grain` is the width of a pixel on the map. The water reflects the headlights' halo, and the
+// neighborhoods' haze lies on the land.
+pub fn Ground.color_at(
+  self,
+  pixel: Fragment,
+  grain: F32,
+  seconds: F32,
+  halo: Texture,
+  haze: Texture,
+) -> Rgb {
   at = pixel.position_2d()
   inland = valley_width - river.half_width - @valley.sample((at - region.top_left) / region.size).r
   bank = inland + (noise(at / 3) - 0.5) * 0.6
-  land_at(pixel, inland)
-    .mix(water_at(at, bank, seconds, city_light), smoothstep(grain, -grain, bank))
+  dry = land_at(pixel, inland) + haze.sample(pixel.uv).rgb()
+  wet = water_at(at, bank, seconds, halo.sample(pixel.uv).rgb() + haze.sample(pixel.uv).rgb())
+  dry.mix(wet, smoothstep(grain, -grain, bank))
 }
 
 // The hills rise away from the river, and are drawn with contour lines as on a school map.

@@ -5,6 +5,7 @@ import graphics { Frame, RenderPass, Texture }
 import shading { Camera2d, black, exp, transparent }
 import ../world { Speed, World }
 import ./film
+import ./glow { Glow }
 import ./ground { Ground }
 import ./headlights { Headlights }
 import ./roads { Stroke }
@@ -13,8 +14,9 @@ import ./roads { Stroke }
 // `exposed` is how long the camera has been still, in seconds.
 pub type Scene {
   ground: Ground,
-  day: Size,
+  day: Size? = none,
   roads: gpu.Buffer<Stroke>,
+  glow: Glow,
   headlights: Headlights,
   camera: Camera2d,
   exposed: F32 = 0,
@@ -24,8 +26,8 @@ pub type Scene {
 pub fn Scene.new(world: World, camera: Camera2d) -> Scene {
   Scene {
     ground: Ground(),
-    day: world.city.day,
     roads: gpu.Buffer.of(roads.surfaces(world.city.plan)),
+    glow: Glow(),
     headlights: Headlights(world.city.drivers.size),
     camera,
   }
@@ -53,9 +55,8 @@ pub fn Scene.draw(
   speed: Speed,
   seconds: F32,
 ) {
-  if replace(edit @day, world.city.day) != @day {
-    @roads = gpu.Buffer.of(roads.surfaces(world.city.plan))
-  }
+  if @day != world.city.day { @begin_day(world) }
+  @glow.ease(seconds)
 
   var frame = Frame.new(canvas)
   grain = @camera.size.y / F32(frame.height)
@@ -77,6 +78,20 @@ pub fn Scene.draw(
   })
 }
 
+fn Scene.begin_day(edit self, world: World) {
+  @day = world.city.day
+  @roads = gpu.Buffer.of(roads.surfaces(world.open_roads()))
+  if world.survey.comparison() is some(comparison) { @glow.show(comparison) }
+}
+
+fn Scene.draw_glow(self, edit frame: Frame) -> Texture {
+  patches = gpu.Buffer.of(@glow.patches())
+  frame.render_to_texture(192, 192, transparent, (edit pass) => {
+    pass.camera = @camera
+    pass.draw_quads(patches, :add, patch => patch.quad(), (pixel, patch) => patch.color_at(pixel))
+  })
+}
+
 fn Scene.draw_trails(edit self, edit frame: Frame, world: World, grain: F32, kept: F32) -> Texture {
   streaks = gpu.Buffer.of(@headlights.streaks(world.city, world.now()))
   film.expose(edit frame, kept, (edit pass) => {
@@ -91,9 +106,10 @@ fn Scene.draw_trails(edit self, edit frame: Frame, world: World, grain: F32, kep
 }
 
 fn Scene.draw_city(self, edit frame: Frame, halo: Texture, grain: F32) -> Texture {
+  haze = @draw_glow(edit frame)
   frame.render_to_texture(frame.width, frame.height, transparent, (edit pass) => {
     pass.camera = @camera
-    pass.fill(pixel => @ground.color_at(pixel, grain, @age, pixel.sample(halo, pixel.uv).rgb()))
+    pass.fill(pixel => @ground.color_at(pixel, grain, @age, halo, haze))
     draw_strokes(edit pass, @roads, grain)
   })
 }
