@@ -1,5 +1,6 @@
 import shading { Vec2, vec2 }
 import test_tabs { BrowserTab, TestColor, css, open_blank_tab, open_tab, wait }
+import ./draw/buildings
 import ./draw/camera
 
 with test_tabs
@@ -186,6 +187,22 @@ fn glow_of_northgate(tab: BrowserTab) -> TestColor {
     g: colors.sum(it => it.g) / 6,
     b: colors.sum(it => it.b) / 6,
   }
+}
+
+// Adds up the green in some of the buildings whose lights change halfway through the rush.
+fn light_of_buildings(tab: BrowserTab, offices: Bool) -> Int {
+  chosen =
+    buildings.along_the_streets().filter(it => it.is_office == offices and 0.45 < it.seed < 0.65)
+  chosen[chosen.size - 16..].sum(building => color_at(tab, building.center.x, building.center.y).g)
+}
+
+test "the houses go dark and the offices light up as people get to work" {
+  set_time_limit(4m)
+  tab = open_city()
+  (houses, offices) = (light_of_buildings(tab, false), light_of_buildings(tab, true))
+  skip(tab, 9s)
+  expect light_of_buildings(tab, false) < houses - 200
+  expect light_of_buildings(tab, true) > offices + 100
 }
 
 test "a browser with no GPU is told what's missing" {

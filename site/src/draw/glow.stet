@@ -7,9 +7,9 @@ import ../map/people { district_of_junction }
 import ../map/streets { first_plan }
 import ../survey { Comparison }
 
-const unchanged = rgb(0.007, 0.006, 0.015)
-const warm = rgb(0.13, 0.02, 0.004)
-const cool = rgb(0, 0.06, 0.1)
+const unchanged = rgb(0.002, 0.0015, 0.007)
+const warm = rgb(0.075, 0, 0.004)
+const cool = rgb(0, 0.05, 0.075)
 
 // A neighborhood's glow is a patch at each of its junctions, so it takes the shape of its streets.
 pub data Patch { at: Vec2, color: Rgb }
@@ -37,9 +37,15 @@ pub fn Glow.ease(edit self, seconds: F32) {
 
 pub fn Glow.patches(self) -> List<Patch> {
   List.filled_by(first_plan.junctions.size, id => {
-    heat = @heats[Int(district_of_junction[id])]
+    (at, district) = (first_plan.junctions[id], district_of_junction[id])
+    heat = @heats[Int(district)]
     color = unchanged.mix(if heat > 0 { warm } else { cool }, heat.abs())
-    Patch { at: first_plan.junctions[id], color }
+
+    // The parkways run on through open country, which doesn't glow.
+    Patch {
+      at,
+      color: color * smoothstep(1.3, 0.6, (at - district.center).length() / district.radius),
+    }
   })
 }
 

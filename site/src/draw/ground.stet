@@ -7,10 +7,10 @@ import shading {
 import ../map/geometry { distance_to_segment }
 import ../map/river
 
-const field = rgb(0.0045, 0.0062, 0.013)
-const woods = rgb(0.0022, 0.0052, 0.008)
+const field = rgb(0.003, 0.0042, 0.011)
+const woods = rgb(0.0016, 0.0038, 0.0075)
 const contour = rgb(0.004, 0.006, 0.01)
-const water = rgb(0.006, 0.02, 0.048)
+const water = rgb(0.003, 0.013, 0.045)
 const shore = rgb(0.012, 0.03, 0.055)
 
 const region = Camera2d { top_left: vec2(-90, -110), size: vec2(340, 330) }

@@ -9,7 +9,7 @@ import ./roads { half_width }
 
 const halogen = rgb(1, 0.42, 0.08)
 const xenon = rgb(0.8, 0.85, 1)
-const brake_light = rgb(1, 0.035, 0.025)
+const brake_light = rgb(1, 0.02, 0.015)
 
 // A longer streak would cut across a block wherever the car had turned a corner.
 const longest_streak: F32 = 2
@@ -90,5 +90,5 @@ pub fn Streak.light_at(self, pixel: Fragment, grain: F32) -> Rgb {
   power = 0.25 + @seed.powi(8) * 2 + @seed.powi(200) * 90
   lamp = halogen.mix(xenon, smoothstep(0.3, 0.05, line_of(@seed)))
   nearness = smoothstep(size, 0, distance_to_segment(pixel.position_2d(), @start, @end))
-  lamp.mix(brake_light, @braking) * (nearness * power * mix(0.04, 0.035, @braking) / area)
+  lamp.mix(brake_light, @braking) * (nearness * power * mix(0.065, 0.06, @braking) / area)
 }

@@ -4,6 +4,7 @@ import gpu
 import graphics { Frame, RenderPass, Texture }
 import shading { Camera2d, black, exp, transparent }
 import ../world { Speed, World }
+import ./buildings { Building, Occupancy }
 import ./film
 import ./glow { Glow }
 import ./ground { Ground }
@@ -16,6 +17,8 @@ pub type Scene {
   ground: Ground,
   day: Size? = none,
   roads: gpu.Buffer<Stroke>,
+  buildings: gpu.Buffer<Building>,
+  occupancy: Occupancy = Occupancy {},
   glow: Glow,
   headlights: Headlights,
   camera: Camera2d,
@@ -27,6 +30,7 @@ pub fn Scene.new(world: World, camera: Camera2d) -> Scene {
   Scene {
     ground: Ground(),
     roads: gpu.Buffer.of(roads.surfaces(world.city.plan)),
+    buildings: gpu.Buffer.of(buildings.along_the_streets()),
     glow: Glow(),
     headlights: Headlights(world.city.drivers.size),
     camera,
@@ -57,6 +61,7 @@ pub fn Scene.draw(
 ) {
   if @day != world.city.day { @begin_day(world) }
   @glow.ease(seconds)
+  @occupancy.ease(world.city.morning, seconds)
 
   var frame = Frame.new(canvas)
   grain = @camera.size.y / F32(frame.height)
@@ -70,7 +75,7 @@ pub fn Scene.draw(
   frame.render_to_screen(black, (edit pass) => {
     pass.camera = @camera
     pass.fill(pixel => {
-      lights = film.lift_shadows(trails.sample(pixel.uv).rgb()) + halo.sample(pixel.uv).rgb() * 0.22
+      lights = film.lift_shadows(trails.sample(pixel.uv).rgb()) + halo.sample(pixel.uv).rgb() * 0.13
       film.develop(city.sample(pixel.uv).rgb() + lights)
     })
 
@@ -110,6 +115,15 @@ fn Scene.draw_city(self, edit frame: Frame, halo: Texture, grain: F32) -> Textur
   frame.render_to_texture(frame.width, frame.height, transparent, (edit pass) => {
     pass.camera = @camera
     pass.fill(pixel => @ground.color_at(pixel, grain, @age, halo, haze))
+    pass.draw_quads(
+      @buildings,
+      :alpha,
+      building => building.quad(grain),
+      (pixel, building) => {
+        overhead = haze.sample((building.center - @camera.top_left) / @camera.size).rgb()
+        building.color_at(pixel, grain, @occupancy, overhead)
+      },
+    )
     draw_strokes(edit pass, @roads, grain)
   })
 }
