@@ -12,7 +12,9 @@ import ./ui/playback
 import ./ui/toolbar { Toolbar }
 import ./ui/tools
 import ./ui/viewport
-import ./world { World }
+import ./world { Speed, World }
+
+const slices_per_frame = 8
 
 var screen: HTMLCanvasElement? = none
 var has_gpu: Bool? = none
@@ -57,10 +59,19 @@ fn show_frame(canvas: HTMLCanvasElement, edit world: World, edit scene: Scene, s
   speed = playback.pace(has_roadworks: not strokes.is_empty() and not tools.desk.is_busy())
   if tools.pointer is some(pointer) { strokes.extend(marks.cursor(tools.desk, pointer)) }
 
-  world.advance(seconds, speed, tools.desk.settled_plan())
+  advance(edit world, seconds, speed)
   figures.copy_from(world)
   scene.aim(viewport.camera)
   scene.draw(canvas, world, strokes, speed, F32(seconds))
+}
+
+// A computer that can't keep up gets a slower city, and not a jerkier picture.
+fn advance(edit world: World, seconds: F64, speed: Speed) {
+  deadline = Clock.monotonic() + 12ms
+  for _ in 0..slices_per_frame {
+    world.advance(seconds / slices_per_frame, speed, tools.desk.settled_plan())
+    if Clock.monotonic() > deadline { return }
+  }
 }
 
 view Page() {
