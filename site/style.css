@@ -23,6 +23,18 @@ main { position: fixed; inset: 0; display: grid; grid-template: minmax(0, 1fr) /
 .toolbar .segmented { background: #141827e6; box-shadow: 0 0 0 1px var(--line); pointer-events: auto; }
 .toolbar [aria-pressed="true"] { color: #1c1305; background: var(--gold); }
 
+.labels > div { position: absolute; display: grid; justify-items: center; white-space: nowrap; line-height: 1.3; pointer-events: none; text-shadow: 0 0 3px #000, 0 0 6px #000, 0 1px 2px #000; }
+.labels .district { translate: -50% -0.5em; }
+.labels .district b { font-size: 11px; font-weight: 600; letter-spacing: 0.12em; text-transform: uppercase; }
+.labels .district span { padding: 0 6px; border-radius: 9px; font-size: 13px; font-weight: 600; background: #0b0e18cc; }
+.labels .bridge { translate: -50% -100%; font-size: 11px; color: #c5d3f5; }
+.labels .bridge b { font: italic 13px var(--font-heading); }
+.labels.far :is(b, .bridge) { display: none; }
+.labels.far .district span { font-size: 10px; }
+.longer { color: var(--warm); }
+.shorter { color: var(--cool); }
+.same { color: var(--faint); }
+
 .toasts { --toasts-inset: auto 1rem 4.5rem auto; }
 
 /* The panel */
@@ -40,6 +52,15 @@ main { position: fixed; inset: 0; display: grid; grid-template: minmax(0, 1fr) /
 .at-home { color: #c9a2d8; }
 .driving { color: var(--gold); text-align: center; }
 .at-work { color: #9dbcff; text-align: right; }
+
+.commute strong { font: 600 22px var(--font-sans); }
+.commute svg { display: block; width: 100%; max-width: 400px; margin: 4px 0 6px; border-bottom: 1px solid var(--line); }
+.commute rect { fill: currentColor; }
+.commute rect.same { opacity: 0.5; }
+.commute circle { fill: #c4a6ff; }
+.commute line { stroke: var(--ink); stroke-width: 0.7; stroke-dasharray: 2 3; }
+.commute text { fill: var(--faint); font-size: 12px; text-anchor: middle; }
+.commute .muted { font-size: 13px; }
 
 @media (max-aspect-ratio: 1) {
   main { grid-template: minmax(0, 3fr) minmax(0, 2fr) / minmax(0, 1fr); }

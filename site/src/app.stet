@@ -7,6 +7,7 @@ import widgets/tooltips { Tooltips }
 import ./draw/marks
 import ./draw/scene { Scene }
 import ./ui/figures
+import ./ui/labels { Labels }
 import ./ui/panel { Panel }
 import ./ui/playback
 import ./ui/toolbar { Toolbar }
@@ -88,6 +89,7 @@ view Page() {
         on.pointercancel={tools.cancel()}
         on.pointerleave={tools.leave()}
       ></canvas>
+      if @has_gpu == true { <Labels/> }
       if @has_gpu == false { <p class="no-gpu">"This page needs WebGPU."</p> }
       <Toolbar/>
     </div>

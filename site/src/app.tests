@@ -1,5 +1,5 @@
 import shading { Vec2, vec2 }
-import test_tabs { BrowserTab, TestColor, css, open_blank_tab, open_tab, wait }
+import test_tabs { BrowserTab, TestColor, becomes_true, css, open_blank_tab, open_tab, wait }
 import ./draw/buildings
 import ./draw/camera
 
@@ -203,6 +203,28 @@ test "the houses go dark and the offices light up as people get to work" {
   skip(tab, 9s)
   expect light_of_buildings(tab, false) < houses - 200
   expect light_of_buildings(tab, true) > offices + 100
+}
+
+test "the panel and the map's labels report what a lost bridge did" {
+  set_time_limit(4m)
+  tab = open_city()
+  tab.set_gpu_drawing(false)
+  expect tab.is_visible("Timing the first morning")
+  expect tab.texts(css(".bridge b")) == ["West Bridge", "East Bridge"]
+  tab.click("Erase")
+  click_map(tab, 56, 50)
+  tab.click("Fast")
+  expect becomes_true(10s, () => tab.is_visible("Day 3"))
+
+  expect text(tab, ".commute strong") == "44.5 min" and tab.count(css(".commute rect")) == 2
+  expect text(tab, ".commute p") == "+25.6 min since day 1 39,469 people are later, 0 earlier"
+  expect text(tab, ".bridge > *") == "East Bridge 40,169 cars"
+  expect tab.texts(css(".district > *"))[..4] == ["Larkhill", "+31.7 min", "Northgate", "+33.9 min"]
+
+  bars = tab.bounding_boxes(css(".commute rect"))
+  expect (bars[1].height / bars[0].height - 44.5 / 18.9).abs() < 0.05
+  (label, map) = (tab.bounding_box(css(".bridge")), tab.bounding_box(css("canvas")))
+  expect (label.x + label.width / 2 - map.x - on_canvas(tab, vec2(104.25, 50)).0).abs() < 1
 }
 
 test "a browser with no GPU is told what's missing" {

@@ -1,6 +1,6 @@
 // The lesson that the page teaches has to be true of the whole city, with all of its drivers.
 import ./map/people
-import ./map/streets { first_plan, quay_junctions }
+import ./map/streets { build_shortcut, first_plan }
 import ./rules/city { City, finish_day, finish_morning }
 import ./rules/plan { Plan }
 import ./survey { Census, Comparison, Survey }
@@ -22,7 +22,7 @@ fn try_out(edit city: City, plan: Plan, mornings: Size) -> List<Comparison> {
 test "the bridge between the quays helps at first, then makes most people later till it's erased" {
   set_time_limit(10m)
   var city = City(first_plan, people.commuters()), plan = copy first_plan
-  plan.draw(quay_junctions.0, quay_junctions.1)
+  build_shortcut(edit plan)
   built = try_out(edit city, plan, 12)
   expect built[1].minutes < -0.3
   expect built[11].minutes > 4 and built[11].later > 25_000
@@ -35,7 +35,7 @@ test "the bridge between the quays helps at first, then makes most people later 
 test "with both old bridges widened, the same shortcut does help" {
   set_time_limit(10m)
   var city = City(first_plan, people.commuters()), plan = copy first_plan
-  plan.draw(quay_junctions.0, quay_junctions.1)
+  build_shortcut(edit plan)
   for bridge in [0, 0, 1, 1] { plan.widen(bridge) }
   expect try_out(edit city, plan, 12)[11].minutes < -1
 }

@@ -3,7 +3,7 @@ import shading { Vec2, vec2 }
 
 pub const map_size = vec2(160, 100)
 
-// `tilt` is the angle of a neighborhood's street grid, in radians.
+// `tilt` is the angle of the street grid, in radians.
 pub table District | title: Str | center: Vec2 | radius: F32 | tilt: F32 | homes: Size
     | jobs: Size {
   larkhill    | "Larkhill"    | vec2(15, 33)  | 14 | 0.55  | 7500 | 0

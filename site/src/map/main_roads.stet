@@ -6,9 +6,16 @@ import ../rules/plan { Kind, Lanes }
 
 pub data MainRoad { kind: Kind, lanes: Lanes, anchors: List<Vec2> }
 
-pub const quays = (vec2(75.5, 50), vec2(85, 50))
-pub const west_bridge = (vec2(51, 50), vec2(61, 50))
-pub const east_bridge = (vec2(99.5, 50), vec2(109, 50))
+// The places where the river is crossed, or could be.
+pub table Crossing | title: Str    | west: Vec2     | east: Vec2 {
+  west_bridge      | "West Bridge" | vec2(51, 50)   | vec2(61, 50)
+  quays            | "Shortcut"    | vec2(75.5, 50) | vec2(85, 50)
+  east_bridge      | "East Bridge" | vec2(99.5, 50) | vec2(109, 50)
+}
+
+const west_bridge = Crossing.west_bridge
+const quays = Crossing.quays
+const east_bridge = Crossing.east_bridge
 
 const west_circus = vec2(29, 52)
 const mill_cross = vec2(37, 72)
@@ -20,8 +27,8 @@ const dock_cross = vec2(126, 74)
 const east_circus = vec2(131, 48)
 
 pub const all: List<MainRoad> = [
-  MainRoad { kind: :old_bridge, lanes: 2, anchors: [west_bridge.0, west_bridge.1] },
-  MainRoad { kind: :old_bridge, lanes: 2, anchors: [east_bridge.0, east_bridge.1] },
+  MainRoad { kind: :old_bridge, lanes: 2, anchors: [west_bridge.west, west_bridge.east] },
+  MainRoad { kind: :old_bridge, lanes: 2, anchors: [east_bridge.west, east_bridge.east] },
   parkway([
     heron_cross,
     vec2(68, 36),
@@ -40,14 +47,14 @@ pub const all: List<MainRoad> = [
     vec2(92, 64),
     tannery_cross,
   ]),
-  avenue(4, [west_circus, vec2(40, 50), west_bridge.0]),
-  avenue(4, [west_bridge.1, heron_cross, quays.0]),
-  avenue(4, [quays.1, tannery_cross, east_bridge.0]),
-  avenue(4, [east_bridge.1, vec2(120, 50), east_circus]),
+  avenue(4, [west_circus, vec2(40, 50), west_bridge.west]),
+  avenue(4, [west_bridge.east, heron_cross, quays.west]),
+  avenue(4, [quays.east, tannery_cross, east_bridge.west]),
+  avenue(4, [east_bridge.east, vec2(120, 50), east_circus]),
   avenue(3, [vec2(33, 12), north_cross, vec2(30, 39), west_circus, vec2(31, 63), mill_cross]),
   avenue(3, [college_cross, vec2(129, 37), east_circus, vec2(130, 61), dock_cross, vec2(131, 88)]),
-  avenue(2, [north_cross, vec2(46, 36), west_bridge.0]),
-  avenue(2, [east_bridge.1, vec2(114, 64), dock_cross]),
+  avenue(2, [north_cross, vec2(46, 36), west_bridge.west]),
+  avenue(2, [east_bridge.east, vec2(114, 64), dock_cross]),
   avenue(2, [vec2(8, 26), vec2(17, 39), west_circus]),
   avenue(2, [vec2(4, 62), vec2(16, 58), west_circus]),
   avenue(2, [vec2(22, 85), mill_cross]),

@@ -1,10 +1,10 @@
 // The plan that the city starts with: its main roads, and a grid of side streets for each
 // neighborhood.
 import shading { Vec2, direction, noise, vec2 }
-import ../rules/plan { JunctionId, Plan, Road }
+import ../rules/plan { JunctionId, Plan, Refusal, Road, RoadId }
 import ./districts { District, district_at }
 import ./geometry { curve_through }
-import ./main_roads { MainRoad }
+import ./main_roads { Crossing, MainRoad }
 import ./river
 
 const block: F32 = 4.2
@@ -16,10 +16,21 @@ const riverbank: F32 = 1.4
 
 pub const first_plan: Plan = lay_out()
 
-pub const quay_junctions: (JunctionId, JunctionId) = (
-  first_plan.junctions.find(main_roads.quays.0) else never,
-  first_plan.junctions.find(main_roads.quays.1) else never,
-)
+pub fn banks_of(crossing: Crossing) -> (JunctionId, JunctionId) {
+  junctions = first_plan.junctions
+  (junctions.find(crossing.west) else never, junctions.find(crossing.east) else never)
+}
+
+// The open road that spans a crossing.
+pub fn road_at(crossing: Crossing, plan: Plan) -> RoadId? {
+  (west, east) = banks_of(crossing)
+  plan.roads.find_where(road => road.is_open() and road.joins(west, east))
+}
+
+pub fn build_shortcut(edit plan: Plan) fails Refusal {
+  (west, east) = banks_of(:quays)
+  plan.draw(west, east)
+}
 
 fn lay_out() -> Plan {
   var plan = Plan { junctions: [], roads: [] }

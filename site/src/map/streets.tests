@@ -8,5 +8,6 @@ test "only the two old bridges cross the water" {
     curve_through([start, end], 1).any(point => river.distance_from(point) < 0)
   })
 
-  expect wet.map(road => first_plan.ends(road)) == [main_roads.west_bridge, main_roads.east_bridge]
+  expect wet == first_plan.roads[..2]
+  expect Crossing.all.map(crossing => road_at(crossing, first_plan)) == [0, none, 1]
 }

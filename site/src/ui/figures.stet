@@ -1,10 +1,15 @@
 // The figures that the page shows. The world is too large to keep in a var, so they're copied here.
 import ../rules/clock
+import ../survey { Comparison, Day, Survey }
 import ../world { World }
 
 pub data Instant { day: Size, time: Text, at_home: Int, driving: Int, at_work: Int }
 
 pub var now = Instant { day: 1, time: "", at_home: 0, driving: 0, at_work: 0 }
+pub var days: List<Day> = []
+pub var first_minutes = 0.0
+pub var comparison: Comparison? = none
+pub var cars_by_road: List<Size> = []
 
 pub fn copy_from(world: World) {
   city = world.city
@@ -16,4 +21,15 @@ pub fn copy_from(world: World) {
     driving: morning.on_the_road(),
     at_work: morning.at_work,
   }
+
+  copy_survey(world.survey)
+}
+
+fn copy_survey(survey: Survey) {
+  latest = survey.latest else return
+  if latest.day == @days.last()?.number { return }
+  if @days.is_empty() { @first_minutes = survey.days[0].minutes }
+  @days = survey.days
+  @comparison = survey.comparison()
+  @cars_by_road = latest.cars_by_road
 }

@@ -1,4 +1,5 @@
 // The panel beside the map.
+import ./chart { Commute }
 import ./figures
 
 pub view Panel() {
@@ -8,6 +9,7 @@ pub view Panel() {
       <p class="muted">"50,000 people drive to work. Each night, a few look for a quicker way."</p>
     </header>
     <Today/>
+    <Commute/>
   </aside>
 }
 
