@@ -44,6 +44,10 @@ main { position: fixed; inset: 0; display: grid; grid-template: minmax(0, 1fr) /
 .panel h1 em { color: var(--gold); }
 .panel h2 { display: flex; justify-content: space-between; align-items: baseline; font-size: 18px; font-weight: 400; }
 
+.lesson { display: grid; gap: 8px; align-content: space-between; flex: none; padding: 14px; border: 1px solid #c4a6ff40; border-radius: 10px; background: #c4a6ff12; }
+.lesson h2 { color: #d9c6ff; }
+.lesson button { color: #170c33; border: 0; background: #c4a6ff; }
+
 .shares { display: flex; gap: 2px; height: 5px; margin: 8px 0 6px; }
 .shares i { border-radius: 3px; background: currentColor; }
 .today dl { display: grid; grid-template-columns: repeat(3, 1fr); gap: 0; }

@@ -10,6 +10,7 @@ import ./ui/figures
 import ./ui/labels { Labels }
 import ./ui/panel { Panel }
 import ./ui/playback
+import ./ui/teacher
 import ./ui/toolbar { Toolbar }
 import ./ui/tools
 import ./ui/viewport
@@ -58,9 +59,11 @@ task play {
 fn show_frame(canvas: HTMLCanvasElement, edit world: World, edit scene: Scene, seconds: F64) {
   var strokes = marks.roadworks(tools.desk.plan, world.open_roads())
   speed = playback.pace(has_roadworks: not strokes.is_empty() and not tools.desk.is_busy())
+  if teacher.is_inviting { strokes.extend(marks.invitation(scene.age)) }
   if tools.pointer is some(pointer) { strokes.extend(marks.cursor(tools.desk, pointer)) }
 
   advance(edit world, seconds, speed)
+  playback.note_day(world.city.day)
   figures.copy_from(world)
   scene.aim(viewport.camera)
   scene.draw(canvas, world, strokes, speed, F32(seconds))

@@ -33,7 +33,7 @@ fn color_at(tab: BrowserTab, x: F32, y: F32) -> TestColor {
 test "the map has dark land, a blue river and bridges over it" {
   set_time_limit(2m)
   tab = open_city()
-  (land, water, bridge) = (color_at(tab, 150, 90), color_at(tab, 80, 50), color_at(tab, 56, 49.8))
+  (land, water, bridge) = (color_at(tab, 150, 90), color_at(tab, 80, 40), color_at(tab, 56, 49.8))
   expect land.b < 45
   expect water.b > 50 and water.b > water.r + 20
   expect bridge.r > water.r + 10
@@ -50,7 +50,7 @@ test "headlights trace the busy side of a parkway, and leave a dead end dark" {
   tab = open_city()
   eastbound = brightest_near(tab, 63, 92.6)
   expect eastbound.r > 190 and eastbound.g > 140
-  expect color_at(tab, 63, 91.3).r < 150 and brightest_near(tab, 85.5, 50.4).r < 110
+  expect color_at(tab, 63, 91.3).r < 150 and brightest_near(tab, 87, 50.4).r < 110
 }
 
 test "the picture comes back after the GPU has been taken away" {
@@ -58,7 +58,7 @@ test "the picture comes back after the GPU has been taken away" {
   tab = open_city()
   tab.lose_gpu(missing_for: 1s)
   wait(3s)
-  expect brightest_near(tab, 63, 92.6).r > 190 and color_at(tab, 80, 50).b > 50
+  expect brightest_near(tab, 63, 92.6).r > 190 and color_at(tab, 80, 40).b > 50
 }
 
 fn text(tab: BrowserTab, selector: Str) -> Text { tab.texts(css(selector)).join(" ") }
@@ -225,6 +225,25 @@ test "the panel and the map's labels report what a lost bridge did" {
   expect (bars[1].height / bars[0].height - 44.5 / 18.9).abs() < 0.05
   (label, map) = (tab.bounding_box(css(".bridge")), tab.bounding_box(css("canvas")))
   expect (label.x + label.width / 2 - map.x - on_canvas(tab, vec2(104.25, 50)).0).abs() < 1
+}
+
+test "the lesson's buttons lead from the missing bridge to the paradox" {
+  set_time_limit(8m)
+  tab = open_city()
+  expect text(tab, ".lesson h2") == "The missing bridge" and color_at(tab, 85, 50).g > 220
+
+  tab.set_gpu_drawing(false)
+  tab.click("Draw it for me")
+  expect becomes_true(30s, () => text(tab, ".lesson h2") == "The shortcut is open")
+  expect text(tab, ".commute p.shorter") == "−0.3 min since day 1"
+
+  tab.click("Hurry on to day 14")
+  wait(30s)
+  expect tab.is_visible("Day 14") and tab.attribute("Normal", "aria-pressed") == "true"
+  expect text(tab, ".lesson h2") == "One road too many" and tab.is_visible("Shortcut")
+
+  tab.click("Erase the shortcut")
+  expect not tab.is_visible("Shortcut")
 }
 
 test "a browser with no GPU is told what's missing" {

@@ -1,6 +1,7 @@
 // What's penciled over the city: tonight's roadworks, and whatever the pointer would act on.
 import shading { Rgb, Vec2, black, rgb, white }
 import ../editor { Editor, Pointer, Tool }
+import ../map/main_roads { Crossing }
 import ../rules/plan { Plan, Work }
 import ./roads { Stroke, half_width }
 
@@ -22,6 +23,13 @@ pub fn roadworks(plan: Plan, built: Plan) -> List<Stroke> {
     [Stroke { start, end, radius: radius + 0.15, color: black }]
       + dashes(start, end, max(radius * 0.5, 0.2), color_of_work(change.work()))
   })
+}
+
+// A dotted line that pulses where the shortcut would go.
+pub fn invitation(seconds: F32) -> List<Stroke> {
+  (west, east) = (Crossing.quays.west, Crossing.quays.east)
+  color = violet * (0.7 + 0.3 * (seconds * 3).cos())
+  dashes(west, east, 0.2, color) + pin(west, color) + pin(east, color)
 }
 
 fn dashes(start: Vec2, end: Vec2, radius: F32, color: Rgb) -> List<Stroke> {

@@ -23,7 +23,7 @@ pub type Scene {
   headlights: Headlights,
   camera: Camera2d,
   exposed: F32 = 0,
-  age: F32 = 0,
+  pub readonly age: F32 = 0,
 }
 
 pub fn Scene.new(world: World, camera: Camera2d) -> Scene {

@@ -1,4 +1,5 @@
 // The figures that the page shows. The world is too large to keep in a var, so they're copied here.
+import ../lesson { Lesson }
 import ../rules/clock
 import ../survey { Comparison, Day, Survey }
 import ../world { World }
@@ -9,6 +10,7 @@ pub var now = Instant { day: 1, time: "", at_home: 0, driving: 0, at_work: 0 }
 pub var days: List<Day> = []
 pub var first_minutes = 0.0
 pub var comparison: Comparison? = none
+pub var lesson = Lesson.invitation
 pub var cars_by_road: List<Size> = []
 
 pub fn copy_from(world: World) {
@@ -31,5 +33,6 @@ fn copy_survey(survey: Survey) {
   if @days.is_empty() { @first_minutes = survey.days[0].minutes }
   @days = survey.days
   @comparison = survey.comparison()
+  @lesson = Lesson.of(survey)
   @cars_by_road = latest.cars_by_road
 }

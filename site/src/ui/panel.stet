@@ -1,6 +1,7 @@
 // The panel beside the map.
 import ./chart { Commute }
 import ./figures
+import ./teacher { Teacher }
 
 pub view Panel() {
   <aside class="panel">
@@ -8,6 +9,7 @@ pub view Panel() {
       <h1>"One Road " <em>"Too Many"</em></h1>
       <p class="muted">"50,000 people drive to work. Each night, a few look for a quicker way."</p>
     </header>
+    <Teacher/>
     <Today/>
     <Commute/>
   </aside>

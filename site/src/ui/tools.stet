@@ -38,6 +38,15 @@ pub fn undo() { @desk.undo() }
 
 pub fn restore_first_plan() { @desk.change((edit plan) => plan.restore(first_plan)) }
 
+pub fn build_shortcut() {
+  @desk.change((edit plan) => streets.build_shortcut(edit plan)) catch refusal { explain(refusal) }
+}
+
+pub fn erase_shortcut() {
+  road = streets.road_at(:quays, @desk.plan) else return
+  @desk.change((edit plan) => plan.erase(road)) catch refusal { explain(refusal) }
+}
+
 // One drag can be refused at street after street, and saying so once is enough.
 action explain(refusal: Refusal) {
   skip if running for refusal

@@ -1,0 +1,76 @@
+// What the teacher would say about the latest change to the roads.
+import ./map/streets { first_plan, road_at }
+import ./rules/plan { Plan }
+import ./survey { Survey }
+import ./words { Trend, trend_of }
+
+// By now, most drivers have had a night to reconsider.
+pub const mornings_to_settle = 12
+
+pub type Suggestion = build_shortcut | skip_ahead | erase_shortcut
+
+pub table Lesson | suggestion: Suggestion? | headline: Str {
+  invitation     | :build_shortcut         | "The missing bridge"
+  early_gains    | :skip_ahead             | "The shortcut is open"
+  filling_up     | :skip_ahead             | "The old bridges are filling up"
+  paradox        | :erase_shortcut         | "One road too many"
+  adjusting      | :skip_ahead             | "Drivers are adjusting"
+  backfired      | none                    | "More road, more delay"
+  less_is_more   | none                    | "Less road, less delay"
+  helped         | none                    | "That helped"
+  hurt           | none                    | "That made things worse"
+  no_difference  | none                    | "Hardly any difference"
+  gridlock       | none                    | "Gridlock"
+}
+
+pub table explanation(lesson: Lesson) -> Str {
+  :invitation    => "Both ways across town loop far around the river. Draw a bridge between the two dead ends in the middle. Will people get to work sooner?"
+  :early_gains   => "The first drivers to find it save several minutes. Each night, more of them will hear about it."
+  :filling_up    => "Watch the brake lights. Drivers who take the shortcut cross both old bridges, where they used to need only one."
+  :paradox       => "Every driver switched to a quicker route, and together they're slower, because the shortcut lures them over both old bridges. This is Braess's paradox."
+  :adjusting     => "One driver in ten reconsiders each night, so it takes about twelve mornings to see what a change really does."
+  :backfired     => "You added road, and the average commute grew. Look for the bottleneck that it leads drivers into."
+  :less_is_more  => "You took road away, and the average commute shrank. Can you find a shortcut that does help?"
+  :helped        => "The average commute is shorter. How low can you get it? Is any neighborhood paying for the others?"
+  :hurt          => "The average commute is longer. The brake lights show which streets can't cope."
+  :no_difference => "The average commute has barely moved. Try changing where the river can be crossed."
+  :gridlock      => "Some people still weren't at work by noon, and their commutes only count up to then."
+}
+
+// `shortcut` is the bridge between the quays, added to the first plan and with nothing else.
+type Experiment = shortcut | more_road | less_road | some_of_each
+
+fn experiment_between(before: Plan, after: Plan) -> Experiment {
+  changes = after.changes_since(before)
+  was_untouched = before.changes_since(first_plan).is_empty()
+  if was_untouched and changes.size == 1 and road_at(:quays, after) is not none { return :shortcut }
+
+  additions = changes.count(change => change.work() is :drawn | :widened)
+  match (additions, changes.size - additions) {
+    (1.., 0) => :more_road
+    (0, 1..) => :less_road
+    else => :some_of_each
+  }
+}
+
+table conclusion(experiment: Experiment, has_settled: Bool, trend: Trend) -> Lesson {
+  :shortcut  | false | :longer  => :filling_up
+  :shortcut  | false | _        => :early_gains
+  :shortcut  | true  | :longer  => :paradox
+  _          | false | _        => :adjusting
+  :more_road | true  | :longer  => :backfired
+  :less_road | true  | :shorter => :less_is_more
+  _          | true  | :shorter => :helped
+  _          | true  | :longer  => :hurt
+  _          | true  | :same    => :no_difference
+}
+
+pub fn Lesson.of(survey: Survey) -> Lesson {
+  before = survey.before else return :invitation
+  latest = survey.latest else return :invitation
+  if latest.stranded > 0 { return :gridlock }
+
+  has_settled = latest.day - before.day >= mornings_to_settle
+  trend = trend_of(latest.minutes - before.minutes)
+  conclusion(experiment_between(before.plan, latest.plan), has_settled, trend)
+}

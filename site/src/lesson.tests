@@ -1,0 +1,62 @@
+import ./map/streets { build_shortcut }
+import ./survey { Census }
+
+// The commute was 20 minutes on the plan that came before.
+fn lesson_after(
+  before: Plan,
+  after: Plan,
+  mornings: Size,
+  minutes: F64,
+  stranded: Size = 0,
+) -> Lesson {
+  var survey = Survey()
+  first = Census {
+    day: 1,
+    plan: before,
+    commutes: [],
+    minutes: 20,
+    minutes_by_district: [],
+    cars_by_road: [],
+    stranded: 0,
+  }
+
+  survey.add(first)
+  survey.add(Census { ..first, day: 1 + mornings, plan: after, minutes, stranded })
+  Lesson.of(survey)
+}
+
+fn with_shortcut() -> Plan {
+  var plan = copy first_plan
+  build_shortcut(edit plan)
+  plan
+}
+
+fn put_back(take plan: Plan) -> Plan {
+  plan.restore(first_plan)
+  plan
+}
+
+test "the shortcut's story follows its figures" {
+  expect lesson_after(first_plan, first_plan, 1, 20) is :invitation
+  expect lesson_after(first_plan, with_shortcut(), 2, 19.5) is :early_gains
+  expect lesson_after(first_plan, with_shortcut(), 11, 24) is :filling_up
+  expect lesson_after(first_plan, with_shortcut(), 12, 25) is :paradox
+  expect lesson_after(with_shortcut(), put_back(with_shortcut()), 12, 16) is :less_is_more
+}
+
+test "any other change is judged once drivers have settled" {
+  var wider = with_shortcut()
+  wider.widen(0)
+  expect lesson_after(first_plan, wider, 11, 25) is :adjusting
+  expect lesson_after(first_plan, wider, 12, 25) is :backfired
+  expect lesson_after(first_plan, wider, 12, 18) is :helped
+  expect lesson_after(first_plan, wider, 12, 20.1) is :no_difference
+  expect lesson_after(wider, put_back(wider), 12, 25) is :hurt
+  expect lesson_after(first_plan, wider, 1, 90, stranded: 1) is :gridlock
+}
+
+test "new road isn't blamed for a delay if other road was erased" {
+  var swapped = with_shortcut()
+  swapped.erase(0)
+  expect lesson_after(first_plan, swapped, 12, 40) is :hurt
+}
