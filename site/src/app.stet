@@ -89,7 +89,11 @@ view Page() {
         on.pointerdown={tools.press(event)}
         on.pointermove={tools.move(event)}
         on.pointerup={tools.lift(event)}
-        on.pointercancel={tools.cancel()}
+        on.pointercancel={tools.lose(event)}
+        on.wheel.prevent={viewport.turn_wheel(event)}
+        on.contextmenu={event.prevent_default()}
+        tabindex="0"
+        on.keydown={viewport.press_key(event)}
         on.pointerleave={tools.leave()}
       ></canvas>
       if @has_gpu == true { <Labels/> }

@@ -20,7 +20,7 @@ fn open_city() -> BrowserTab {
 fn on_canvas(tab: BrowserTab, at: Vec2) -> (F64, F64) {
   box = tab.bounding_box(css("canvas"))
   window = vec2(F32(box.width), F32(box.height))
-  shown = camera.fit(window)
+  shown = camera.Focus {}.camera(window)
   pixel = (at - shown.top_left) / shown.size * window
   (pixel.x, pixel.y)
 }
@@ -244,6 +244,23 @@ test "the lesson's buttons lead from the missing bridge to the paradox" {
 
   tab.click("Erase the shortcut")
   expect not tab.is_visible("Shortcut")
+}
+
+test "a pinch zooms in, and doesn't use the tool that its first finger landed with" {
+  set_time_limit(2m)
+  tab = open_city()
+  tab.click("Erase")
+  (west, quays) = (on_canvas(tab, vec2(56, 50)), on_canvas(tab, vec2(80, 50)))
+  tab.finger_down(css("canvas"), west.0, west.1)
+  tab.finger_down(css("canvas"), quays.0, quays.1, finger: 2)
+  tab.finger_move(css("canvas"), 2 * west.0 - quays.0, west.1)
+  tab.finger_up()
+  tab.finger_up(finger: 2)
+  wait(250ms)
+
+  // The river's western reach is now twice as far from the middle.
+  water = color_at(tab, 32, 30)
+  expect water.b > water.r + 30 and tab.is_visible("West Bridge")
 }
 
 test "a browser with no GPU is told what's missing" {

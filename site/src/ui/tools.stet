@@ -1,4 +1,5 @@
 // Passes the pointer's events to the editor, and tells the person when it refuses something.
+import extra/gestures { Pointers }
 import widgets/toasts
 import ../editor { Editor, Pointer, Tool }
 import ../map/streets { first_plan }
@@ -7,6 +8,7 @@ import ./viewport
 
 pub var desk = Editor(first_plan)
 pub var pointer: Pointer? = none
+var fingers = Pointers()
 
 fn pointer_of(event: PointerEvent) -> Pointer {
   pixels: F32 = if event.touch { 18 } else { 12 }
@@ -14,18 +16,30 @@ fn pointer_of(event: PointerEvent) -> Pointer {
 }
 
 pub fn press(event: PointerEvent) {
-  if event.button != 0 { return }
+  @fingers.press(event)
   @pointer = pointer_of(event)
-  @desk.press(pointer_of(event)) catch refusal { explain(refusal) }
+  if event.button == 0 and @fingers.count() == 1 {
+    @desk.press(pointer_of(event)) catch refusal { explain(refusal) }
+  } else {
+    @desk.cancel()
+  }
 }
 
+// A drag that isn't using a tool moves the map. That takes two fingers, or another mouse button.
 pub fn move(event: PointerEvent) {
+  if @fingers.move(event) is some(motion) and not @desk.is_busy() { viewport.follow(motion) }
   @pointer = pointer_of(event)
   @desk.drag(pointer_of(event)) catch refusal { explain(refusal) }
 }
 
 pub fn lift(event: PointerEvent) {
+  @fingers.lift(event)
   @desk.lift(pointer_of(event)) catch refusal { explain(refusal) }
+}
+
+pub fn lose(event: PointerEvent) {
+  @fingers.cancel(event)
+  @desk.cancel()
 }
 
 pub fn leave() { @pointer = none }
