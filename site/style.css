@@ -23,6 +23,12 @@ main { position: fixed; inset: 0; display: grid; grid-template: minmax(0, 1fr) /
 .toolbar .segmented { background: #141827e6; box-shadow: 0 0 0 1px var(--line); pointer-events: auto; }
 .toolbar [aria-pressed="true"] { color: #1c1305; background: var(--gold); }
 
+.hint { position: absolute; inset: 12px 12px auto; margin: 0; text-align: center; color: #c9cce0; text-shadow: 0 0 6px #000; pointer-events: none; }
+.diary { position: absolute; right: 12px; bottom: 60px; width: 280px; padding: 10px 14px; border: 1px solid #7cf9b355; border-radius: 10px; font-size: 13px; background: #0b0e18e0; }
+.diary :is(h2, p) { margin: 0; }
+.diary h2 { margin-bottom: 2px; font-size: 16px; font-weight: 400; color: #7cf9b3; }
+.diary button { position: absolute; top: 4px; right: 4px; }
+
 .labels > div { position: absolute; display: grid; justify-items: center; white-space: nowrap; line-height: 1.3; pointer-events: none; text-shadow: 0 0 3px #000, 0 0 6px #000, 0 1px 2px #000; }
 .labels .district { translate: -50% -0.5em; }
 .labels .district b { font-size: 11px; font-weight: 600; letter-spacing: 0.12em; text-transform: uppercase; }
@@ -65,6 +71,12 @@ main { position: fixed; inset: 0; display: grid; grid-template: minmax(0, 1fr) /
 .commute line { stroke: var(--ink); stroke-width: 0.7; stroke-dasharray: 2 3; }
 .commute text { fill: var(--faint); font-size: 12px; text-anchor: middle; }
 .commute .muted { font-size: 13px; }
+
+@media (max-width: 950px) {
+  .toolbar { gap: 4px; }
+  .toolbar span { display: none; }
+  .toolbar button { padding-inline: 8px; }
+}
 
 @media (max-aspect-ratio: 1) {
   main { grid-template: minmax(0, 3fr) minmax(0, 2fr) / minmax(0, 1fr); }

@@ -5,8 +5,11 @@ import graphics
 import widgets/toasts { ToastList }
 import widgets/tooltips { Tooltips }
 import ./draw/marks
+import ./draw/roads { Stroke }
 import ./draw/scene { Scene }
 import ./ui/figures
+import ./ui/follower { Follower }
+import ./ui/hint { Hint }
 import ./ui/labels { Labels }
 import ./ui/panel { Panel }
 import ./ui/playback
@@ -57,16 +60,23 @@ task play {
 }
 
 fn show_frame(canvas: HTMLCanvasElement, edit world: World, edit scene: Scene, seconds: F64) {
-  var strokes = marks.roadworks(tools.desk.plan, world.open_roads())
-  speed = playback.pace(has_roadworks: not strokes.is_empty() and not tools.desk.is_busy())
-  if teacher.is_inviting { strokes.extend(marks.invitation(scene.age)) }
-  if tools.pointer is some(pointer) { strokes.extend(marks.cursor(tools.desk, pointer)) }
-
+  roadworks = tools.desk.settled_plan().changes_since(world.open_roads())
+  speed = playback.pace(has_roadworks: not roadworks.is_empty())
   advance(edit world, seconds, speed)
+
   playback.note_day(world.city.day)
   figures.copy_from(world)
+  follower.copy_from(world)
   scene.aim(viewport.camera)
-  scene.draw(canvas, world, strokes, speed, F32(seconds))
+  scene.draw(canvas, world, marks_on(world, scene.age), speed, F32(seconds))
+}
+
+fn marks_on(world: World, seconds: F32) -> List<Stroke> {
+  var strokes = marks.roadworks(tools.desk.plan, world.open_roads())
+  if teacher.is_inviting { strokes.extend(marks.invitation(seconds)) }
+  if follower.car is some(car) { strokes.extend(marks.journey(car, world)) }
+  if tools.pointer is some(pointer) { strokes.extend(marks.cursor(tools.desk, pointer)) }
+  strokes
 }
 
 // A computer that can't keep up gets a slower city, and not a jerkier picture.
@@ -96,7 +106,11 @@ view Page() {
         on.keydown={viewport.press_key(event)}
         on.pointerleave={tools.leave()}
       ></canvas>
-      if @has_gpu == true { <Labels/> }
+      if @has_gpu == true {
+        <Labels/>
+        <Hint/>
+        <Follower/>
+      }
       if @has_gpu == false { <p class="no-gpu">"This page needs WebGPU."</p> }
       <Toolbar/>
     </div>

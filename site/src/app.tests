@@ -263,6 +263,26 @@ test "a pinch zooms in, and doesn't use the tool that its first finger landed wi
   expect water.b > water.r + 30 and tab.is_visible("West Bridge")
 }
 
+test "following someone shows their route and their diary, until that's closed" {
+  set_time_limit(2m)
+  tab = open_city()
+  tab.click("Widen")
+  point_at(tab, 56, 50)
+  expect text(tab, ".hint") == "2 lanes each way"
+
+  tab.click("Follow")
+  expect text(tab, ".hint").starts_with("Click a junction to follow")
+  click_map(tab, 8, 26)
+  wait(500ms)
+  expect text(tab, ".diary h2").starts_with("Larkhill to ")
+  expect text(tab, ".diary p").starts_with("On the way since 6:4")
+  expect color_at(tab, 17, 39).g > color_at(tab, 17, 39).r + 20
+
+  tab.click("Stop following")
+  wait(250ms)
+  expect tab.count(css(".diary")) == 0 and color_at(tab, 17, 39).g <= color_at(tab, 17, 39).r
+}
+
 test "a browser with no GPU is told what's missing" {
   tab = open_tab("/")
   expect tab.is_visible("This page needs WebGPU.")

@@ -4,7 +4,7 @@ import extra/undo { History }
 import ./map/geometry { distance_to_segment }
 import ./rules/plan { JunctionId, Plan, Refusal, RoadId }
 
-pub type Tool = draw | widen | erase
+pub type Tool = draw | widen | erase | follow
 
 // A place on the map, and how far from it a thing can be and still be picked.
 pub data Pointer { at: Vec2, reach: F32 }
@@ -39,6 +39,7 @@ pub fn Editor.drawing_from(self) -> JunctionId? {
 }
 
 pub fn Editor.press(edit self, pointer: Pointer) fails Refusal {
+  if @tool is :follow { return }
   @stroke = Stroke { before: @plan, start: pointer.junction_in(@plan), last_at: pointer.at }
   if pointer.road_in(@plan) is some(road) { @touch(road) }
 }

@@ -48,6 +48,19 @@ pub fn Headlights.streaks(edit self, city: City, now: F32) -> List<Streak> {
   streaks
 }
 
+// Where a car is on the map.
+pub fn locate(car: CarId, city: City, now: F32) -> Vec2 {
+  match city.morning.traffic.places[car] {
+    :home => city.plan.junctions[city.drivers[car].trip.home]
+    :work => city.plan.junctions[city.drivers[car].trip.job]
+    :street(id) => {
+      var position = 0
+      while city.morning.traffic.queues[id].cars[position] != car { position += 1 }
+      Carriageway.of(id, city).place(random(car), progress_along(id, position, car, city, now).0)
+    }
+  }
+}
+
 // The right-hand half of a road. `across` reaches from the center line to the curb.
 type Carriageway { start: Vec2, span: Vec2, across: Vec2 }
 

@@ -18,4 +18,5 @@ test "a queue shows brake lights, and takes up its share of the street" {
   streaks = lights.streaks(world.city, world.now())
   expect streaks.size == 340
   expect (streaks[339].end.x - 5).abs() < 0.05 and streaks[339].braking == 1
+  expect locate(200, world.city, world.now()) == streaks[200].end
 }

@@ -1,8 +1,12 @@
-// What's penciled over the city: tonight's roadworks, and whatever the pointer would act on.
+// What's penciled over the city: tonight's roadworks, a route, and what the pointer would act on.
 import shading { Rgb, Vec2, black, rgb, white }
 import ../editor { Editor, Pointer, Tool }
 import ../map/main_roads { Crossing }
+import ../rules/network { road_of }
 import ../rules/plan { Plan, Work }
+import ../rules/traffic { CarId }
+import ../world { World }
+import ./headlights { locate }
 import ./roads { Stroke, half_width }
 
 const violet = rgb(0.55, 0.38, 1)
@@ -48,6 +52,8 @@ pub fn cursor(editor: Editor, pointer: Pointer) -> List<Stroke> {
     :draw => pencil(editor, pointer)
     :widen => highlight(editor.plan, pointer, green)
     :erase => highlight(editor.plan, pointer, pink)
+    :follow =>
+      pointer.junction_in(editor.plan).map(id => pin(editor.plan.junctions[id], green)) else []
   }
 }
 
@@ -69,6 +75,17 @@ fn pencil(editor: Editor, pointer: Pointer) -> List<Stroke> {
 
   if target is some(at) { strokes.extend(pin(at, violet)) }
   strokes
+}
+
+// A commuter's route, with a pin for their car.
+pub fn journey(car: CarId, world: World) -> List<Stroke> {
+  city = world.city
+  route = city.drivers[car].route.map(street => {
+    (start, end) = city.plan.ends(city.plan.roads[road_of(street)])
+    Stroke { start, end, radius: 0.2, color: green }
+  })
+
+  route + pin(locate(car, city, world.now()), green)
 }
 
 fn pin(at: Vec2, color: Rgb) -> List<Stroke> {

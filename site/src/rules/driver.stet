@@ -1,8 +1,14 @@
 // A commuter. Other modules can't write a route, so `consider` is the only way that one changes.
+import ./clock { Ticks }
 import ./traffic { StreetId }
 import ./travel_times { TravelTimes, Trip }
 
-pub type Driver { pub readonly trip: Trip, pub readonly route: List<StreetId> }
+// `hoped_to_save` is how much quicker the route looked than the one that it replaced.
+pub type Driver {
+  pub readonly trip: Trip,
+  pub readonly route: List<StreetId>,
+  pub readonly hoped_to_save: Ticks? = none,
+}
 
 pub fn Driver.new(trip: Trip, take route: List<StreetId>) -> Driver { Driver { trip, route } }
 
@@ -18,8 +24,10 @@ pub fn Driver.consider(edit self, take proposal: List<StreetId>, yesterday: Trav
   }
 
   proposed = yesterday.arrival(@trip, proposal) else return false
-  if yesterday.arrival(@trip, @route) is some(usual) and usual <= proposed { return false }
+  usual = yesterday.arrival(@trip, @route)
+  if usual is some(arrival) and arrival <= proposed { return false }
   @route = proposal
+  @hoped_to_save = usual.map(arrival => arrival - proposed)
   true
 }
 

@@ -12,6 +12,7 @@ const commands: List<Command<Action>> = [
   Command { id: :pick_up(:draw), label: "Draw", keys: "d" },
   Command { id: :pick_up(:widen), label: "Widen", keys: "w" },
   Command { id: :pick_up(:erase), label: "Erase", keys: "e" },
+  Command { id: :pick_up(:follow), label: "Follow", keys: "f" },
   Command { id: :undo, label: "Undo", keys: "mod+z" },
   Command { id: :restore, label: "Put back the original roads" },
   Command { id: :cancel, label: "Cancel", keys: "escape" },
@@ -55,6 +56,7 @@ pub view Toolbar() {
         <Icon name={icons.unfold_vertical}/><span>"Widen"</span>
       </Button>
       <Button does={:pick_up(:erase)}><Icon name={icons.eraser}/><span>"Erase"</span></Button>
+      <Button does={:pick_up(:follow)}><Icon name={icons.car_front}/><span>"Follow"</span></Button>
     </div>
     <div class="segmented" role="group" aria-label="Second thoughts">
       <Button does={:undo} disabled={not tools.desk.can_undo()}><Icon name={icons.undo_2}/></Button>

@@ -4,6 +4,7 @@ import widgets/toasts
 import ../editor { Editor, Pointer, Tool }
 import ../map/streets { first_plan }
 import ../rules/plan { Refusal }
+import ./follower
 import ./viewport
 
 pub var desk = Editor(first_plan)
@@ -25,7 +26,7 @@ pub fn press(event: PointerEvent) {
   }
 }
 
-// A drag that isn't using a tool moves the map. That takes two fingers, or another mouse button.
+// A drag that isn't changing the roads moves the map, as with two fingers or another mouse button.
 pub fn move(event: PointerEvent) {
   if @fingers.move(event) is some(motion) and not @desk.is_busy() { viewport.follow(motion) }
   @pointer = pointer_of(event)
@@ -33,7 +34,8 @@ pub fn move(event: PointerEvent) {
 }
 
 pub fn lift(event: PointerEvent) {
-  @fingers.lift(event)
+  is_tap = @fingers.lift(event)
+  if is_tap and @desk.tool is :follow { follower.pick(pointer_of(event).junction_in(@desk.plan)) }
   @desk.lift(pointer_of(event)) catch refusal { explain(refusal) }
 }
 

@@ -1,6 +1,6 @@
 // How the canvas's pixels line up with the map.
-import extra/gestures { Motion }
 import shading { Vec2, vec2 }
+import extra/gestures { Motion }
 import ../draw/camera { Focus }
 
 var window = vec2(1, 1)
