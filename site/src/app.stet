@@ -64,7 +64,6 @@ fn show_frame(canvas: HTMLCanvasElement, edit world: World, edit scene: Scene, s
   speed = playback.pace(has_roadworks: not roadworks.is_empty())
   advance(edit world, seconds, speed)
 
-  playback.note_day(world.city.day)
   figures.copy_from(world)
   follower.copy_from(world)
   scene.aim(viewport.camera)

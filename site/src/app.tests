@@ -234,10 +234,11 @@ test "the lesson's buttons lead from the missing bridge to the paradox" {
 
   tab.set_gpu_drawing(false)
   tab.click("Draw it for me")
+  expect text(tab, ".lesson h2") == "Roadworks"
   expect becomes_true(30s, () => text(tab, ".lesson h2") == "The shortcut is open")
   expect text(tab, ".commute p.shorter") == "−0.3 min since day 1"
 
-  tab.click("Hurry on to day 14")
+  tab.click("Hurry on to the verdict")
   wait(30s)
   expect tab.is_visible("Day 14") and tab.attribute("Normal", "aria-pressed") == "true"
   expect text(tab, ".lesson h2") == "One road too many" and tab.is_visible("Shortcut")

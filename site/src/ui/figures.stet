@@ -1,5 +1,6 @@
 // The figures that the page shows. The world is too large to keep in a var, so they're copied here.
 import ../lesson { Lesson }
+import ../map/streets { first_plan }
 import ../rules/clock
 import ../survey { Comparison, Day, Survey }
 import ../world { World }
@@ -11,6 +12,7 @@ pub var days: List<Day> = []
 pub var first_minutes = 0.0
 pub var comparison: Comparison? = none
 pub var lesson = Lesson.invitation
+pub var surveyed_plan = first_plan
 pub var cars_by_road: List<Size> = []
 
 pub fn copy_from(world: World) {
@@ -34,5 +36,6 @@ fn copy_survey(survey: Survey) {
   @days = survey.days
   @comparison = survey.comparison()
   @lesson = Lesson.of(survey)
+  @surveyed_plan = latest.plan
   @cars_by_road = latest.cars_by_road
 }

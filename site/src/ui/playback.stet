@@ -2,11 +2,11 @@
 import ../world { Speed }
 
 pub var speed = Speed.normal
-pub var hurrying_to: Size? = none
+pub var is_hurrying = false
 var speed_before_pause = Speed.normal
 
 pub fn choose(chosen: Speed) {
-  (@speed, @hurrying_to) = (chosen, none)
+  (@speed, @is_hurrying) = (chosen, false)
   if chosen is not :paused { @speed_before_pause = chosen }
 }
 
@@ -14,14 +14,13 @@ pub fn toggle_pause() {
   choose(if @speed is :paused { @speed_before_pause } else { :paused })
 }
 
-pub fn hurry_to(day: Size) {
+// Goes fast until `stop_hurrying`, unless the person chooses another speed first.
+pub fn hurry() {
   choose(:fast)
-  @hurrying_to = day
+  @is_hurrying = true
 }
 
-pub fn note_day(today: Size) {
-  if @hurrying_to is some(day) and today >= day { choose(:normal) }
-}
+pub fn stop_hurrying() { if @is_hurrying { choose(:normal) } }
 
 // Someone who has just changed a road wants to see it open, so the rest of that morning is hurried.
 pub fn pace(has_roadworks: Bool) -> Speed {

@@ -1,36 +1,37 @@
 // The lesson's card, with a button for the next thing to try.
-import ../lesson { Suggestion, explanation, mornings_to_settle }
-import ../map/streets { road_at }
+import ../lesson { Lesson, Suggestion, explanation }
 import ./figures
 import ./playback
 import ./tools
 
-live shortcut = road_at(:quays, tools.desk.plan)
+live is_surveyed = tools.desk.plan.changes_since(figures.surveyed_plan).is_empty()
+live current = if @is_surveyed { figures.lesson } else { Lesson.roadworks }
 
 // Whether the map should point out where the shortcut would go.
-pub live is_inviting = figures.lesson is :invitation and @shortcut is none
+pub live is_inviting = @current is :invitation
+
+task slow_down_for_the_verdict {
+  run while @current.suggestion != :skip_ahead
+
+  playback.stop_hurrying()
+}
 
 pub view Teacher() {
   <section class="lesson" aria-live="polite">
-    <h2>{figures.lesson.headline}</h2>
-    <p>{explanation(figures.lesson)}</p>
-    if figures.lesson.suggestion is some(suggestion) { <NextStep suggestion={suggestion}/> }
+    <h2>{@current.headline}</h2>
+    <p>{explanation(@current)}</p>
+    if @current.suggestion is some(suggestion) { <NextStep suggestion={suggestion}/> }
   </section>
 }
 
 view NextStep(suggestion: Suggestion) {
   match suggestion {
-    :build_shortcut => <button disabled={@shortcut is not none} on.click={tools.build_shortcut()}>
+    :build_shortcut => <button on.click={tools.build_shortcut()}>
       "Draw it for me"
     </button>
-    :erase_shortcut => <button disabled={@shortcut is none} on.click={tools.erase_shortcut()}>
+    :erase_shortcut => <button on.click={tools.erase_shortcut()}>
       "Erase the shortcut"
     </button>
-    :skip_ahead => if figures.comparison is some(change) {
-      day = change.since + mornings_to_settle + 1
-      <button disabled={playback.hurrying_to == day} on.click={playback.hurry_to(day)}>
-        "Hurry on to day {day}"
-      </button>
-    }
+    :skip_ahead => <button disabled={playback.is_hurrying} on.click={playback.hurry()}>"Hurry on to the verdict"</button>
   }
 }
