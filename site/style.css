@@ -24,10 +24,6 @@ main { position: fixed; inset: 0; display: grid; grid-template: minmax(0, 1fr) /
 .toolbar [aria-pressed="true"] { color: #1c1305; background: var(--gold); }
 
 .hint { position: absolute; inset: 12px 12px auto; margin: 0; text-align: center; color: #c9cce0; text-shadow: 0 0 6px #000; pointer-events: none; }
-.diary { position: absolute; right: 12px; bottom: 60px; width: 280px; padding: 10px 14px; border: 1px solid #7cf9b355; border-radius: 10px; font-size: 13px; background: #0b0e18e0; }
-.diary :is(h2, p) { margin: 0; }
-.diary h2 { margin-bottom: 2px; font-size: 16px; font-weight: 400; color: #7cf9b3; }
-.diary button { position: absolute; top: 4px; right: 4px; }
 
 .labels > div { position: absolute; display: grid; justify-items: center; white-space: nowrap; line-height: 1.3; pointer-events: none; text-shadow: 0 0 3px #000, 0 0 6px #000, 0 1px 2px #000; }
 .labels .district { translate: -50% -0.5em; }
@@ -59,6 +55,7 @@ main { position: fixed; inset: 0; display: grid; grid-template: minmax(0, 1fr) /
 .today dl { display: grid; grid-template-columns: repeat(3, 1fr); gap: 0; }
 .today dl div { display: flex; flex-direction: column-reverse; gap: 0; line-height: 1.25; }
 .today dt { font-size: 12px; color: var(--faint); }
+.today p { margin-top: 6px; font-size: 13px; }
 .at-home { color: #c9a2d8; }
 .driving { color: var(--gold); text-align: center; }
 .at-work { color: #9dbcff; text-align: right; }
@@ -72,6 +69,18 @@ main { position: fixed; inset: 0; display: grid; grid-template: minmax(0, 1fr) /
 .commute text { fill: var(--faint); font-size: 12px; text-anchor: middle; }
 .commute .muted { font-size: 13px; }
 
+.legend { display: grid; grid-template-columns: auto auto; gap: 2px 12px; margin: auto 0 0; padding: 0; font-size: 12px; color: var(--faint); }
+.legend li { display: flex; align-items: center; gap: 8px; margin: 0; }
+.legend i { width: 16px; height: 3px; border-radius: 8px; }
+.legend .moving { background: var(--gold); }
+.legend .queuing { background: #ff3b3b; }
+.legend .glow { height: 16px; background: radial-gradient(closest-side, currentColor, transparent); }
+
+.diary { position: sticky; bottom: 0; padding: 10px 14px; border: 1px solid #7cf9b355; border-radius: 10px; font-size: 13px; background: #0d181c; }
+.diary :is(h2, p) { margin: 0; }
+.diary h2 { margin-bottom: 2px; font-size: 16px; font-weight: 400; color: #7cf9b3; }
+.diary button { position: absolute; top: 4px; right: 4px; }
+
 @media (max-width: 950px) {
   .toolbar { gap: 4px; }
   .toolbar span { display: none; }
@@ -80,5 +89,6 @@ main { position: fixed; inset: 0; display: grid; grid-template: minmax(0, 1fr) /
 
 @media (max-aspect-ratio: 1) {
   main { grid-template: minmax(0, 3fr) minmax(0, 2fr) / minmax(0, 1fr); }
-  .panel { order: 1; padding: 14px 16px; border-top: 1px solid var(--line); border-right: 0; }
+  .panel header p { display: none; }
+  .panel { order: 1; gap: 12px; padding: 14px 16px; border-top: 1px solid var(--line); border-right: 0; }
 }

@@ -8,7 +8,7 @@ import ./draw/marks
 import ./draw/roads { Stroke }
 import ./draw/scene { Scene }
 import ./ui/figures
-import ./ui/follower { Follower }
+import ./ui/follower
 import ./ui/hint { Hint }
 import ./ui/labels { Labels }
 import ./ui/panel { Panel }
@@ -108,7 +108,6 @@ view Page() {
       if @has_gpu == true {
         <Labels/>
         <Hint/>
-        <Follower/>
       }
       if @has_gpu == false { <p class="no-gpu">"This page needs WebGPU."</p> }
       <Toolbar/>

@@ -238,6 +238,7 @@ test "the lesson's buttons lead from the missing bridge to the paradox" {
   expect becomes_true(30s, () => text(tab, ".lesson h2") == "The shortcut is open")
   expect text(tab, ".commute p.shorter") == "−0.3 min since day 1"
 
+  expect text(tab, ".today p").starts_with("2,")
   tab.click("Hurry on to the verdict")
   wait(30s)
   expect tab.is_visible("Day 14") and tab.attribute("Normal", "aria-pressed") == "true"

@@ -11,7 +11,7 @@ pub type Suggestion = build_shortcut | skip_ahead | erase_shortcut
 
 pub table Lesson | suggestion: Suggestion? | headline: Str {
   invitation     | :build_shortcut         | "The missing bridge"
-  roadworks | :skip_ahead | "Roadworks"
+  roadworks      | :skip_ahead             | "Roadworks"
   early_gains    | :skip_ahead             | "The shortcut is open"
   filling_up     | :skip_ahead             | "The old bridges are filling up"
   paradox        | :erase_shortcut         | "One road too many"
@@ -26,7 +26,7 @@ pub table Lesson | suggestion: Suggestion? | headline: Str {
 
 pub table explanation(lesson: Lesson) -> Str {
   :invitation    => "Both ways across town loop far around the river. Draw a bridge between the two dead ends in the middle. Will people get to work sooner?"
-  :roadworks => "Changes are built overnight. The first figures come in once everyone has driven to work on the new roads."
+  :roadworks     => "Changes are built overnight. The first figures come in once everyone has driven to work on the new roads."
   :early_gains   => "The first drivers to find it save several minutes. Each night, more of them will hear about it."
   :filling_up    => "Watch the brake lights. Drivers who take the shortcut cross both old bridges, where they used to need only one."
   :paradox       => "Drivers only ever switched to routes that looked quicker. Yet together they're slower, because the shortcut lures them over both old bridges. This is Braess's paradox."

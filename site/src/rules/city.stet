@@ -13,6 +13,7 @@ pub type City {
   pub readonly drivers: List<Driver>,
   pub readonly morning: Morning,
   pub readonly night: Night? = none,
+  pub readonly switched_last_night: Size = 0,
 }
   // The traffic has a car for each driver, and each of its queues has just its street's room.
   claim @morning.traffic.places.size == @drivers.size
@@ -58,6 +59,7 @@ pub fn City.pass_night(edit self) {
   if night.next < @drivers.size {
     night.visit_next(edit @drivers)
   } else {
+    @switched_last_night = night.switched
     @night = none
     @day += 1
   }

@@ -31,6 +31,7 @@ test "each night, about a tenth of those on a slow route find the quick one" {
     before = drivers_on(city, by_side_streets)
     finish_day(edit city, ring())
     expect is_about_a_tenth(before - drivers_on(city, by_side_streets), before)
+    expect city.switched_last_night == before - drivers_on(city, by_side_streets)
     expect city.day == nights + 1 and city.morning.at_home() == 1000
   }
 }

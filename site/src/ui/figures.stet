@@ -5,9 +5,9 @@ import ../rules/clock
 import ../survey { Comparison, Day, Survey }
 import ../world { World }
 
-pub data Instant { day: Size, time: Text, at_home: Int, driving: Int, at_work: Int }
+pub data Instant { day: Size, time: Text, at_home: Int, driving: Int, at_work: Int, switched: Size }
 
-pub var now = Instant { day: 1, time: "", at_home: 0, driving: 0, at_work: 0 }
+pub var now = Instant { day: 1, time: "", at_home: 0, driving: 0, at_work: 0, switched: 0 }
 pub var days: List<Day> = []
 pub var first_minutes = 0.0
 pub var comparison: Comparison? = none
@@ -24,6 +24,7 @@ pub fn copy_from(world: World) {
     at_home: morning.at_home(),
     driving: morning.on_the_road(),
     at_work: morning.at_work,
+    switched: city.switched_last_night,
   }
 
   copy_survey(world.survey)

@@ -1,6 +1,7 @@
 // The panel beside the map.
 import ./chart { Commute }
 import ./figures
+import ./follower { Follower }
 import ./teacher { Teacher }
 
 pub view Panel() {
@@ -12,6 +13,8 @@ pub view Panel() {
     <Teacher/>
     <Today/>
     <Commute/>
+    <Legend/>
+    <Follower/>
   </aside>
 }
 
@@ -30,5 +33,17 @@ view Today() {
       <div class="driving"><dt>"driving"</dt><dd>{now.driving.with_commas()}</dd></div>
       <div class="at-work"><dt>"at work"</dt><dd>{now.at_work.with_commas()}</dd></div>
     </dl>
+    if now.day > 1 {
+      <p class="muted">"{now.switched.with_noun("driver", "drivers")} took a new route today"</p>
+    }
   </section>
+}
+
+view Legend() {
+  <ul class="legend">
+    <li><i class="moving"></i>"Moving cars"</li>
+    <li><i class="glow longer"></i>"Longer commute"</li>
+    <li><i class="queuing"></i>"Queuing cars"</li>
+    <li><i class="glow shorter"></i>"Shorter commute"</li>
+  </ul>
 }

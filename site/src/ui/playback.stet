@@ -20,7 +20,9 @@ pub fn hurry() {
   @is_hurrying = true
 }
 
-pub fn stop_hurrying() { if @is_hurrying { choose(:normal) } }
+pub fn stop_hurrying() {
+  if @is_hurrying { choose(:normal) }
+}
 
 // Someone who has just changed a road wants to see it open, so the rest of that morning is hurried.
 pub fn pace(has_roadworks: Bool) -> Speed {

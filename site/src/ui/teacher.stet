@@ -26,12 +26,10 @@ pub view Teacher() {
 
 view NextStep(suggestion: Suggestion) {
   match suggestion {
-    :build_shortcut => <button on.click={tools.build_shortcut()}>
-      "Draw it for me"
+    :build_shortcut => <button on.click={tools.build_shortcut()}>"Draw it for me"</button>
+    :erase_shortcut => <button on.click={tools.erase_shortcut()}>"Erase the shortcut"</button>
+    :skip_ahead => <button disabled={playback.is_hurrying} on.click={playback.hurry()}>
+      "Hurry on to the verdict"
     </button>
-    :erase_shortcut => <button on.click={tools.erase_shortcut()}>
-      "Erase the shortcut"
-    </button>
-    :skip_ahead => <button disabled={playback.is_hurrying} on.click={playback.hurry()}>"Hurry on to the verdict"</button>
   }
 }
