@@ -23,7 +23,7 @@ main { position: fixed; inset: 0; display: grid; grid-template: minmax(0, 1fr) /
 .toolbar .segmented { background: #141827e6; box-shadow: 0 0 0 1px var(--line); pointer-events: auto; }
 .toolbar [aria-pressed="true"] { color: #1c1305; background: var(--gold); }
 
-.hint { position: absolute; inset: 12px 12px auto; margin: 0; text-align: center; color: #c9cce0; text-shadow: 0 0 6px #000; pointer-events: none; }
+.hint { position: absolute; inset: 12px 12px auto; width: fit-content; margin: 0 auto; padding: 3px 12px; border-radius: 14px; text-align: center; color: #c9cce0; background: #0b0e18b3; pointer-events: none; }
 
 .labels > div { position: absolute; display: grid; justify-items: center; white-space: nowrap; line-height: 1.3; pointer-events: none; text-shadow: 0 0 3px #000, 0 0 6px #000, 0 1px 2px #000; }
 .labels .district { translate: -50% -0.5em; }

@@ -71,10 +71,11 @@ fn show_frame(canvas: HTMLCanvasElement, edit world: World, edit scene: Scene, s
 }
 
 fn marks_on(world: World, seconds: F32) -> List<Stroke> {
+  grain = viewport.grain
   var strokes = marks.roadworks(tools.desk.plan, world.open_roads())
-  if teacher.is_inviting { strokes.extend(marks.invitation(seconds)) }
-  if follower.car is some(car) { strokes.extend(marks.journey(car, world)) }
-  if tools.pointer is some(pointer) { strokes.extend(marks.cursor(tools.desk, pointer)) }
+  if teacher.is_inviting { strokes.extend(marks.invitation(seconds, grain)) }
+  if follower.car is some(car) { strokes.extend(marks.journey(car, world, grain)) }
+  if tools.pointer is some(pointer) { strokes.extend(marks.cursor(tools.desk, pointer, grain)) }
   strokes
 }
 

@@ -11,7 +11,9 @@ const halogen = rgb(1, 0.42, 0.08)
 const xenon = rgb(0.8, 0.85, 1)
 const brake_light = rgb(1, 0.02, 0.015)
 
-// A longer streak would cut across a block wherever the car had turned a corner.
+// A longer streak would cut across a block wherever the car had turned a corner. A car that has
+// gone farther gets a dash along its street, behind it or ahead so that the street is evenly
+// covered.
 const longest_streak: F32 = 2
 
 // `seed` runs from 0 to 1, and gives each car its own line and lamps. `braking` is 1 in a queue,
@@ -32,13 +34,14 @@ pub fn Headlights.streaks(edit self, city: City, now: F32) -> List<Streak> {
   for id, queue in city.morning.traffic.queues {
     if queue.cars.is_empty() { continue }
     way = Carriageway.of(id, city)
+    dash = 1.2 / way.span.length()
     for position, car in queue.cars {
       seed = @seeds[car]
       (along, is_queuing) = progress_along(id, position, car, city, now)
       end = way.place(seed, along)
       var start = replace(edit @last_seen[car], end)
       if (end - start).length_squared() > longest_streak * longest_streak {
-        start = way.place(seed, saturate(along + if car % 2 == 0 { 0.3 } else { -0.3 }))
+        start = way.place(seed, saturate(along + if car % 2 == 0 { dash } else { -dash }))
       }
 
       streaks.push(Streak { start, end, seed, braking: if is_queuing { 1 } else { 0 } })

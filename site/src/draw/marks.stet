@@ -30,10 +30,10 @@ pub fn roadworks(plan: Plan, built: Plan) -> List<Stroke> {
 }
 
 // A dotted line that pulses where the shortcut would go.
-pub fn invitation(seconds: F32) -> List<Stroke> {
+pub fn invitation(seconds: F32, grain: F32) -> List<Stroke> {
   (west, east) = (Crossing.quays.west, Crossing.quays.east)
   color = violet * (0.7 + 0.3 * (seconds * 3).cos())
-  dashes(west, east, 0.2, color) + pin(west, color) + pin(east, color)
+  dashes(west, east, 0.2, color) + pin(west, color, grain) + pin(east, color, grain)
 }
 
 fn dashes(start: Vec2, end: Vec2, radius: F32, color: Rgb) -> List<Stroke> {
@@ -47,13 +47,14 @@ fn dashes(start: Vec2, end: Vec2, radius: F32, color: Rgb) -> List<Stroke> {
   })
 }
 
-pub fn cursor(editor: Editor, pointer: Pointer) -> List<Stroke> {
+pub fn cursor(editor: Editor, pointer: Pointer, grain: F32) -> List<Stroke> {
   match editor.tool {
-    :draw => pencil(editor, pointer)
+    :draw => pencil(editor, pointer, grain)
     :widen => highlight(editor.plan, pointer, green)
     :erase => highlight(editor.plan, pointer, pink)
-    :follow =>
-      pointer.junction_in(editor.plan).map(id => pin(editor.plan.junctions[id], green)) else []
+    :follow => pointer.junction_in(editor.plan)
+        .map(id => pin(editor.plan.junctions[id], green, grain))
+      else []
   }
 }
 
@@ -63,34 +64,35 @@ fn highlight(plan: Plan, pointer: Pointer, color: Rgb) -> List<Stroke> {
   [Stroke { start, end, radius: half_width(plan.roads[id].lanes) + 0.1, color }]
 }
 
-fn pencil(editor: Editor, pointer: Pointer) -> List<Stroke> {
+fn pencil(editor: Editor, pointer: Pointer, grain: F32) -> List<Stroke> {
   var strokes = List<Stroke>()
   target = pointer.junction_in(editor.plan).map(id => editor.plan.junctions[id])
   if editor.drawing_from() is some(from) {
     start = editor.plan.junctions[from]
-    radius: F32 = if target is none { 0.12 } else { 0.5 }
+    radius: F32 = if target is none { grain } else { 0.5 }
     strokes.push(Stroke { start, end: target else pointer.at, radius, color: violet })
-    strokes.extend(pin(start, violet))
+    strokes.extend(pin(start, violet, grain))
   }
 
-  if target is some(at) { strokes.extend(pin(at, violet)) }
+  if target is some(at) { strokes.extend(pin(at, violet, grain)) }
   strokes
 }
 
 // A commuter's route, with a pin for their car.
-pub fn journey(car: CarId, world: World) -> List<Stroke> {
+pub fn journey(car: CarId, world: World, grain: F32) -> List<Stroke> {
   city = world.city
   route = city.drivers[car].route.map(street => {
     (start, end) = city.plan.ends(city.plan.roads[road_of(street)])
-    Stroke { start, end, radius: 0.2, color: green }
+    Stroke { start, end, radius: 1.3 * grain, color: green }
   })
 
-  route + pin(locate(car, city, world.now()), green)
+  route + pin(locate(car, city, world.now()), green, grain)
 }
 
-fn pin(at: Vec2, color: Rgb) -> List<Stroke> {
+// `grain` is the width of a pixel on the map, so a pin is the same size at any zoom.
+fn pin(at: Vec2, color: Rgb, grain: F32) -> List<Stroke> {
   [
-    Stroke { start: at, end: at, radius: 1, color },
-    Stroke { start: at, end: at, radius: 0.5, color: white },
+    Stroke { start: at, end: at, radius: 7 * grain, color },
+    Stroke { start: at, end: at, radius: 3.5 * grain, color: white },
   ]
 }
