@@ -57,3 +57,29 @@ test "a jam drives people off the route that's quickest when it's empty" {
   finish_day(edit city, ring())
   expect is_about_a_tenth(drivers_on(city, by_side_streets), 600)
 }
+
+type Roadworks = draw(u8, u8) | widen(u8) | erase(u8) | put_back
+
+fn carry_out(edit plan: Plan, works: Roadworks) {
+  match works {
+    :draw(from, to) => plan.draw(from % 5, to % 5)
+    :widen(road) => plan.widen(Int(road) % plan.roads.size)
+    :erase(road) => plan.erase(Int(road) % plan.roads.size)
+    :put_back => plan.restore(ring())
+  }
+}
+
+test "whatever is done to the roads, everyone wakes with a way to work" (
+  nights: [[Roadworks; 3]; 4],
+) {
+  var city = City(ring(), List.filled(20, Driver(across_the_ring, by_avenues))), plan = ring()
+  for night in nights {
+    for works in night {
+      carry_out(edit plan, works) catch _ {}
+    }
+
+    finish_day(edit city, plan)
+    streets = TravelTimes.of_empty_streets(city.network)
+    expect city.drivers.all(driver => streets.arrival(driver.trip, driver.route) is not none)
+  }
+}

@@ -45,8 +45,13 @@ pub data Trip { home: JunctionId, job: JunctionId, leaves: Ticks }
 // When a route would have got someone to work. It's none unless the route leads from the home to
 // the job, along open streets that join end to end.
 pub fn TravelTimes.arrival(self, trip: Trip, route: [StreetId]) -> Ticks? {
+  claim (result is not none) == leads_to_work(route, trip, @network)
+
   var junction = trip.home, now = trip.leaves
-  for id in route {
+  for leg, id in route {
+    invariant joins_up(leg, route, trip, @network)
+    invariant junction == junction_after(leg, route, trip, @network)
+
     street = try @network.streets.get(id)
     if street.from != junction or not street.is_open() { return none }
     junction = street.to
@@ -54,4 +59,24 @@ pub fn TravelTimes.arrival(self, trip: Trip, route: [StreetId]) -> Ticks? {
   }
 
   if junction == trip.job { now } else { none }
+}
+
+spec fn leads_to_work(route: [StreetId], trip: Trip, network: Network) -> Bool {
+  joins_up(route.size, route, trip, network)
+    and junction_after(route.size, route, trip, network) == trip.job
+}
+
+// Each of the route's first legs is an open street, which starts where the one before it ended.
+spec fn joins_up(legs: Int, route: [StreetId], trip: Trip, network: Network) -> Bool {
+  require 0 <= legs <= route.size
+
+  every leg in 0..legs {
+    network.streets.get(route[leg]) is some(street)
+      and street.room > 0
+      and street.from == junction_after(leg, route, trip, network)
+  }
+}
+
+spec fn junction_after(legs: Int, route: [StreetId], trip: Trip, network: Network) -> JunctionId? {
+  if legs == 0 { trip.home } else { network.streets.get(try route.get(legs - 1))?.to }
 }
