@@ -1,34 +1,11 @@
-import shading { Vec2, vec2 }
-import test_tabs { BrowserTab, TestColor, becomes_true, css, open_blank_tab, open_tab, wait }
+import shading { vec2 }
+import test_tabs { BrowserTab, TestColor, becomes_true, css, open_tab, wait }
+import ./browsing {
+  brightest_near, click_map, color_at, on_canvas, open_city, point_at, skip, text,
+}
 import ./draw/buildings
-import ./draw/camera
 
 with test_tabs
-
-// The software GPU is slow, so the window is small and frames are few.
-fn open_city() -> BrowserTab {
-  tab = open_blank_tab()
-  tab.add_gpu()
-  tab.resize(1000, 560)
-  tab.set_frame_rate(4)
-  tab.visit("/")
-  wait(600ms)
-  tab
-}
-
-// Where a point of the map is on the canvas.
-fn on_canvas(tab: BrowserTab, at: Vec2) -> (F64, F64) {
-  box = tab.bounding_box(css("canvas"))
-  window = vec2(F32(box.width), F32(box.height))
-  shown = camera.Focus {}.camera(window)
-  pixel = (at - shown.top_left) / shown.size * window
-  (pixel.x, pixel.y)
-}
-
-fn color_at(tab: BrowserTab, x: F32, y: F32) -> TestColor {
-  pixel = on_canvas(tab, vec2(x, y))
-  tab.color_at(css("canvas"), pixel.0, pixel.1)
-}
 
 test "the map has dark land, a blue river and bridges over it" {
   set_time_limit(2m)
@@ -37,12 +14,6 @@ test "the map has dark land, a blue river and bridges over it" {
   expect land.b < 45
   expect water.b > 50 and water.b > water.r + 20
   expect bridge.r > water.r + 10
-}
-
-// The brightest color on a short line down the map, which is how to find a thread of traffic.
-fn brightest_near(tab: BrowserTab, x: F32, y: F32) -> TestColor {
-  colors = List.filled_by(5, k => color_at(tab, x, y + F32(k - 2) * 0.2))
-  colors.max_by(color => color.r + color.g + color.b) else never
 }
 
 test "headlights trace the busy side of a parkway, and leave a dead end dark" {
@@ -60,8 +31,6 @@ test "the picture comes back after the GPU has been taken away" {
   wait(3s)
   expect brightest_near(tab, 63, 92.6).r > 190 and color_at(tab, 80, 40).b > 50
 }
-
-fn text(tab: BrowserTab, selector: Str) -> Text { tab.texts(css(selector)).join(" ") }
 
 // Those at home, those who are driving and those at work.
 fn car_counts(tab: BrowserTab) -> List<Int> {
@@ -86,25 +55,6 @@ test "the panel accounts for all the cars, and its clock follows the chosen spee
   expect text(tab, ".today time").starts_with("8:1") and late.sum() == 50_000 and late[2] > 45_000
   wait(1s)
   expect tab.is_visible("Day 2")
-}
-
-fn point_at(tab: BrowserTab, x: F32, y: F32) {
-  pixel = on_canvas(tab, vec2(x, y))
-  tab.point_at(css("canvas"), pixel.0, pixel.1)
-}
-
-fn click_map(tab: BrowserTab, x: F32, y: F32) {
-  point_at(tab, x, y)
-  tab.pointer_down()
-  tab.pointer_up()
-}
-
-// Lets time pass without the cost of drawing it, and then draws enough for the trails to settle.
-fn skip(tab: BrowserTab, time: Duration) {
-  tab.set_gpu_drawing(false)
-  wait(time)
-  tab.set_gpu_drawing(true)
-  wait(1s)
 }
 
 test "a bridge is penciled in as it's dragged, and carries cars the next morning" {
@@ -283,6 +233,15 @@ test "following someone shows their route and their diary, until that's closed" 
   tab.click("Stop following")
   wait(250ms)
   expect tab.count(css(".diary")) == 0 and color_at(tab, 17, 39).g <= color_at(tab, 17, 39).r
+}
+
+test "on a phone, the buttons fit in one row under the map" {
+  set_time_limit(2m)
+  tab = open_city()
+  tab.resize(390, 800)
+  (first, last) = (tab.bounding_box("Draw"), tab.bounding_box("Fast"))
+  expect first.x > 0 and last.x + last.width < 390 and first.y == last.y
+  expect last.y + last.height < tab.bounding_box(css(".panel")).y
 }
 
 test "a browser with no GPU is told what's missing" {
