@@ -76,6 +76,22 @@ test "a bridge is penciled in as it's dragged, and carries cars the next morning
   expect tab.is_visible("Day 2") and traffic.r > 120 and traffic.g > 100
 }
 
+test "a new bridge's deck hides the water, even before any cars have crossed it" {
+  set_time_limit(4m)
+  tab = open_city()
+  water = color_at(tab, 66.4, 78.5)
+  point_at(tab, 68, 73)
+  tab.pointer_down()
+  point_at(tab, 63, 92)
+  tab.pointer_up()
+  tab.set_gpu_drawing(false)
+  expect becomes_true(5s, () => tab.is_visible("Day 2"))
+  tab.click("Pause")
+  skip(tab, 0s)
+  deck = color_at(tab, 66.4, 78.5)
+  expect water.b > water.r + 35 and deck.b < deck.r + 20
+}
+
 test "a road that's widened or erased is marked, and looks that way once the work is done" {
   set_time_limit(4m)
   tab = open_city()
