@@ -49,6 +49,7 @@ pub fn TravelTimes.arrival(self, trip: Trip, route: [StreetId]) -> Ticks? {
 
   var junction = trip.home, now = trip.leaves
   for leg, id in route {
+    // The legs so far join up, and end at `junction`.
     invariant joins_up(leg, route, trip, @network)
     invariant junction == junction_after(leg, route, trip, @network)
 
