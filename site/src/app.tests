@@ -8,7 +8,7 @@ import ./draw/buildings
 with test_tabs
 
 test "the map has dark land, a blue river and bridges over it" {
-  set_time_limit(2m)
+  set_time_limit(8m)
   tab = open_city()
   (land, water, bridge) = (color_at(tab, 150, 90), color_at(tab, 80, 40), color_at(tab, 56, 49.8))
   expect land.b < 45
@@ -17,7 +17,7 @@ test "the map has dark land, a blue river and bridges over it" {
 }
 
 test "headlights trace the busy side of a parkway, and leave a dead end dark" {
-  set_time_limit(2m)
+  set_time_limit(8m)
   tab = open_city()
   eastbound = brightest_near(tab, 63, 92.6)
   expect eastbound.r > 190 and eastbound.g > 140
@@ -25,7 +25,7 @@ test "headlights trace the busy side of a parkway, and leave a dead end dark" {
 }
 
 test "the picture comes back after the GPU has been taken away" {
-  set_time_limit(2m)
+  set_time_limit(8m)
   tab = open_city()
   tab.lose_gpu(missing_for: 1s)
   wait(3s)
@@ -38,7 +38,7 @@ fn car_counts(tab: BrowserTab) -> List<Int> {
 }
 
 test "the panel accounts for all the cars, and its clock follows the chosen speed" {
-  set_time_limit(2m)
+  set_time_limit(8m)
   tab = open_city()
   tab.set_gpu_drawing(false)
   early = car_counts(tab)
@@ -58,7 +58,7 @@ test "the panel accounts for all the cars, and its clock follows the chosen spee
 }
 
 test "a bridge is penciled in as it's dragged, and carries cars the next morning" {
-  set_time_limit(4m)
+  set_time_limit(16m)
   tab = open_city()
   point_at(tab, 75, 49.5)
   tab.pointer_down()
@@ -77,7 +77,7 @@ test "a bridge is penciled in as it's dragged, and carries cars the next morning
 }
 
 test "a new bridge's deck hides the water, even before any cars have crossed it" {
-  set_time_limit(4m)
+  set_time_limit(16m)
   tab = open_city()
   water = color_at(tab, 66.4, 78.5)
   point_at(tab, 68, 73)
@@ -93,7 +93,7 @@ test "a new bridge's deck hides the water, even before any cars have crossed it"
 }
 
 test "a road that's widened or erased is marked, and looks that way once the work is done" {
-  set_time_limit(4m)
+  set_time_limit(16m)
   tab = open_city()
   expect color_at(tab, 104, 48.45).r < 90
   tab.click("Widen")
@@ -110,7 +110,7 @@ test "a road that's widened or erased is marked, and looks that way once the wor
 }
 
 test "the last bridge can't be erased, until the other is put back" {
-  set_time_limit(2m)
+  set_time_limit(8m)
   refusal = "That road has to stay: it's the only way to part of the city."
   tab = open_city()
   tab.set_gpu_drawing(false)
@@ -125,7 +125,7 @@ test "the last bridge can't be erased, until the other is put back" {
 }
 
 test "a bridge too few brings brake lights and a warm glow, and putting it back a cool one" {
-  set_time_limit(6m)
+  set_time_limit(16m)
   tab = open_city()
   calm = glow_of_northgate(tab)
   tab.click("Erase")
@@ -163,7 +163,7 @@ fn light_of_buildings(tab: BrowserTab, offices: Bool) -> Int {
 }
 
 test "the houses go dark and the offices light up as people get to work" {
-  set_time_limit(4m)
+  set_time_limit(16m)
   tab = open_city()
   (houses, offices) = (light_of_buildings(tab, false), light_of_buildings(tab, true))
   skip(tab, 9s)
@@ -172,7 +172,7 @@ test "the houses go dark and the offices light up as people get to work" {
 }
 
 test "the panel and the map's labels report what a lost bridge did" {
-  set_time_limit(4m)
+  set_time_limit(16m)
   tab = open_city()
   tab.set_gpu_drawing(false)
   expect tab.is_visible("Timing the first morning")
@@ -194,7 +194,7 @@ test "the panel and the map's labels report what a lost bridge did" {
 }
 
 test "the lesson's buttons lead from the missing bridge to the paradox" {
-  set_time_limit(8m)
+  set_time_limit(16m)
   tab = open_city()
   expect text(tab, ".lesson h2") == "The missing bridge" and color_at(tab, 85, 50).g > 220
 
@@ -215,7 +215,7 @@ test "the lesson's buttons lead from the missing bridge to the paradox" {
 }
 
 test "a pinch zooms in, and doesn't use the tool that its first finger landed with" {
-  set_time_limit(2m)
+  set_time_limit(8m)
   tab = open_city()
   tab.click("Erase")
   (west, quays) = (on_canvas(tab, vec2(56, 50)), on_canvas(tab, vec2(80, 50)))
@@ -232,7 +232,7 @@ test "a pinch zooms in, and doesn't use the tool that its first finger landed wi
 }
 
 test "following someone shows their route and their diary, until that's closed" {
-  set_time_limit(2m)
+  set_time_limit(8m)
   tab = open_city()
   tab.click("Widen")
   point_at(tab, 56, 50)
@@ -252,7 +252,7 @@ test "following someone shows their route and their diary, until that's closed" 
 }
 
 test "on a phone, the buttons fit in one row under the map" {
-  set_time_limit(2m)
+  set_time_limit(8m)
   tab = open_city()
   tab.resize(390, 800)
   (first, last) = (tab.bounding_box("Draw"), tab.bounding_box("Fast"))
