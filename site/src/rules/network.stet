@@ -6,6 +6,7 @@ import ./traffic { StreetId }
 // `ticks` is how long the street takes when it's empty, `flow` is how many cars can leave it in a
 // tick, and `room` is how many fit on it.
 pub data Street { from: JunctionId, to: JunctionId, ticks: Ticks, flow: Size, room: Size }
+  where ticks >= 1
 
 pub fn Street.is_open(self) -> Bool { @room > 0 }
 
@@ -13,6 +14,8 @@ pub fn Street.is_open(self) -> Bool { @room > 0 }
 pub data Network { streets: List<Street>, exits: List<List<StreetId>> }
 
 pub fn Network.of(plan: Plan) -> Network {
+  claim result.is_built_from(plan)
+
   var streets = List<Street>(), exits = List.filled(plan.junctions.size, List<StreetId>())
   for road in plan.roads {
     outward = street_along(road, plan)
@@ -24,6 +27,26 @@ pub fn Network.of(plan: Plan) -> Network {
   }
 
   Network { streets, exits }
+}
+
+// Each road is one street each way, and there are no other streets.
+pub spec fn Network.is_built_from(self, plan: Plan) -> Bool {
+  @streets.size == 2 * plan.roads.size and every id, road in plan.roads {
+    runs_along(@streets[2 * id], road, plan)
+      and @streets[2 * id + 1] == Street { ..@streets[2 * id], from: road.to, to: road.from }
+  }
+}
+
+// Every lane adds as much flow and room as the first, and only an erased road has no room.
+spec fn runs_along(street: Street, road: Road, plan: Plan) -> Bool {
+  start = plan.junctions.get(road.from) else return false
+  end = plan.junctions.get(road.to) else return false
+  length = (end - start).length()
+  (street.from, street.to) == (road.from, road.to)
+    and street.ticks == at_least_one(length * road.kind.pace)
+    and street.flow == road.lanes * road.kind.flow
+    and street.room == road.lanes * at_least_one(length * road.kind.density)
+    and (street.room > 0) == (road.lanes > 0)
 }
 
 fn street_along(road: Road, plan: Plan) -> Street {
