@@ -25,6 +25,12 @@ pub fn World.new() -> World {
 
 // `plan` has the roads as the person wants them, which the city builds when night comes.
 pub fn World.advance(edit self, seconds: F64, speed: Speed, plan: Plan) {
+  claim if old @city.night is none and @city.night is not none {
+    identical(@city.plan, plan)
+  } else {
+    identical(@city.plan, old @city.plan)
+  }
+
   if @city.night is none {
     @drive(seconds * speed.ticks_per_second, plan)
   } else {

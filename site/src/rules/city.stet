@@ -18,8 +18,14 @@ pub type City {
   // The traffic has a car for each driver, and each of its queues has just its street's room.
   claim @morning.traffic.places.size == @drivers.size
   claim @morning.traffic.rooms() == @network.streets.map(street => street.room)
+  // The streets that are driven are the plan's, and they're the ones that drivers judge by at
+  // night.
+  claim @network.is_built_from(@plan)
+  claim if @night is some(night) { night.times.network == @network }
 
 pub fn City.new(take plan: Plan, take drivers: List<Driver>) -> City {
+  claim identical(result.plan, old plan)
+
   drivers.sort_by(driver => driver.trip.leaves)
   network = Network.of(plan)
   morning = Morning(network, drivers.size)
@@ -29,7 +35,7 @@ pub fn City.new(take plan: Plan, take drivers: List<Driver>) -> City {
 // Moves the morning on by a tick.
 pub fn City.drive(edit self) {
   require @night is none and not @morning.is_over()
-  claim identical(@drivers, old @drivers)
+  claim identical(self, City { ..old self, morning: @morning })
 
   @morning.tick(@network, @drivers)
 }
@@ -38,7 +44,7 @@ pub fn City.drive(edit self) {
 // street as it's erased, and each morning's times belong to a single plan.
 pub fn City.begin_night(edit self, take plan: Plan) {
   require @night is none and @morning.is_over()
-  claim identical(@drivers, old @drivers)
+  claim identical(@drivers, old @drivers) and identical(@plan, old plan)
 
   // The times that drivers go by tonight are the ones that were measured this morning.
   claim @night is some(night) and night.times.stopwatch == old @morning.stopwatch
@@ -54,6 +60,10 @@ pub fn City.pass_night(edit self) {
   require @night is not none
   claim old @night is some(night) and only_improves(old @drivers, @drivers, night.times)
   claim if @night is some(later) { old @night is some(night) and later.times == night.times }
+
+  // The morning opens on the very streets that were judged.
+  claim identical(@plan, old @plan) and identical(@network, old @network)
+  claim identical(@morning, old @morning)
 
   edit night = @night else never
   if night.next < @drivers.size {
