@@ -47,7 +47,7 @@ pub fn City.begin_night(edit self, take plan: Plan) {
   claim identical(@drivers, old @drivers) and identical(@plan, old plan)
 
   // The times that drivers go by tonight are the ones that were measured this morning.
-  claim @night is some(night) and night.times.stopwatch == old @morning.stopwatch
+  claim @night is some(night) and identical(night.times.stopwatch, old @morning.stopwatch)
 
   @network = Network.of(plan)
   @plan = plan
@@ -59,7 +59,9 @@ pub fn City.begin_night(edit self, take plan: Plan) {
 pub fn City.pass_night(edit self) {
   require @night is not none
   claim old @night is some(night) and only_improves(old @drivers, @drivers, night.times)
-  claim if @night is some(later) { old @night is some(night) and later.times == night.times }
+  claim if @night is some(later) {
+    old @night is some(night) and identical(later.times, night.times)
+  }
 
   // The morning opens on the very streets that were judged.
   claim identical(@plan, old @plan) and identical(@network, old @network)

@@ -1,7 +1,7 @@
 // A commuter. Other modules can't write a route, so `consider` is the only way that one changes.
 import ./clock { Ticks }
 import ./traffic { StreetId }
-import ./travel_times { TravelTimes, Trip }
+import ./travel_times { TravelTimes, Trip, leads_to_work }
 
 // `hoped_to_save` is how much quicker the route looked than the one that it replaced.
 pub type Driver {
@@ -34,9 +34,8 @@ pub fn Driver.consider(edit self, take proposal: List<StreetId>, yesterday: Trav
 // Whether a route would have got the driver to work before their own did. A route along an erased
 // street never arrives, so any that does is quicker.
 pub spec fn is_quicker(route: [StreetId], driver: Driver, times: TravelTimes) -> Bool {
-  match (times.arrival(driver.trip, route), times.arrival(driver.trip, driver.route)) {
-    (none, _) => false
-    (some(_), none) => true
-    (some(other), some(own)) => other < own
-  }
+  (trip, own) = (driver.trip, driver.route)
+  if not leads_to_work(route, trip, times.network) { return false }
+  if not leads_to_work(own, trip, times.network) { return true }
+  times.route_time(route.size, route, trip.leaves) < times.route_time(own.size, own, trip.leaves)
 }

@@ -4,7 +4,7 @@ import ./clock { Ticks }
 import ./driver { Driver }
 import ./network { Network, Street }
 import ./traffic { CarId, StreetId, Traffic }
-import ./travel_times { Stopwatch }
+import ./travel_times { Passage, Stopwatch }
 
 // `leg` counts the streets that a car has finished, and `since` is when it got to where it is.
 pub data Progress { leg: Size = 0, since: Ticks = 0 }
@@ -84,7 +84,7 @@ fn Morning.release(edit self, id: StreetId, street: Street, drivers: [Driver]) {
       @at_work += 1
     }
 
-    @stopwatch.record(id, since, @now)
+    @stopwatch.record(Passage { car, street: id, entered: since, left: @now })
     @progress[car].leg += 1
     @progress[car].since = @now
   }
@@ -93,6 +93,8 @@ fn Morning.release(edit self, id: StreetId, street: Street, drivers: [Driver]) {
 // Without this, a street that nobody ever got out of would seem to have been empty.
 fn Morning.time_stranded_cars(edit self) {
   for id, queue in @traffic.queues {
-    for car in queue.cars { @stopwatch.record(id, @progress[car].since, @now) }
+    for car in queue.cars {
+      @stopwatch.record(Passage { car, street: id, entered: @progress[car].since, left: @now })
+    }
   }
 }

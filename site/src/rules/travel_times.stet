@@ -2,7 +2,7 @@
 import ./clock { Ticks }
 import ./network { Network }
 import ./plan { JunctionId }
-import ./traffic { StreetId }
+import ./traffic { CarId, StreetId }
 
 // A street's time is the average over the cars that entered it in one period.
 const period = 4 * clock.minute
@@ -12,18 +12,47 @@ fn slot(street: StreetId, entered: Ticks) -> Size {
   street * period_count + min(entered / period, period_count - 1)
 }
 
-// Collects a morning's times as the cars go by.
-pub type Stopwatch { ticks: List<Ticks>, cars: List<Size> }
+// One car's time on one street.
+pub data Passage { car: CarId, street: StreetId, entered: Ticks, left: Ticks }
+
+// Collects a morning's times as the cars go by. It keeps only a total and a count for each slot.
+// `passages` has all that it was told, and exists only in proofs.
+pub type Stopwatch {
+  ticks: List<Ticks>,
+  cars: List<Size>,
+  pub readonly passages: ProofOnly<List<Passage>> = proof_only([]),
+}
+  claim @ticks.size == @cars.size
+  claim every at: Size {
+    (@cars.get(at) else 0) == in_slot(at, @passages).size
+      and (@ticks.get(at) else 0) == total_time(in_slot(at, @passages))
+  }
+
+spec fn in_slot(at: Int, passages: [Passage]) -> [Passage] {
+  passages.filter(passage => passage.street * period_count + period_of(passage.entered) == at)
+}
+
+spec fn total_time(passages: [Passage]) -> Int {
+  passages.sum(passage => passage.left - passage.entered)
+}
+
+// Which four minutes of the morning a time is in. From noon on, it counts as the last.
+spec fn period_of(time: Int) -> Int { min(time, clock.noon - 1) / (4 * clock.minute) }
 
 pub fn Stopwatch.new(street_count: Size) -> Stopwatch {
+  claim result.passages.is_empty()
+
   slots = street_count * period_count
   Stopwatch { ticks: List.filled(slots, 0), cars: List.filled(slots, 0) }
 }
 
-pub fn Stopwatch.record(edit self, street: StreetId, entered: Ticks, left: Ticks) {
-  at = slot(street, entered)
-  @ticks[at] += left - entered
+pub fn Stopwatch.record(edit self, passage: Passage) {
+  claim @passages == old @passages + [passage]
+
+  at = slot(passage.street, passage.entered)
+  @ticks[at] += passage.left - passage.entered
   @cars[at] += 1
+  @passages = proof_only(@passages + [passage])
 }
 
 // `network` has tomorrow's streets. So a street that's being erased can't be driven at all, and a
@@ -35,9 +64,29 @@ pub fn TravelTimes.of_empty_streets(take network: Network) -> TravelTimes {
 }
 
 pub fn TravelTimes.along(self, street: StreetId, entered: Ticks) -> Ticks {
+  claim result == @street_time(street, entered)
+
   at = slot(street, entered)
   cars = @stopwatch.cars.get(at) else 0
   if cars == 0 { @network.streets[street].ticks } else { @stopwatch.ticks[at] / cars }
+}
+
+// The average, rounded down, for the cars that entered this street in the same four minutes.
+spec fn TravelTimes.street_time(self, street: StreetId, entered: Int) -> Int {
+  alike = @stopwatch.passages.filter(
+    passage => passage.street == street and period_of(passage.entered) == period_of(entered)
+  )
+  if alike.is_empty() { return @network.streets.get(street)?.ticks else 0 }
+  total_time(alike) / alike.size
+}
+
+// The sum of the times of a route's first legs, each taken from when the one before it ends.
+pub spec fn TravelTimes.route_time(self, legs: Int, route: [StreetId], leaves: Ticks) -> Int {
+  require 0 <= legs <= route.size
+
+  if legs == 0 { return 0 }
+  so_far = @route_time(legs - 1, route, leaves)
+  so_far + @street_time(route[legs - 1], leaves + so_far)
 }
 
 pub data Trip { home: JunctionId, job: JunctionId, leaves: Ticks }
@@ -46,12 +95,16 @@ pub data Trip { home: JunctionId, job: JunctionId, leaves: Ticks }
 // the job, along open streets that join end to end.
 pub fn TravelTimes.arrival(self, trip: Trip, route: [StreetId]) -> Ticks? {
   claim (result is not none) == leads_to_work(route, trip, @network)
+  claim if result is some(time) {
+    time == trip.leaves + @route_time(route.size, route, trip.leaves)
+  }
 
   var junction = trip.home, now = trip.leaves
   for leg, id in route {
     // The legs so far join up, and end at `junction`.
     invariant joins_up(leg, route, trip, @network)
     invariant junction == junction_after(leg, route, trip, @network)
+    invariant now == trip.leaves + @route_time(leg, route, trip.leaves)
 
     street = try @network.streets.get(id)
     if street.from != junction or not street.is_open() { return none }
@@ -62,7 +115,7 @@ pub fn TravelTimes.arrival(self, trip: Trip, route: [StreetId]) -> Ticks? {
   if junction == trip.job { now } else { none }
 }
 
-spec fn leads_to_work(route: [StreetId], trip: Trip, network: Network) -> Bool {
+pub spec fn leads_to_work(route: [StreetId], trip: Trip, network: Network) -> Bool {
   joins_up(route.size, route, trip, network)
     and junction_after(route.size, route, trip, network) == trip.job
 }
