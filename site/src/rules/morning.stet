@@ -52,7 +52,7 @@ pub fn Morning.tick(edit self, network: Network, drivers: [Driver]) {
   }
 
   @now += 1
-  if @now == clock.noon { @time_stranded_cars() }
+  if @now == clock.noon { @time_stranded_cars(network) }
 }
 
 fn Morning.leave_homes(edit self, drivers: [Driver]) {
@@ -90,11 +90,14 @@ fn Morning.release(edit self, id: StreetId, street: Street, drivers: [Driver]) {
   }
 }
 
-// Without this, a street that nobody ever got out of would seem to have been empty.
-fn Morning.time_stranded_cars(edit self) {
+// Without this, a street that nobody ever got out of would seem to have been empty. A car that has
+// only just entered counts as taking the street's full time, or the street would seem a shortcut.
+fn Morning.time_stranded_cars(edit self, network: Network) {
   for id, queue in @traffic.queues {
     for car in queue.cars {
-      @stopwatch.record(Passage { car, street: id, entered: @progress[car].since, left: @now })
+      entered = @progress[car].since
+      left = max(@now, entered + network.streets[id].ticks)
+      @stopwatch.record(Passage { car, street: id, entered, left })
     }
   }
 }

@@ -56,6 +56,13 @@ test "gridlock ends at noon, and its streets are remembered as slow" {
   expect TravelTimes { network, stopwatch: morning.stopwatch }.along(0, 0) == clock.noon
 }
 
+test "a street that a car has just entered at noon doesn't seem quicker than when it's empty" {
+  network = loop_of([(clock.noon - 2, 1, 1), (50, 1, 1)])
+  morning = drive(network, [driver_along([0, 1])])
+  expect morning.traffic.places == [:street(1)]
+  expect TravelTimes { network, stopwatch: morning.stopwatch }.along(1, clock.noon - 2) == 50
+}
+
 type Few = Int where 1 <= it <= 4
 
 test "no car beats the empty streets' time" (a: (Few, Few, Few), b: (Few, Few, Few), cars: u8) {
