@@ -22,6 +22,9 @@ pub type City {
   // night.
   claim @network.is_built_from(@plan)
   claim if @night is some(night) { night.times.network == @network }
+  // Each car drives its own driver's route, and routes only change while everyone is at home.
+  claim @morning.follows_routes(@drivers)
+  claim if @night is not none { @morning.traffic.places.all(place => place == :home) }
 
 pub fn City.new(take plan: Plan, take drivers: List<Driver>) -> City {
   claim identical(result.plan, old plan)

@@ -19,6 +19,20 @@ pub type Morning {
   next_to_wake: CarId = 0,
   in_driveways: List<CarId> = [],
 }
+  claim @progress.size == @traffic.places.size
+  claim @at_work == @traffic.places.count(place => place == :work)
+
+// Each car is on the street that comes next in its own driver's route. It's at home only if it has
+// finished none of them, and at work only if it has finished them all.
+pub spec fn Morning.follows_routes(self, drivers: [Driver]) -> Bool {
+  @progress.size == drivers.size and every car in 0..drivers.size {
+    match @traffic.places[car] {
+      :home => @progress[car].leg == 0
+      :street(street) => drivers[car].route.get(@progress[car].leg) == street
+      :work => @progress[car].leg == drivers[car].route.size
+    }
+  }
+}
 
 pub fn Morning.new(network: Network, car_count: Size) -> Morning {
   Morning {
@@ -42,6 +56,9 @@ pub fn Morning.commute(self, car: CarId, driver: Driver) -> Ticks {
 
 // The drivers have to be in order of when they leave.
 pub fn Morning.tick(edit self, network: Network, drivers: [Driver]) {
+  proved require @follows_routes(drivers)
+  claim @follows_routes(drivers)
+
   @leave_homes(drivers)
 
   // Where two streets feed a full one, whichever moves first gets the room. So they take turns.
@@ -56,12 +73,17 @@ pub fn Morning.tick(edit self, network: Network, drivers: [Driver]) {
 }
 
 fn Morning.leave_homes(edit self, drivers: [Driver]) {
+  proved require @follows_routes(drivers)
+  claim @follows_routes(drivers)
+
   while @next_to_wake < drivers.size and drivers[@next_to_wake].trip.leaves <= @now {
     @in_driveways.push(@next_to_wake)
     @next_to_wake += 1
   }
 
   for car in replace(edit @in_driveways, []) {
+    invariant @follows_routes(drivers)
+
     if @traffic.set_out(car, drivers[car].route[0]) {
       @progress[car].since = @now
     } else {
@@ -72,22 +94,33 @@ fn Morning.leave_homes(edit self, drivers: [Driver]) {
 
 // Lets cars off the front of a street. One that can't go holds up all of those behind it.
 fn Morning.release(edit self, id: StreetId, street: Street, drivers: [Driver]) {
+  proved require @follows_routes(drivers)
+  claim @follows_routes(drivers)
+
   for _ in 0..street.flow {
-    car = @traffic.queues[id].cars.first() else return
-    (leg, since) = (@progress[car].leg, @progress[car].since)
-    if @now < since + street.ticks { return }
-
-    if drivers[car].route.get(leg + 1) is some(next) {
-      if not @traffic.turn(id, next) { return }
-    } else {
-      @traffic.arrive(id)
-      @at_work += 1
-    }
-
-    @stopwatch.record(Passage { car, street: id, entered: since, left: @now })
-    @progress[car].leg += 1
-    @progress[car].since = @now
+    if not @move_first_car(id, street, drivers) { return }
   }
+}
+
+// Returns false if the street has no car that can go.
+fn Morning.move_first_car(edit self, id: StreetId, street: Street, drivers: [Driver]) -> Bool {
+  proved require @follows_routes(drivers)
+  claim @follows_routes(drivers)
+
+  car = @traffic.queues[id].cars.first() else return false
+  (leg, since) = (@progress[car].leg, @progress[car].since)
+  if @now < since + street.ticks { return false }
+
+  if drivers[car].route.get(leg + 1) is some(next) {
+    if not @traffic.turn(id, next) { return false }
+  } else {
+    @traffic.arrive(id)
+    @at_work += 1
+  }
+
+  @stopwatch.record(Passage { car, street: id, entered: since, left: @now })
+  @progress[car] = Progress { leg: leg + 1, since: @now }
+  true
 }
 
 // Without this, a street that nobody ever got out of would seem to have been empty. A car that has

@@ -36,6 +36,11 @@ pub fn Traffic.new(car_count: Size, rooms: [Size]) -> Traffic {
 
 pub spec fn Traffic.rooms(self) -> [Size] { @queues.map(queue => queue.room) }
 
+// A street's cars, from the front to the back.
+pub spec fn Traffic.line(self, street: Int) -> [CarId] {
+  if @queues.get(street) is some(queue) { queue.cars.items() } else { [] }
+}
+
 pub fn Queue.is_full(self) -> Bool { @cars.size >= @room }
 
 // Moves a car from its home to the back of a street, unless that street is full.
@@ -44,6 +49,9 @@ pub fn Traffic.set_out(edit self, car: CarId, street: StreetId) -> Bool {
   claim result == old (@queues[street].cars.size < @queues[street].room)
   claim if result { @queues[street].cars.last() == car } else { identical(self, old self) }
   claim only_moves(car, old @places, @places)
+  claim if result {
+    @places[car] == :street(street) and keeps_order(old self, self, car, none, street)
+  }
 
   if @queues[street].is_full() { return false }
   @queues[street].cars.push_back(car)
@@ -58,6 +66,9 @@ pub fn Traffic.turn(edit self, from: StreetId, to: StreetId) -> Bool {
   claim result == old (@queues[to].cars.size < @queues[to].room)
   claim if result { @queues[to].cars.last() == first } else { identical(self, old self) }
   claim only_moves(first, old @places, @places)
+  claim if result {
+    @places[first] == :street(to) and keeps_order(old self, self, first, from, to)
+  }
 
   if @queues[to].is_full() { return false }
   car = @queues[from].cars.pop_front() else never
@@ -72,6 +83,7 @@ pub fn Traffic.arrive(edit self, from: StreetId) {
   spec first = old @queues[from].cars[0]
   claim @places[first] == :work
   claim only_moves(first, old @places, @places)
+  claim keeps_order(old self, self, first, from, none)
 
   car = @queues[from].cars.pop_front() else never
   @places[car] = :work
@@ -81,4 +93,20 @@ pub fn Traffic.arrive(edit self, from: StreetId) {
 spec fn only_moves(car: Int, before: [Place], after: [Place]) -> Bool {
   after.size == before.size
     and every other in 0..before.size { other == car or after[other] == before[other] }
+}
+
+// The queues are just as they were, except that one may have lost its first car, and one may have
+// gained this car at the back.
+spec fn keeps_order(
+  before: Traffic,
+  after: Traffic,
+  car: CarId,
+  from: StreetId?,
+  to: StreetId?,
+) -> Bool {
+  every street: StreetId {
+    stayed =
+      before.line(street)[min(if from == street { 1 } else { 0 }, before.line(street).size)..]
+    after.line(street) == if to == street { stayed + [car] } else { stayed }
+  }
 }
