@@ -1,5 +1,6 @@
 // The city's days: a morning's rush, then a night of roadworks and second thoughts.
 import ./driver { Driver }
+import ./highway_code { is_one_tick }
 import ./morning { Morning }
 import ./network { Network }
 import ./night { Night, only_improves }
@@ -24,10 +25,10 @@ pub type City {
   claim if @night is some(night) { night.times.network == @network }
   // Each car drives its own driver's route, and routes only change while everyone is at home.
   claim @morning.follows_routes(@drivers)
-  claim if @night is not none { @morning.traffic.places.all(place => place == :home) }
+  claim if @night is not none { @morning.is_fresh() }
 
 pub fn City.new(take plan: Plan, take drivers: List<Driver>) -> City {
-  claim identical(result.plan, old plan)
+  claim identical(result.plan, old plan) and result.morning.is_fresh()
 
   drivers.sort_by(driver => driver.trip.leaves)
   network = Network.of(plan)
@@ -39,6 +40,7 @@ pub fn City.new(take plan: Plan, take drivers: List<Driver>) -> City {
 pub fn City.drive(edit self) {
   require @night is none and not @morning.is_over()
   claim identical(self, City { ..old self, morning: @morning })
+  claim is_one_tick(old @morning, @morning, @network)
 
   @morning.tick(@network, @drivers)
 }

@@ -2,7 +2,8 @@
 // the front of the queue, if the street's flow allows and the next street has room.
 import ./clock { Ticks }
 import ./driver { Driver }
-import ./network { Network, Street }
+import ./highway_code { is_one_tick, is_part_of_a_tick, passages_of, stranded }
+import ./network { Network }
 import ./traffic { CarId, StreetId, Traffic }
 import ./travel_times { Passage, Stopwatch }
 
@@ -34,6 +35,11 @@ pub spec fn Morning.follows_routes(self, drivers: [Driver]) -> Bool {
   }
 }
 
+// It's six o'clock, everyone is at home, and nothing has been timed.
+pub spec fn Morning.is_fresh(self) -> Bool {
+  @now == 0 and @traffic.places.all(place => place == :home) and @stopwatch.passages.is_empty()
+}
+
 pub fn Morning.new(network: Network, car_count: Size) -> Morning {
   Morning {
     traffic: Traffic(car_count, network.streets.map(street => street.room)),
@@ -58,23 +64,35 @@ pub fn Morning.commute(self, car: CarId, driver: Driver) -> Ticks {
 pub fn Morning.tick(edit self, network: Network, drivers: [Driver]) {
   proved require @follows_routes(drivers)
   claim @follows_routes(drivers)
+  claim is_one_tick(old self, self, network)
 
-  @leave_homes(drivers)
-
-  // Where two streets feed a full one, whichever moves first gets the room. So they take turns.
-  count = network.streets.size
-  for turn in 0..count {
-    id = if @now % 2 == 0 { turn } else { count - 1 - turn }
-    if @traffic.queues[id].cars.size > 0 { @release(id, network.streets[id], drivers) }
-  }
-
+  @move_cars(network, drivers)
   @now += 1
   if @now == clock.noon { @time_stranded_cars(network) }
 }
 
-fn Morning.leave_homes(edit self, drivers: [Driver]) {
+fn Morning.move_cars(edit self, network: Network, drivers: [Driver]) {
   proved require @follows_routes(drivers)
   claim @follows_routes(drivers)
+  claim is_part_of_a_tick(old self, self, network)
+
+  @leave_homes(network, drivers)
+
+  // Where two streets feed a full one, whichever moves first gets the room. So they take turns.
+  count = network.streets.size
+  for turn in 0..count {
+    invariant @follows_routes(drivers)
+    invariant is_part_of_a_tick(old self, self, network)
+
+    id = if @now % 2 == 0 { turn } else { count - 1 - turn }
+    if @traffic.queues[id].cars.size > 0 { @release(id, network, drivers) }
+  }
+}
+
+fn Morning.leave_homes(edit self, network: Network, drivers: [Driver]) {
+  proved require @follows_routes(drivers)
+  claim @follows_routes(drivers)
+  claim is_part_of_a_tick(old self, self, network)
 
   while @next_to_wake < drivers.size and drivers[@next_to_wake].trip.leaves <= @now {
     @in_driveways.push(@next_to_wake)
@@ -83,6 +101,7 @@ fn Morning.leave_homes(edit self, drivers: [Driver]) {
 
   for car in replace(edit @in_driveways, []) {
     invariant @follows_routes(drivers)
+    invariant is_part_of_a_tick(old self, self, network)
 
     if @traffic.set_out(car, drivers[car].route[0]) {
       @progress[car].since = @now
@@ -93,23 +112,28 @@ fn Morning.leave_homes(edit self, drivers: [Driver]) {
 }
 
 // Lets cars off the front of a street. One that can't go holds up all of those behind it.
-fn Morning.release(edit self, id: StreetId, street: Street, drivers: [Driver]) {
+fn Morning.release(edit self, id: StreetId, network: Network, drivers: [Driver]) {
   proved require @follows_routes(drivers)
   claim @follows_routes(drivers)
+  claim is_part_of_a_tick(old self, self, network)
 
-  for _ in 0..street.flow {
-    if not @move_first_car(id, street, drivers) { return }
+  for _ in 0..network.streets[id].flow {
+    invariant @follows_routes(drivers)
+    invariant is_part_of_a_tick(old self, self, network)
+
+    if not @move_first_car(id, network, drivers) { return }
   }
 }
 
 // Returns false if the street has no car that can go.
-fn Morning.move_first_car(edit self, id: StreetId, street: Street, drivers: [Driver]) -> Bool {
+fn Morning.move_first_car(edit self, id: StreetId, network: Network, drivers: [Driver]) -> Bool {
   proved require @follows_routes(drivers)
   claim @follows_routes(drivers)
+  claim is_part_of_a_tick(old self, self, network)
 
   car = @traffic.queues[id].cars.first() else return false
   (leg, since) = (@progress[car].leg, @progress[car].since)
-  if @now < since + street.ticks { return false }
+  if @now < since + network.streets[id].ticks { return false }
 
   if drivers[car].route.get(leg + 1) is some(next) {
     if not @traffic.turn(id, next) { return false }
@@ -126,11 +150,22 @@ fn Morning.move_first_car(edit self, id: StreetId, street: Street, drivers: [Dri
 // Without this, a street that nobody ever got out of would seem to have been empty. A car that has
 // only just entered counts as taking the street's full time, or the street would seem a shortcut.
 fn Morning.time_stranded_cars(edit self, network: Network) {
-  for id, queue in @traffic.queues {
-    for car in queue.cars {
-      entered = @progress[car].since
-      left = max(@now, entered + network.streets[id].ticks)
-      @stopwatch.record(Passage { car, street: id, entered, left })
+  require @now == clock.noon
+  claim identical(self, Morning { ..old self, stopwatch: @stopwatch })
+  claim every car in 0..@progress.size {
+    passages_of(car, self) == old (passages_of(car, self) + stranded(car, self, network))
+  }
+
+  for car, place in @traffic.places {
+    // The cars before this one have been timed.
+    invariant every other in 0..@progress.size {
+      timed = if other < car { stranded(other, old self, network) } else { [] }
+      passages_of(other, self) == passages_of(other, old self) + timed
     }
+
+    :street(street) = place else continue
+    entered = @progress[car].since
+    left = max(@now, entered + network.streets[street].ticks)
+    @stopwatch.record(Passage { car, street, entered, left })
   }
 }

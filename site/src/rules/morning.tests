@@ -1,3 +1,4 @@
+import ./network { Street }
 import ./travel_times { TravelTimes, Trip }
 
 // Streets that run round a loop, each given as its ticks, its flow and its room.
