@@ -1,6 +1,6 @@
 // The city's days: a morning's rush, then a night of roadworks and second thoughts.
 import ./driver { Driver }
-import ./highway_code { is_one_tick }
+import ./highway_code { is_one_tick, nobody_overtakes }
 import ./morning { Morning }
 import ./network { Network }
 import ./night { Night, only_improves }
@@ -41,6 +41,7 @@ pub fn City.drive(edit self) {
   require @night is none and not @morning.is_over()
   claim identical(self, City { ..old self, morning: @morning })
   claim is_one_tick(old @morning, @morning, @network)
+  claim nobody_overtakes(old @morning, @morning, @network)
 
   @morning.tick(@network, @drivers)
 }

@@ -3,7 +3,7 @@
 import ./clock { Ticks }
 import ./morning { Morning, Progress }
 import ./network { Network }
-import ./traffic { CarId }
+import ./traffic { CarId, StreetId }
 import ./travel_times { Passage }
 
 // The clock moves on, and the stopwatch is told of just the cars that left a street. At noon, it's
@@ -18,9 +18,10 @@ pub spec fn is_one_tick(before: Morning, after: Morning, network: Network) -> Bo
     }
 }
 
-// The same, partway through a tick.
+// What holds of the cars and the queues partway through a tick.
 pub spec fn is_part_of_a_tick(before: Morning, after: Morning, network: Network) -> Bool {
   after.now == before.now
+    and queues_move_up(before, after)
     and after.progress.size == before.progress.size
     and every car in 0..before.progress.size {
       moves_in_time(car, before, after, network)
@@ -69,4 +70,69 @@ pub spec fn stranded(car: CarId, morning: Morning, network: Network) -> [Passage
   entered = morning.progress[car].since
   soonest = Ticks.of(entered + (network.streets.get(street)?.ticks else 0)) else return []
   [Passage { car, street, entered, left: max(clock.noon, soonest) }]
+}
+
+// The cars that have left a street are the ones that were at its front, and no more than its flow.
+// The rest are in the same order as they were, and ahead of any that have just joined.
+pub spec fn nobody_overtakes(before: Morning, after: Morning, network: Network) -> Bool {
+  every id, street in network.streets {
+    any gone in 0..=street.flow { has_moved_up(gone, id, before, after) }
+  }
+}
+
+// Until noon's stranded cars are timed, the stopwatch says how many have left a street.
+pub spec fn departures(street: StreetId, before: Morning, after: Morning) -> Int {
+  after.stopwatch.passages.count(passage => passage.street == street)
+    - before.stopwatch.passages.count(passage => passage.street == street)
+}
+
+spec fn queues_move_up(before: Morning, after: Morning) -> Bool {
+  every street: StreetId {
+    has_moved_up(departures(street, before, after), street, before, after)
+  }
+}
+
+pub spec fn has_moved_up(gone: Int, street: StreetId, before: Morning, after: Morning) -> Bool {
+  gone >= 0 and every position, car in before.traffic.line(street) {
+    if position < gone {
+      after.progress.get(car) != before.progress.get(car)
+    } else {
+      after.progress.get(car) == before.progress.get(car)
+        and after.traffic.line(street).get(position - gone) == car
+    }
+  }
+}
+
+// Two parts of a tick make one. That's because a car can't move twice, as every street takes time.
+pub proof fn parts_join(first: Morning, second: Morning, third: Morning, network: Network) {
+  require is_part_of_a_tick(first, second, network) and is_part_of_a_tick(second, third, network)
+  claim is_part_of_a_tick(first, third, network)
+
+  prove every street: StreetId {
+    has_moved_up(departures(street, first, third), street, first, third)
+  } by {
+    moves_join(
+      departures(street, first, second),
+      departures(street, second, third),
+      street,
+      first,
+      second,
+      third,
+      network,
+    )
+  }
+}
+
+proof fn moves_join(
+  early: Int,
+  late: Int,
+  street: StreetId,
+  first: Morning,
+  second: Morning,
+  third: Morning,
+  network: Network,
+) {
+  require is_part_of_a_tick(first, second, network) and is_part_of_a_tick(second, third, network)
+  require has_moved_up(early, street, first, second) and has_moved_up(late, street, second, third)
+  claim has_moved_up(early + late, street, first, third)
 }

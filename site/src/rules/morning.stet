@@ -2,9 +2,12 @@
 // the front of the queue, if the street's flow allows and the next street has room.
 import ./clock { Ticks }
 import ./driver { Driver }
-import ./highway_code { is_one_tick, is_part_of_a_tick, passages_of, stranded }
+import ./highway_code {
+  is_one_tick, is_part_of_a_tick, departures, has_moved_up, nobody_overtakes, parts_join,
+  passages_of, stranded,
+}
 import ./network { Network }
-import ./traffic { CarId, StreetId, Traffic }
+import ./traffic { CarId, StreetId, Traffic, first_car_is_unique }
 import ./travel_times { Passage, Stopwatch }
 
 // `leg` counts the streets that a car has finished, and `since` is when it got to where it is.
@@ -65,34 +68,46 @@ pub fn Morning.tick(edit self, network: Network, drivers: [Driver]) {
   proved require @follows_routes(drivers)
   claim @follows_routes(drivers)
   claim is_one_tick(old self, self, network)
+  claim nobody_overtakes(old self, self, network)
 
   @move_cars(network, drivers)
+  spec moved = self
   @now += 1
   if @now == clock.noon { @time_stranded_cars(network) }
+  prove every id in 0..network.streets.size {
+    has_moved_up(departures(id, old self, moved), id, old self, self)
+  }
 }
 
 fn Morning.move_cars(edit self, network: Network, drivers: [Driver]) {
   proved require @follows_routes(drivers)
-  claim @follows_routes(drivers)
-  claim is_part_of_a_tick(old self, self, network)
+  claim @follows_routes(drivers) and is_part_of_a_tick(old self, self, network)
+  claim every id, street in network.streets { departures(id, old self, self) <= street.flow }
 
   @leave_homes(network, drivers)
 
   // Where two streets feed a full one, whichever moves first gets the room. So they take turns.
   count = network.streets.size
   for turn in 0..count {
-    invariant @follows_routes(drivers)
-    invariant is_part_of_a_tick(old self, self, network)
+    invariant @follows_routes(drivers) and is_part_of_a_tick(old self, self, network)
 
+    // No car has left a street that has yet to have its turn.
+    invariant every other, street in network.streets {
+      has_had_turn = if @now % 2 == 0 { other < turn } else { other >= count - turn }
+      departures(other, old self, self) <= (if has_had_turn { street.flow } else { 0 })
+    }
+
+    spec earlier = self
     id = if @now % 2 == 0 { turn } else { count - 1 - turn }
     if @traffic.queues[id].cars.size > 0 { @release(id, network, drivers) }
+    proof parts_join(old self, earlier, self, network)
   }
 }
 
 fn Morning.leave_homes(edit self, network: Network, drivers: [Driver]) {
   proved require @follows_routes(drivers)
-  claim @follows_routes(drivers)
-  claim is_part_of_a_tick(old self, self, network)
+  claim @follows_routes(drivers) and is_part_of_a_tick(old self, self, network)
+  claim identical(@stopwatch, old @stopwatch)
 
   while @next_to_wake < drivers.size and drivers[@next_to_wake].trip.leaves <= @now {
     @in_driveways.push(@next_to_wake)
@@ -100,8 +115,7 @@ fn Morning.leave_homes(edit self, network: Network, drivers: [Driver]) {
   }
 
   for car in replace(edit @in_driveways, []) {
-    invariant @follows_routes(drivers)
-    invariant is_part_of_a_tick(old self, self, network)
+    invariant @follows_routes(drivers) and is_part_of_a_tick(old self, self, network)
 
     if @traffic.set_out(car, drivers[car].route[0]) {
       @progress[car].since = @now
@@ -114,24 +128,35 @@ fn Morning.leave_homes(edit self, network: Network, drivers: [Driver]) {
 // Lets cars off the front of a street. One that can't go holds up all of those behind it.
 fn Morning.release(edit self, id: StreetId, network: Network, drivers: [Driver]) {
   proved require @follows_routes(drivers)
-  claim @follows_routes(drivers)
-  claim is_part_of_a_tick(old self, self, network)
+  claim @follows_routes(drivers) and is_part_of_a_tick(old self, self, network)
+  claim every street: StreetId {
+    departures(street, old self, self) <= (if street == id { network.streets[id].flow } else { 0 })
+  }
 
-  for _ in 0..network.streets[id].flow {
-    invariant @follows_routes(drivers)
-    invariant is_part_of_a_tick(old self, self, network)
+  for gone in 0..network.streets[id].flow {
+    invariant every street: StreetId {
+      departures(street, old self, self) == (if street == id { gone } else { 0 })
+    }
 
+    invariant @follows_routes(drivers) and is_part_of_a_tick(old self, self, network)
+
+    spec earlier = self
     if not @move_first_car(id, network, drivers) { return }
+    proof parts_join(old self, earlier, self, network)
   }
 }
 
 // Returns false if the street has no car that can go.
 fn Morning.move_first_car(edit self, id: StreetId, network: Network, drivers: [Driver]) -> Bool {
   proved require @follows_routes(drivers)
-  claim @follows_routes(drivers)
-  claim is_part_of_a_tick(old self, self, network)
+  claim @follows_routes(drivers) and is_part_of_a_tick(old self, self, network)
+  claim result or identical(self, old self)
+  claim every street: StreetId {
+    departures(street, old self, self) == (if result and street == id { 1 } else { 0 })
+  }
 
   car = @traffic.queues[id].cars.first() else return false
+  proof first_car_is_unique(@traffic, id)
   (leg, since) = (@progress[car].leg, @progress[car].since)
   if @now < since + network.streets[id].ticks { return false }
 

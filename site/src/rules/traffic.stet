@@ -110,3 +110,17 @@ spec fn keeps_order(
     after.line(street) == if to == street { stayed + [car] } else { stayed }
   }
 }
+
+// The car at the front of a street is nowhere else in that queue or in any other.
+pub proof fn first_car_is_unique(traffic: Traffic, from: StreetId) {
+  require traffic.line(from).size > 0
+  claim every street: StreetId {
+    every position, car in traffic.line(street) {
+      (car == traffic.line(from)[0]) == (street == from and position == 0)
+    }
+  }
+
+  line = traffic.line(from)
+  prove line[1..].count(queued => queued == line[0]) == 0
+  prove every position in 1..line.size { line[1..][position - 1] != line[0] }
+}
