@@ -2,7 +2,7 @@ import ./network { Street }
 import ./travel_times { TravelTimes, Trip }
 
 // Streets that run round a loop, each given as its ticks, its flow and its room.
-fn loop_of(sizes: [(Ticks, Size, Size)]) -> Network {
+pub fn loop_of(sizes: [(Ticks, Size, Size)]) -> Network {
   Network {
     streets: List.filled_by(sizes.size, id => {
       (ticks, flow, room) = sizes[id]
@@ -12,7 +12,7 @@ fn loop_of(sizes: [(Ticks, Size, Size)]) -> Network {
   }
 }
 
-fn driver_along(route: [StreetId], leaves: Ticks = 0) -> Driver {
+pub fn driver_along(route: [StreetId], leaves: Ticks = 0) -> Driver {
   Driver(Trip { home: 0, job: 0, leaves }, route)
 }
 
