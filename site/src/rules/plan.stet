@@ -42,18 +42,33 @@ pub data Plan { junctions: List<Vec2>, roads: List<Road> }
 pub fn Plan.ends(self, road: Road) -> (Vec2, Vec2) { (@junctions[road.from], @junctions[road.to]) }
 
 pub fn Plan.draw(edit self, from: JunctionId, to: JunctionId) fails Refusal {
+  spec drawn = Road { from, to, kind: :new_road, lanes: 3 }
+  claim fails == (from == to or old @roads.any(road => road.lanes > 0 and road.joins(from, to)))
+  claim @roads == if fails { old @roads } else { old @roads + [drawn] }
+  claim keeps_positions(old self, self) and cuts_nothing_off(old self, self)
+
   if from == to { fail Refusal.same_junction }
   if @roads.any(road => road.is_open() and road.joins(from, to)) { fail Refusal.already_joined }
   @roads.push(Road { from, to, kind: :new_road, lanes: lanes_when_drawn })
 }
 
 pub fn Plan.widen(edit self, id: RoadId) fails Refusal {
+  require id < @roads.size
+  claim fails == (old @roads[id].lanes == 6)
+  claim only_sets_lanes(id, min(old @roads[id].lanes + 1, 6), old self, self)
+  claim cuts_nothing_off(old self, self)
+
   if @roads[id].lanes == most_lanes { fail Refusal.widest }
   @roads[id].lanes += 1
 }
 
 // Nobody may be cut off from work, or erasing every bridge would look like a cure for traffic.
 pub fn Plan.erase(edit self, id: RoadId) fails Refusal {
+  require id < @roads.size
+  claim fails == old @is_only_way(id)
+  claim only_sets_lanes(id, if fails { old @roads[id].lanes } else { 0 }, old self, self)
+  claim cuts_nothing_off(old self, self)
+
   road = copy @roads[id]
   @roads[id].lanes = 0
   if not @reachable_from(road.from)[road.to] {
@@ -64,15 +79,32 @@ pub fn Plan.erase(edit self, id: RoadId) fails Refusal {
 
 // Goes back to an earlier plan. Roads that were drawn since stay in the list, erased.
 pub fn Plan.restore(edit self, earlier: Plan) {
+  claim keeps_positions(old self, self)
+  claim if keeps_positions(earlier, old self) {
+    @roads.starts_with(earlier.roads)
+      and cuts_nothing_off(earlier, self)
+      and every id in earlier.roads.size..@roads.size { @roads[id].lanes == 0 }
+  }
+
   for id, edit road in @roads { road.lanes = earlier.roads.get(id)?.lanes else 0 }
 }
 
 // Says for each junction whether open roads lead to it.
 pub fn Plan.reachable_from(self, start: JunctionId) -> List<Bool> {
+  require start < @junctions.size
+  claim result.get(start) == true and @is_split_by(result) and @are_joined_to(start, result)
+
   var is_reached = List.filled_by(@junctions.size, id => id == start), is_spreading = true
   while is_spreading {
+    invariant is_reached.get(start) == true and @are_joined_to(start, is_reached)
+    invariant is_spreading or @is_split_by(is_reached)
+
     is_spreading = false
-    for road in @roads {
+    for id, road in @roads {
+      invariant is_reached.get(start) == true and @are_joined_to(start, is_reached)
+      invariant is_spreading
+        or every seen in @roads[..id] { seen.lanes == 0 or not seen.crosses(is_reached) }
+
       if road.is_open() and is_reached[road.from] != is_reached[road.to] {
         (is_reached[road.from], is_reached[road.to], is_spreading) = (true, true, true)
       }
@@ -99,4 +131,51 @@ pub fn Plan.changes_since(self, earlier: Plan) -> List<Change> {
   }
 
   changes
+}
+
+// `sides` puts each junction on one side of a line or the other.
+spec fn Road.crosses(self, sides: [Bool]) -> Bool { sides.get(@from) != sides.get(@to) }
+
+spec fn Plan.is_split_by(self, sides: [Bool]) -> Bool {
+  every road in @roads { road.lanes == 0 or not road.crosses(sides) }
+}
+
+// Wherever a line is drawn through the city, if an open road crossed it before, one still does.
+spec fn cuts_nothing_off(before: Plan, after: Plan) -> Bool {
+  every sides: List<Bool> { before.is_split_by(sides) or not after.is_split_by(sides) }
+}
+
+// There's a line that this road crosses, and no other open road does.
+spec fn Plan.is_only_way(self, id: RoadId) -> Bool {
+  any sides: List<Bool> {
+    every other, road in @roads {
+      if other == id { road.crosses(sides) } else { road.lanes == 0 or not road.crosses(sides) }
+    }
+  }
+}
+
+// No split in the city parts any of the reached junctions from the start.
+spec fn Plan.are_joined_to(self, start: JunctionId, is_reached: [Bool]) -> Bool {
+  every sides: List<Bool> {
+    if @is_split_by(sides) {
+      every id in 0..is_reached.size { not is_reached[id] or sides.get(id) == sides.get(start) }
+    }
+  }
+}
+
+// Every road that there was is still in its position, and at most its lanes have changed.
+spec fn keeps_positions(before: Plan, after: Plan) -> Bool {
+  identical(after.junctions, before.junctions)
+    and before.roads.size <= after.roads.size
+    and every id, road in before.roads {
+      after.roads[id] == Road { ..road, lanes: after.roads[id].lanes }
+    }
+}
+
+spec fn only_sets_lanes(id: RoadId, lanes: Int, before: Plan, after: Plan) -> Bool {
+  keeps_positions(before, after)
+    and after.roads.size == before.roads.size
+    and every other, road in before.roads {
+      after.roads[other].lanes == (if other == id { lanes } else { road.lanes })
+    }
 }
