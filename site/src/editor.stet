@@ -39,6 +39,7 @@ pub fn Editor.drawing_from(self) -> JunctionId? {
 }
 
 pub fn Editor.press(edit self, pointer: Pointer) fails Refusal {
+  @cancel()  // The last stroke is still under way if its lift never came.
   if @tool is :follow { return }
   @stroke = Stroke { before: @plan, start: pointer.junction_in(@plan), last_at: pointer.at }
   if pointer.road_in(@plan) is some(road) { @touch(road) }

@@ -49,3 +49,12 @@ test "a canceled stroke changes nothing" {
   editor.lift(at(5, 0))
   expect editor.plan == ring() and not editor.can_undo()
 }
+
+test "a stroke that was never lifted is taken back by the next press" {
+  var editor = Editor(ring())
+  editor.pick_up(:erase)
+  editor.press(at(5, 0))
+  editor.press(at(5, 5))
+  editor.lift(at(5, 5))
+  expect editor.plan == ring() and not editor.can_undo()
+}

@@ -2,10 +2,12 @@ import ./rules/driver { Driver }
 import ./rules/plan { ring }
 import ./rules/travel_times { across_the_ring, by_avenues }
 
+pub fn world_of(take city: City) -> World { World { city, survey: Survey() } }
+
 // So many cars set out together along the ring's avenues, which take 20 ticks each.
 pub fn small_world(cars: Size) -> World {
   drivers = List.filled(cars, Driver(across_the_ring, by_avenues))
-  World { city: City(ring(), drivers), survey: Survey() }
+  world_of(City(ring(), drivers))
 }
 
 test "the city keeps the same pace at any frame rate" {
