@@ -1,9 +1,12 @@
 // The lesson that the page teaches has to be true of the whole city, with all of its drivers.
+import ./lesson { Lesson }
 import ./map/people
 import ./map/streets { build_shortcut, first_plan }
 import ./rules/city { City, finish_day, finish_morning }
 import ./rules/plan { Plan }
+import ./rules/router { Router }
 import ./survey { Census, Comparison, Survey }
+import ./words { trend_of }
 
 // Opens the plan's roads, and compares each of the next mornings with the one before that.
 fn try_out(edit city: City, plan: Plan, mornings: Size) -> List<Comparison> {
@@ -38,4 +41,56 @@ test "with both old bridges widened, the same shortcut does help" {
   build_shortcut(edit plan)
   for bridge in [0, 0, 1, 1] { plan.widen(bridge) }
   expect try_out(edit city, plan, 12)[11].minutes < -1
+}
+
+// Otherwise the lesson would blame a change to the roads for what would have happened anyway.
+test "left alone, everyone keeps exactly the same commute" {
+  set_time_limit(10m)
+  var city = City(first_plan, people.commuters()), router = Router()
+  finish_morning(edit city)
+  first = Census.of(city)
+  for _ in 0..12 {
+    finish_day(edit city, first_plan)
+    finish_morning(edit city)
+    expect city.switched_last_night == 0 and Census.of(city) == Census { ..first, day: city.day }
+  }
+
+  // That lasts for ever, whomever chance picks, because not one of them would switch.
+  city.begin_night(first_plan)
+  night = city.night else panic("night has begun")
+  var drivers = copy city.drivers
+  for edit driver in drivers {
+    route = router.propose(driver.trip, night.times) else panic("the first plan is connected")
+    expect not driver.consider(route, night.times)
+  }
+}
+
+test "the shortcut's figures are README.md's, whether it's built at once or after a week" {
+  set_time_limit(10m)
+  var city = City(first_plan, people.commuters()), plan = copy first_plan, survey = Survey()
+  for _ in 0..each(0, 7) { finish_day(edit city, first_plan) }
+  finish_morning(edit city)
+  survey.add(Census.of(city))
+
+  build_shortcut(edit plan)
+  lessons = List.filled_by(12, _ => {
+    finish_day(edit city, plan)
+    finish_morning(edit city)
+    survey.add(Census.of(city))
+    Lesson.of(survey)
+  })
+
+  // The average starts at 19 minutes, is shorter for three mornings, and is 25 on the twelfth.
+  minutes = survey.days.map(day => day.minutes)
+  trends = minutes[1..].map(today => trend_of(today - minutes[0]))
+  expect minutes[0].round() == 19 and minutes[12].round() == 25
+  expect trends[..4] == [:shorter, :shorter, :shorter, :same]
+  expect trends[4..].all(trend => trend is :longer)
+  expect lessons[..4].all(lesson => lesson is :early_gains)
+  expect lessons[4..11].all(lesson => lesson is :filling_up) and lessons[11] is :paradox
+
+  // About two thirds are later, and about a tenth are earlier.
+  verdict = survey.comparison() else panic("the roads have changed")
+  expect (F64(verdict.later) / 50_000 - 2.0 / 3).abs() < 0.04
+  expect (F64(verdict.earlier) / 50_000 - 0.1).abs() < 0.02
 }
