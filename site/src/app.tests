@@ -124,6 +124,22 @@ test "the last bridge can't be erased, until the other is put back" {
   expect tab.is_visible(refusal)
 }
 
+test "a stroke isn't built while it's held, even overnight, but only once it's lifted" {
+  set_time_limit(8m)
+  tab = open_city()
+  tab.set_gpu_drawing(false)
+  tab.click("Erase")
+  tab.click("Fast")
+  point_at(tab, 56, 50)
+  tab.pointer_down()
+  expect becomes_true(10s, () => tab.is_visible("Day 3"))
+  expect text(tab, ".commute strong") == "18.9 min"
+
+  tab.pointer_up()
+  expect becomes_true(10s, () => tab.is_visible("Day 5"))
+  expect text(tab, ".commute strong") == "44.5 min"
+}
+
 test "a bridge too few brings brake lights and a warm glow, and putting it back a cool one" {
   set_time_limit(16m)
   tab = open_city()
