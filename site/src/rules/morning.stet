@@ -8,7 +8,7 @@ import ./highway_code {
 }
 import ./network { Network }
 import ./traffic { CarId, StreetId, Traffic, first_car_is_unique }
-import ./travel_times { Passage, Stopwatch }
+import ./travel_times { Stopwatch }
 
 // `leg` counts the streets that a car has finished, and `since` is when it got to where it is.
 pub data Progress { leg: Size = 0, since: Ticks = 0 }
@@ -167,8 +167,9 @@ fn Morning.move_first_car(edit self, id: StreetId, network: Network, drivers: [D
     @at_work += 1
   }
 
-  @stopwatch.record(Passage { car, street: id, entered: since, left: @now })
-  @progress[car] = Progress { leg: leg + 1, since: @now }
+  @stopwatch.record(car, id, since, @now)
+  @progress[car].leg += 1
+  @progress[car].since = @now
   true
 }
 
@@ -191,6 +192,6 @@ fn Morning.time_stranded_cars(edit self, network: Network) {
     :street(street) = place else continue
     entered = @progress[car].since
     left = max(@now, entered + network.streets[street].ticks)
-    @stopwatch.record(Passage { car, street, entered, left })
+    @stopwatch.record(car, street, entered, left)
   }
 }

@@ -1,7 +1,5 @@
 import ./plan { ring }
-import ./travel_times {
-  Passage, Stopwatch, across_the_ring, by_avenues, by_side_streets, with_slow_avenue,
-}
+import ./travel_times { Stopwatch, across_the_ring, by_avenues, by_side_streets, with_slow_avenue }
 
 test "a route avoids a jam, unless that will have cleared by the time the driver gets there" {
   var router = Router()
@@ -38,7 +36,7 @@ test "in steady jams, no route is quicker than the proposal" (delays: [u8; 14], 
   for id, street in network.streets {
     for entered in 0..clock.noon by 60 {
       left = entered + street.ticks + delays[id]
-      stopwatch.record(Passage { car: 0, street: id, entered, left })
+      stopwatch.record(0, id, entered, left)
     }
   }
 

@@ -46,11 +46,12 @@ pub fn Stopwatch.new(street_count: Size) -> Stopwatch {
   Stopwatch { ticks: List.filled(slots, 0), cars: List.filled(slots, 0) }
 }
 
-pub fn Stopwatch.record(edit self, passage: Passage) {
+pub fn Stopwatch.record(edit self, car: CarId, street: StreetId, entered: Ticks, left: Ticks) {
+  spec passage = Passage { car, street, entered, left }
   claim @passages == old @passages + [passage]
 
-  at = slot(passage.street, passage.entered)
-  @ticks[at] += passage.left - passage.entered
+  at = slot(street, entered)
+  @ticks[at] += left - entered
   @cars[at] += 1
   @passages = proof_only(@passages + [passage])
 }

@@ -8,13 +8,13 @@ pub const across_the_ring = Trip { home: 0, job: 2, leaves: 0 }
 // took this long at the start of the morning.
 pub fn with_slow_avenue(ticks: Ticks) -> TravelTimes {
   var stopwatch = Stopwatch(10)
-  stopwatch.record(Passage { car: 0, street: 2, entered: 0, left: ticks })
+  stopwatch.record(0, 2, 0, ticks)
   TravelTimes { network: Network.of(ring()), stopwatch }
 }
 
 test "a street's time is the average of the cars that entered it at about that time" {
   var times = with_slow_avenue(100)
-  times.stopwatch.record(Passage { car: 1, street: 2, entered: 59, left: 59 + 50 })
+  times.stopwatch.record(1, 2, 59, 59 + 50)
   expect times.along(2, 30) == 75
   expect times.along(2, 60) == 20 and times.along(2, 10 * clock.noon) == 20
   expect times.along(3, 30) == 20
