@@ -107,32 +107,4 @@ pub spec fn has_moved_up(gone: Int, street: StreetId, before: Morning, after: Mo
 pub proof fn parts_join(first: Morning, second: Morning, third: Morning, network: Network) {
   require is_part_of_a_tick(first, second, network) and is_part_of_a_tick(second, third, network)
   claim is_part_of_a_tick(first, third, network)
-
-  prove every street: StreetId {
-    has_moved_up(departures(street, first, third), street, first, third)
-  } by {
-    moves_join(
-      departures(street, first, second),
-      departures(street, second, third),
-      street,
-      first,
-      second,
-      third,
-      network,
-    )
-  }
-}
-
-proof fn moves_join(
-  early: Int,
-  late: Int,
-  street: StreetId,
-  first: Morning,
-  second: Morning,
-  third: Morning,
-  network: Network,
-) {
-  require is_part_of_a_tick(first, second, network) and is_part_of_a_tick(second, third, network)
-  require has_moved_up(early, street, first, second) and has_moved_up(late, street, second, third)
-  claim has_moved_up(early + late, street, first, third)
 }

@@ -89,8 +89,6 @@ fn Morning.move_cars(edit self, network: Network, drivers: [Driver]) {
   // Where two streets feed a full one, whichever moves first gets the room. So they take turns.
   count = network.streets.size
   for turn in 0..count {
-    invariant @follows_routes(drivers) and is_part_of_a_tick(old self, self, network)
-
     // No car has left a street that has yet to have its turn.
     invariant every other, street in network.streets {
       has_had_turn = if @now % 2 == 0 { other < turn } else { other >= count - turn }
@@ -137,8 +135,6 @@ fn Morning.release(edit self, id: StreetId, network: Network, drivers: [Driver])
     invariant every street: StreetId {
       departures(street, old self, self) == (if street == id { gone } else { 0 })
     }
-
-    invariant @follows_routes(drivers) and is_part_of_a_tick(old self, self, network)
 
     spec earlier = self
     if not @move_first_car(id, network, drivers) { return }

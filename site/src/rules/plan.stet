@@ -96,12 +96,9 @@ pub fn Plan.reachable_from(self, start: JunctionId) -> List<Bool> {
 
   var is_reached = List.filled_by(@junctions.size, id => id == start), is_spreading = true
   while is_spreading {
-    invariant is_reached.get(start) == true and @are_joined_to(start, is_reached)
-    invariant is_spreading or @is_split_by(is_reached)
-
     is_spreading = false
     for id, road in @roads {
-      invariant is_reached.get(start) == true and @are_joined_to(start, is_reached)
+      // If a pass reaches nothing new, no open road leads out of what has been reached.
       invariant is_spreading
         or every seen in @roads[..id] { seen.lanes == 0 or not seen.crosses(is_reached) }
 

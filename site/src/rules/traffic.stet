@@ -121,6 +121,5 @@ pub proof fn first_car_is_unique(traffic: Traffic, from: StreetId) {
   }
 
   line = traffic.line(from)
-  prove line[1..].count(queued => queued == line[0]) == 0
   prove every position in 1..line.size { line[1..][position - 1] != line[0] }
 }

@@ -105,6 +105,8 @@ pub fn TravelTimes.arrival(self, trip: Trip, route: [StreetId]) -> Ticks? {
     // The legs so far join up, and end at `junction`.
     invariant joins_up(leg, route, trip, @network)
     invariant junction == junction_after(leg, route, trip, @network)
+
+    // Their times add up to `now`.
     invariant now == trip.leaves + @route_time(leg, route, trip.leaves)
 
     street = try @network.streets.get(id)
