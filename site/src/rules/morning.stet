@@ -3,7 +3,7 @@
 import ./clock { Ticks }
 import ./driver { Driver }
 import ./highway_code {
-  is_one_tick, is_part_of_a_tick, departures, has_moved_up, nobody_overtakes, parts_join,
+  departures, has_moved_up, is_one_tick, is_part_of_a_tick, nobody_overtakes, parts_join,
   passages_of, stranded,
 }
 import ./network { Network }
@@ -25,6 +25,8 @@ pub type Morning {
 }
   claim @progress.size == @traffic.places.size
   claim @at_work == @traffic.places.count(place => place == :work)
+  // Only real cars are timed, so the rule for each car's times covers all that the stopwatch has.
+  claim every passage in @stopwatch.passages { passage.car < @progress.size }
 
 // Each car is on the street that comes next in its own driver's route. It's at home only if it has
 // finished none of them, and at work only if it has finished them all.
