@@ -199,9 +199,9 @@ test "the panel and the map's labels report what a lost bridge did" {
   expect becomes_true(10s, () => tab.is_visible("Day 3"))
 
   expect text(tab, ".commute strong") == "44.5 min" and tab.count(css(".commute rect")) == 2
-  expect text(tab, ".commute p") == "+25.6 min since day 1 39,469 people are later, 0 earlier"
+  expect text(tab, ".commute p") == "+25.6 min since day 1 39,502 people are later, 0 earlier"
   expect text(tab, ".bridge > *") == "East Bridge 40,169 cars"
-  expect tab.texts(css(".district > *"))[..4] == ["Larkhill", "+31.7 min", "Northgate", "+33.9 min"]
+  expect tab.texts(css(".district > *"))[..4] == ["Larkhill", "+33.2 min", "Northgate", "+35.8 min"]
 
   bars = tab.bounding_boxes(css(".commute rect"))
   expect (bars[1].height / bars[0].height - 44.5 / 18.9).abs() < 0.05

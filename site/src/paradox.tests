@@ -80,10 +80,10 @@ test "the shortcut's figures are README.md's, whether it's built at once or afte
     Lesson.of(survey)
   })
 
-  // The average starts at 19 minutes, is shorter for three mornings, and is 25 on the twelfth.
+  // The average starts at 19 minutes, is shorter for three mornings, and is 24 on the twelfth.
   minutes = survey.days.map(day => day.minutes)
   trends = minutes[1..].map(today => trend_of(today - minutes[0]))
-  expect minutes[0].round() == 19 and minutes[12].round() == 25
+  expect minutes[0].round() == 19 and minutes[12].round() == 24
   expect trends[..4] == [:shorter, :shorter, :shorter, :same]
   expect trends[4..].all(trend => trend is :longer)
   expect lessons[..4].all(lesson => lesson is :early_gains)

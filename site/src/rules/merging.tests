@@ -57,7 +57,7 @@ test "while a car waits for a street, no other line gets two turns at it" (
       (was, place) = (before.traffic.places[id], morning.traffic.places[id])
       if place != was and place == :street(bridge) { gone.add(car.line) }
       was_ready = match was {
-        :home => car.delay <= before.now
+        :home => car.line == 4 and car.delay <= before.now
         :street(street) => street != bridge
           and before.traffic.queues[street].cars.first() == id
           and before.progress[id].since + streets[street].ticks <= before.now

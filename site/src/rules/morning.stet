@@ -9,11 +9,13 @@ import ./highway_code {
 import ./network { Network }
 import ./traffic { CarId, StreetId, Traffic, first_car_is_unique }
 import ./travel_times { Stopwatch }
+import ./turns { Approach, Turns }
 
 // `leg` counts the streets that a car has finished, and `since` is when it got to where it is.
 pub data Progress { leg: Size = 0, since: Ticks = 0 }
 
-// `in_driveways` has the cars that are ready to leave. They're at home until their street has room.
+// `driveways` has the cars that are ready to leave by each street. They're at home until it has
+// room.
 pub type Morning {
   pub readonly now: Ticks = 0,
   pub readonly traffic: Traffic,
@@ -21,7 +23,8 @@ pub type Morning {
   pub readonly stopwatch: Stopwatch,
   pub readonly at_work: Size = 0,
   next_to_wake: CarId = 0,
-  in_driveways: List<CarId> = [],
+  driveways: List<Deque<CarId>>,
+  turns: Turns,
 }
   claim @progress.size == @traffic.places.size
   claim @at_work == @traffic.places.count(place => place == :work)
@@ -50,10 +53,14 @@ pub fn Morning.new(network: Network, car_count: Size) -> Morning {
     traffic: Traffic(car_count, network.streets.map(street => street.room)),
     progress: List.filled(car_count, Progress {}),
     stopwatch: Stopwatch(network.streets.size),
+    driveways: List.filled(network.streets.size, Deque<CarId>()),
+    turns: Turns(network.streets.size),
   }
 }
 
-pub fn Morning.at_home(self) -> Int { @progress.size - @next_to_wake + @in_driveways.size }
+pub fn Morning.at_home(self) -> Int {
+  @progress.size - @next_to_wake + @driveways.sum(cars => cars.size)
+}
 
 pub fn Morning.on_the_road(self) -> Int { @traffic.queues.sum(queue => queue.cars.size) }
 
@@ -86,42 +93,62 @@ fn Morning.move_cars(edit self, network: Network, drivers: [Driver]) {
   claim @follows_routes(drivers) and is_part_of_a_tick(old self, self, network)
   claim every id, street in network.streets { departures(id, old self, self) <= street.flow }
 
-  @leave_homes(network, drivers)
-
-  // Where two streets feed a full one, whichever moves first gets the room. So they take turns.
-  count = network.streets.size
-  for turn in 0..count {
+  @wake(drivers)
+  order = @approaches_in_turn(network)
+  for turn, approach in order {
     // No car has left a street that has yet to have its turn.
-    invariant every other, street in network.streets {
-      has_had_turn = if @now % 2 == 0 { other < turn } else { other >= count - turn }
-      departures(other, old self, self) <= (if has_had_turn { street.flow } else { 0 })
+    invariant every id, street in network.streets {
+      has_had_turn = order[..turn].count(other => other == :street(id)) > 0
+      departures(id, old self, self) <= (if has_had_turn { street.flow } else { 0 })
     }
 
     spec earlier = self
-    id = if @now % 2 == 0 { turn } else { count - 1 - turn }
-    if @traffic.queues[id].cars.size > 0 { @release(id, network, drivers) }
+    match approach {
+      :street(id) => @release(id, network, drivers)
+      :driveways(id) => @leave_homes(id, network, drivers)
+    }
+
     proof parts_join(old self, earlier, self, network)
   }
 }
 
-fn Morning.leave_homes(edit self, network: Network, drivers: [Driver]) {
+fn Morning.wake(edit self, drivers: [Driver]) {
+  while drivers.get(@next_to_wake) is some(driver) and driver.trip.leaves <= @now {
+    @driveways[driver.route[0]].push_back(@next_to_wake)
+    @next_to_wake += 1
+  }
+}
+
+fn Morning.approaches_in_turn(self, network: Network) -> List<Approach> {
+  claim every id: StreetId { result.count(approach => approach == :street(id)) <= 1 }
+
+  var waiting = List<Approach>()
+  for id, queue in @traffic.queues {
+    invariant every other: StreetId {
+      waiting.count(approach => approach == :street(other)) <= (if other < id { 1 } else { 0 })
+    }
+
+    if not @driveways[id].is_empty() { waiting.push(:driveways(id)) }
+    if not queue.cars.is_empty() { waiting.push(:street(id)) }
+  }
+
+  @turns.sort(edit waiting, network)
+  waiting
+}
+
+// Lets as many cars out of a street's driveways as it has room for.
+fn Morning.leave_homes(edit self, id: StreetId, network: Network, drivers: [Driver]) {
   proved require @follows_routes(drivers)
   claim @follows_routes(drivers) and is_part_of_a_tick(old self, self, network)
   claim identical(@stopwatch, old @stopwatch)
 
-  while @next_to_wake < drivers.size and drivers[@next_to_wake].trip.leaves <= @now {
-    @in_driveways.push(@next_to_wake)
-    @next_to_wake += 1
-  }
-
-  for car in replace(edit @in_driveways, []) {
+  while @driveways[id].first() is some(car) {
     invariant @follows_routes(drivers) and is_part_of_a_tick(old self, self, network)
 
-    if @traffic.set_out(car, drivers[car].route[0]) {
-      @progress[car].since = @now
-    } else {
-      @in_driveways.push(car)
-    }
+    if not @traffic.set_out(car, drivers[car].route[0]) { return }
+    _ = @driveways[id].pop_front()
+    @turns.send_to_back(:driveways(id))
+    @progress[car].since = @now
   }
 }
 
@@ -165,6 +192,7 @@ fn Morning.move_first_car(edit self, id: StreetId, network: Network, drivers: [D
     @at_work += 1
   }
 
+  @turns.send_to_back(:street(id))
   @stopwatch.record(car, id, since, @now)
   @progress[car].leg += 1
   @progress[car].since = @now

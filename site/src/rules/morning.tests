@@ -42,7 +42,7 @@ test "a street lets only so many cars out in a tick, in the order they came" {
 }
 
 test "waiting in the driveway for a full street is part of a commute" {
-  expect commutes(loop_of([(5, 9, 1)]), List.filled(2, driver_along([0]))) == [5, 11]
+  expect commutes(loop_of([(5, 9, 1)]), List.filled(2, driver_along([0]))) == [5, 10]
 }
 
 test "a queue for a full street holds up a car that isn't going there" {

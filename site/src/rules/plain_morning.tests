@@ -9,7 +9,7 @@ import ./travel_times { TravelTimes }
 
 // `moves` has when the car entered each street, and then when it got to work. There are no queues:
 // a car takes a ticket at each move, and the lowest ticket on a street goes first.
-type PlainCar { driver: Driver, moves: List<Ticks> = [], ticket: Int = 0 }
+type PlainCar { driver: Driver, moves: List<Ticks> = [], tickets: List<Int> = [] }
 
 fn PlainCar.place_after(self, move_count: Int) -> Place {
   if move_count == 0 { return :home }
@@ -23,25 +23,51 @@ fn move_if_there_is_room(edit cars: [PlainCar], id: Size, now: Ticks, network: N
   already_there = cars.count(car => car.place() == next)
   if next is :street(street) and already_there == network.streets[street].room { return }
   cars[id].moves.push(now)
-  cars[id].ticket = cars.sum(car => car.moves.size)
+  ticket = cars.sum(car => car.moves.size)
+  cars[id].tickets.push(ticket)
+}
+
+// A place where cars wait: on a street, or at home by one.
+type Line { street: StreetId, is_at_home: Bool }
+
+fn PlainCar.line_after(self, move_count: Int) -> Line? {
+  Line { street: try @driver.route.get(max(move_count - 1, 0)), is_at_home: move_count == 0 }
+}
+
+fn last_ticket_out_of(line: Line, cars: [PlainCar]) -> Int {
+  var last = 0
+  for car in cars {
+    for move, ticket in car.tickets {
+      if car.line_after(move) == line { last = max(last, ticket) }
+    }
+  }
+
+  last
 }
 
 fn plain_tick(edit cars: [PlainCar], now: Ticks, network: Network) {
-  ids = List.filled_by(cars.size, id => id)
-  for id in ids.filter(id => cars[id].place() is :home and cars[id].driver.trip.leaves <= now) {
-    move_if_there_is_room(edit cars, id, now, network)
-  }
-
-  streets = List.filled_by(network.streets.size, id => id)
-  for street in if now % 2 == 0 { streets } else { streets.reversed() } {
-    for _ in 0..network.streets[street].flow {
-      here = ids.filter(id => cars[id].place() == :street(street))
-      first = here.min_by(id => cars[id].ticket) else break
-      entered = cars[first].moves.last() else panic("a car on a street has moved")
-      if now - entered >= network.streets[street].ticks {
-        move_if_there_is_room(edit cars, first, now, network)
-      }
+  for junction in 0..network.exits.size {
+    var lines = List<Line>()
+    for id, street in network.streets {
+      if street.from == junction { lines.push(Line { street: id, is_at_home: true }) }
+      if street.to == junction { lines.push(Line { street: id, is_at_home: false }) }
     }
+
+    for line in lines.sorted_by(line => last_ticket_out_of(line, cars)) {
+      take_turn(edit cars, line, now, network)
+    }
+  }
+}
+
+fn take_turn(edit cars: [PlainCar], line: Line, now: Ticks, network: Network) {
+  (ids, street) = (List.filled_by(cars.size, id => id), network.streets[line.street])
+  most = if line.is_at_home { cars.size } else { street.flow }
+  for _ in 0..most {
+    here = ids.filter(id => cars[id].line_after(cars[id].moves.size) == line)
+    first = here.min_by(id => cars[id].tickets.last() else id) else break
+    ready = cars[first].moves.last().map(entered => entered + street.ticks)
+      else cars[first].driver.trip.leaves
+    if now >= ready { move_if_there_is_room(edit cars, first, now, network) }
   }
 }
 
