@@ -13,3 +13,9 @@ test "a driver won't take a short route that ends somewhere else" {
   expect not driver.consider([0], with_slow_avenue(500))
   expect not driver.consider([], with_slow_avenue(500))
 }
+
+test "a driver doesn't switch to a street that was too jammed for anyone to enter" {
+  // They'd reach the second avenue at 80, and the car that's on it doesn't leave until 900.
+  var driver = Driver(Trip { ..across_the_ring, leaves: 60 }, by_side_streets)
+  expect not driver.consider(by_avenues, with_slow_avenue(900))
+}
