@@ -67,6 +67,13 @@ pub fn TravelTimes.of_empty_streets(take network: Network) -> TravelTimes {
 pub fn TravelTimes.along(self, street: StreetId, entered: Ticks) -> Ticks {
   claim result == @street_time(street, entered)
 
+  // Nobody expects to get off a street ahead of a car that was on it before these four minutes.
+  claim every passage in @stopwatch.passages {
+    if passage.street == street and period_of(passage.entered) < period_of(entered) {
+      entered + result >= passage.left
+    }
+  }
+
   at = slot(street, entered)
   cars = @stopwatch.cars.get(at) else 0
   if cars == 0 { @network.streets[street].ticks } else { @stopwatch.ticks[at] / cars }
