@@ -71,19 +71,21 @@ fn take_turn(edit cars: [PlainCar], line: Line, now: Ticks, network: Network) {
   }
 }
 
-// The average for the cars that entered a street in the same sixty ticks as `time`.
+// The average for the cars that entered a street in the same sixty ticks as `time`, unless it
+// would take longer for those that entered before them to leave.
 fn plain_time(cars: [PlainCar], street: StreetId, time: Ticks, network: Network) -> Int {
   when_empty = network.streets[street].ticks
-  var taken = List<Int>()
+  var taken = List<Int>(), wait = 0
   for car in cars {
     for leg, entered in car.moves {
-      if car.driver.route.get(leg) != street or entered / 60 != time / 60 { continue }
+      if car.driver.route.get(leg) != street { continue }
       left = car.moves.get(leg + 1) else max(clock.noon, entered + when_empty)
-      taken.push(left - entered)
+      if entered / 60 == time / 60 { taken.push(left - entered) }
+      if entered / 60 < time / 60 { wait = max(wait, left - time) }
     }
   }
 
-  if taken.is_empty() { when_empty } else { taken.sum() / taken.size }
+  max(wait, if taken.is_empty() { when_empty } else { taken.sum() / taken.size })
 }
 
 type Few = Int where 1 <= it <= 4

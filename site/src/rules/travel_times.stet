@@ -4,7 +4,7 @@ import ./network { Network }
 import ./plan { JunctionId }
 import ./traffic { CarId, StreetId }
 
-// A street's time is the average over the cars that entered it in one period.
+// Times are averaged over the cars that entered a street in one period.
 const period = 4 * clock.minute
 const period_count = clock.noon / period
 
@@ -15,21 +15,41 @@ fn slot(street: StreetId, entered: Ticks) -> Size {
 // One car's time on one street.
 pub data Passage { car: CarId, street: StreetId, entered: Ticks, left: Ticks }
 
-// Collects a morning's times as the cars go by. It keeps only a total and a count for each slot.
-// `passages` has all that it was told, and exists only in proofs.
+// Collects a morning's times as the cars go by. For each slot it keeps a total, a count, and when
+// the cars from earlier periods had `cleared` the street. `passages` has all that it was told, and
+// exists only in proofs.
 pub type Stopwatch {
   ticks: List<Ticks>,
   cars: List<Size>,
+  cleared: List<Ticks>,
   pub readonly passages: ProofOnly<List<Passage>> = proof_only([]),
 }
-  claim @ticks.size == @cars.size
+  claim @ticks.size == @cars.size == @cleared.size
   claim every at: Size {
     (@cars.get(at) else 0) == in_slot(at, @passages).size
       and (@ticks.get(at) else 0) == total_time(in_slot(at, @passages))
   }
+  claim every at: Size {
+    (@cleared.get(at) else 0) == last_left(running_into(at, @passages))
+  }
 
 spec fn in_slot(at: Int, passages: [Passage]) -> [Passage] {
   passages.filter(passage => passage.street * period_count + period_of(passage.entered) == at)
+}
+
+spec fn running_into(at: Int, passages: [Passage]) -> [Passage] {
+  passages.filter(
+    passage => period_of(passage.entered)
+      < at - passage.street * period_count
+      <= period_of(passage.left)
+  )
+}
+
+spec fn last_left(passages: [Passage]) -> Int {
+  claim every passage in passages { passage.left <= result }
+
+  last = passages.last() else return 0
+  max(last_left(passages[..passages.size - 1]), last.left)
 }
 
 spec fn total_time(passages: [Passage]) -> Int {
@@ -43,7 +63,11 @@ pub fn Stopwatch.new(street_count: Size) -> Stopwatch {
   claim result.passages.is_empty()
 
   slots = street_count * period_count
-  Stopwatch { ticks: List.filled(slots, 0), cars: List.filled(slots, 0) }
+  Stopwatch {
+    ticks: List.filled(slots, 0),
+    cars: List.filled(slots, 0),
+    cleared: List.filled(slots, 0),
+  }
 }
 
 pub fn Stopwatch.record(edit self, car: CarId, street: StreetId, entered: Ticks, left: Ticks) {
@@ -53,11 +77,20 @@ pub fn Stopwatch.record(edit self, car: CarId, street: StreetId, entered: Ticks,
   at = slot(street, entered)
   @ticks[at] += left - entered
   @cars[at] += 1
+  for later in at + 1..=slot(street, left) {
+    invariant @cleared.size == old @cleared.size
+    invariant every other, time in old @cleared {
+      @cleared[other] == if at < other < later { max(time, left) } else { time }
+    }
+
+    @cleared[later] = max(@cleared[later], left)
+  }
+
   @passages = proof_only(@passages + [passage])
 }
 
 // `network` has tomorrow's streets. So a street that's being erased can't be driven at all, and a
-// new one counts as empty, as does any other that nobody entered.
+// new one counts as empty, as does any other while nobody was on it.
 pub data TravelTimes { network: Network, stopwatch: Stopwatch }
 
 pub fn TravelTimes.of_empty_streets(take network: Network) -> TravelTimes {
@@ -76,11 +109,18 @@ pub fn TravelTimes.along(self, street: StreetId, entered: Ticks) -> Ticks {
 
   at = slot(street, entered)
   cars = @stopwatch.cars.get(at) else 0
-  if cars == 0 { @network.streets[street].ticks } else { @stopwatch.ticks[at] / cars }
+  average = if cars == 0 { @network.streets[street].ticks } else { @stopwatch.ticks[at] / cars }
+  max(average, (@stopwatch.cleared.get(at) else 0) - entered)
+}
+
+// The average time, or the wait for the cars that were already there, whichever is longer.
+spec fn TravelTimes.street_time(self, street: StreetId, entered: Int) -> Int {
+  ahead = running_into(street * period_count + period_of(entered), @stopwatch.passages)
+  max(@average_time(street, entered), last_left(ahead) - entered)
 }
 
 // The average, rounded down, for the cars that entered this street in the same four minutes.
-spec fn TravelTimes.street_time(self, street: StreetId, entered: Int) -> Int {
+spec fn TravelTimes.average_time(self, street: StreetId, entered: Int) -> Int {
   alike = @stopwatch.passages.filter(
     passage => passage.street == street and period_of(passage.entered) == period_of(entered)
   )

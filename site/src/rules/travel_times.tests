@@ -16,14 +16,16 @@ test "a street's time is the average of the cars that entered it at about that t
   var times = with_slow_avenue(100)
   times.stopwatch.record(1, 2, 59, 59 + 50)
   expect times.along(2, 30) == 75
-  expect times.along(2, 60) == 20 and times.along(2, 10 * clock.noon) == 20
+  expect times.along(2, 60) == 49  // The second car is still there.
+  expect times.along(2, 120) == 20 and times.along(2, 10 * clock.noon) == 20
   expect times.along(3, 30) == 20
 }
 
 test "each street of a route is timed from when the driver would have reached it" {
   times = with_slow_avenue(100)
   expect times.arrival(Trip { ..across_the_ring, leaves: 39 }, by_avenues) == 39 + 20 + 100
-  expect times.arrival(Trip { ..across_the_ring, leaves: 40 }, by_avenues) == 40 + 20 + 20
+  expect times.arrival(Trip { ..across_the_ring, leaves: 40 }, by_avenues) == 100
+  expect times.arrival(Trip { ..across_the_ring, leaves: 80 }, by_avenues) == 80 + 20 + 20
 }
 
 test "a route never arrives if it stops short, has a gap or takes an erased street" {
