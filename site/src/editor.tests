@@ -58,3 +58,11 @@ test "a stroke that was never lifted is taken back by the next press" {
   editor.lift(at(5, 5))
   expect editor.plan == ring() and not editor.can_undo()
 }
+
+test "erasing along a road spares the next one, which the pointer never got to" {
+  var plan = ring()
+  plan.draw(1, 4)
+  var editor = Editor(plan)
+  stroke(edit editor, :erase, [at(2, 10), at(9.6, 10)])
+  expect lanes(editor) == [2, 1, 1, 0, 1, 3]
+}
