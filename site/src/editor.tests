@@ -1,4 +1,5 @@
 import shading { vec2 }
+import ./map/streets { first_plan }
 import ./rules/plan { ring }
 
 fn at(x: F32, y: F32) -> Pointer { Pointer { at: vec2(x, y), reach: 1 } }
@@ -65,4 +66,19 @@ test "erasing along a road spares the next one, which the pointer never got to" 
   var editor = Editor(plan)
   stroke(edit editor, :erase, [at(2, 10), at(9.6, 10)])
   expect lanes(editor) == [2, 1, 1, 0, 1, 3]
+}
+
+test "a drag that stays on one road changes that road and no other, at any zoom" (id: u16) {
+  set_time_limit(2m)
+  (tool, reach) = (each(Tool.widen, Tool.erase), each(F32(1.5), 8))
+  road = Int(id) % first_plan.roads.size
+  var expected = copy first_plan, editor = Editor(first_plan)
+  {
+    if tool is :widen { expected.widen(road) } else { expected.erase(road) }
+  } catch Refusal(_) {}
+
+  (start, end) = first_plan.ends(first_plan.roads[road])
+  path = [F32(0.1), 0.9, 0.1].map(along => Pointer { at: start.mix(end, along), reach })
+  stroke(edit editor, tool, path) catch Refusal(_) {}
+  expect editor.plan.changes_since(first_plan) == expected.changes_since(first_plan)
 }
