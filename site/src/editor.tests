@@ -82,3 +82,14 @@ test "a drag that stays on one road changes that road and no other, at any zoom"
   stroke(edit editor, tool, path) catch Refusal(_) {}
   expect editor.plan.changes_since(first_plan) == expected.changes_since(first_plan)
 }
+
+test "a quick drag carries on past a road that can't be widened" {
+  var plan = ring()
+  plan.roads[3].lanes = 6
+  var editor = Editor(plan)
+  editor.pick_up(:widen)
+  editor.press(at(-2, 10))
+  expect editor.drag(at(18, 10)) fails Refusal.widest
+  editor.lift(at(18, 10))
+  expect lanes(editor) == [2, 1, 1, 6, 2]
+}
