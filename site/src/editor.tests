@@ -1,6 +1,6 @@
 import shading { vec2 }
 import ./map/streets { first_plan }
-import ./rules/plan { ring }
+import ./rules/plan { Road, ring }
 
 fn at(x: F32, y: F32) -> Pointer { Pointer { at: vec2(x, y), reach: 1 } }
 
@@ -92,4 +92,36 @@ test "a quick drag carries on past a road that can't be widened" {
   expect editor.drag(at(18, 10)) fails Refusal.widest
   editor.lift(at(18, 10))
   expect lanes(editor) == [2, 1, 1, 6, 2]
+}
+
+// A block that has no detour is the only way on, so it can't be erased.
+type Block { is_widest: Bool, has_detour: Bool }
+
+test "a drag works on every road that it can, whichever others are refused" (blocks: [Block; 5]) {
+  var plan = Plan { junctions: List.filled_by(6, k => vec2(10 * F32(k), 0)), roads: [] }
+  for k, block in blocks {
+    plan.roads.push(Road {
+      from: k,
+      to: k + 1,
+      kind: :avenue,
+      lanes: if block.is_widest { 6 } else { 5 },
+    })
+  }
+
+  for k, block in blocks {
+    if not block.has_detour { continue }
+    plan.junctions.push(vec2(10 * F32(k) + 5, 20))
+    for end in [k, k + 1] { plan.draw(end, plan.junctions.size - 1) }
+  }
+
+  tool = each(Tool.widen, Tool.erase)
+  var editor = Editor(plan)
+  editor.pick_up(tool)
+  editor.press(at(-2, 0))
+  editor.drag(at(49, 0)) catch Refusal(_) {}
+  editor.lift(at(49, 0))
+  for k, block in blocks {
+    expect lanes(editor)[k]
+      == if tool is :widen { 6 } else if block.has_detour { 0 } else { plan.roads[k].lanes }
+  }
 }
