@@ -50,12 +50,17 @@ const brush_step: F32 = 1.5
 // A drag works on the roads that it runs along, and spares the ones that it only crosses. It's
 // still on a road that it has just erased, or it would go on to take that one's neighbors.
 pub fn Editor.drag(edit self, pointer: Pointer) fails Refusal {
+  var refused: Refusal? = none
   while edit @stroke is some(stroke) and (pointer.at - stroke.last_at).length() >= brush_step {
     heading = (pointer.at - stroke.last_at).normalize_or_zero()
     stroke.last_at += heading * brush_step
     brush = Pointer { ..pointer, at: stroke.last_at }
-    if brush.road_in(stroke.before, along: heading) is some(road) { @touch(road) }
+    if brush.road_in(stroke.before, along: heading) is some(road) {
+      @touch(road) catch refusal { refused = refusal }
+    }
   }
+
+  if refused is some(refusal) { fail refusal }
 }
 
 fn Editor.touch(edit self, road: RoadId) fails Refusal {
