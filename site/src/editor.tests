@@ -41,6 +41,15 @@ test "undo takes back one whole stroke at a time" {
   expect editor.plan == ring() and not editor.can_undo()
 }
 
+test "undo in the middle of a stroke takes back that stroke, and keeps the one before" {
+  var editor = Editor(ring())
+  stroke(edit editor, :draw, [at(0, 0), at(10, 10)])
+  editor.pick_up(:erase)
+  editor.press(at(5, 0))
+  editor.undo()
+  expect lanes(editor) == [2, 1, 1, 1, 1, 3]
+}
+
 test "a canceled stroke changes nothing" {
   var editor = Editor(ring())
   editor.pick_up(:erase)
