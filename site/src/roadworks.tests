@@ -61,6 +61,7 @@ fn Session.new() -> Session {
 fn open_roads(plan: Plan) -> List<Road> { plan.roads.filter(road => road.lanes > 0) }
 
 fn Session.perform(edit self, step: Step) {
+  was_in_a_stroke = @editor.is_busy()
   match step {
     :stroke(tool, from, to) => {
       for part in [Step.pick_up(tool), :press(from), :drag(to), :lift(to)] { @perform(part) }
@@ -82,7 +83,7 @@ fn Session.perform(edit self, step: Step) {
   }
 
   drawn = open_roads(@editor.plan)
-  if step is :undo and @settled.size > 1 { _ = @settled.pop() }
+  if step is :undo and not was_in_a_stroke and @settled.size > 1 { _ = @settled.pop() }
   if step is :lift(_) | :put_back | :draw_it_for_me and @settled.last() != drawn {
     @settled.push(drawn)
   }
