@@ -98,7 +98,11 @@ fn Editor.remember(edit self, take before: Plan) {
 pub fn Editor.can_undo(self) -> Bool { @history.can_undo() }
 
 pub fn Editor.undo(edit self) {
-  @cancel()
+  if @is_busy() {
+    @cancel()
+    return
+  }
+
   var earlier = copy @plan
   @history.undo(edit earlier)
   @plan.restore(earlier)
