@@ -247,6 +247,18 @@ test "a pinch zooms in, and doesn't use the tool that its first finger landed wi
   expect water.b > water.r + 30 and tab.is_visible("West Bridge")
 }
 
+test "a mouse that moves while a finger is erasing doesn't erase anything" {
+  set_time_limit(8m)
+  tab = open_city()
+  tab.set_gpu_drawing(false)
+  tab.click("Erase")
+  west = on_canvas(tab, vec2(45, 50))
+  tab.finger_down(css("canvas"), west.0, west.1)
+  point_at(tab, 62, 50)
+  tab.finger_up()
+  expect text(tab, ".lesson h2") == "Roadworks" and tab.is_visible("West Bridge")
+}
+
 test "following someone shows their route and their diary, until that's closed" {
   set_time_limit(8m)
   tab = open_city()
