@@ -6,8 +6,9 @@ import ./rules/plan { JunctionId, Plan, Refusal, RoadId }
 
 pub type Tool = draw | widen | erase | follow
 
-// A place on the map, and how far from it a thing can be and still be picked.
-pub data Pointer { at: Vec2, reach: F32 }
+// A place on the map, and how far from it a thing can be and still be picked. `id` says which
+// mouse, finger or pen it is.
+pub data Pointer { at: Vec2, reach: F32, id: Int = 0 }
 
 // `touched` has the roads that this stroke has already been over.
 type Stroke { before: Plan, start: JunctionId?, last_at: Vec2, touched: List<RoadId> = [] }

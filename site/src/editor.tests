@@ -134,3 +134,24 @@ test "a drag works on every road that it can, whichever others are refused" (blo
       == if tool is :widen { 6 } else if block.has_detour { 0 } else { plan.roads[k].lanes }
   }
 }
+
+type Stray { x: u8, y: u8, lifts: Bool }
+
+test "a stroke ends the same, whatever another pointer does without pressing" (
+  strays: List<Stray>,
+) {
+  tool = each(Tool.draw, Tool.widen, Tool.erase)
+  var alone = Editor(ring()), disturbed = Editor(ring())
+  stroke(edit alone, tool, [at(1, 0), at(10, 10)])
+
+  disturbed.pick_up(tool)
+  disturbed.press(at(1, 0))
+  for stray in strays {
+    other = Pointer { ..at(F32(stray.x % 21), F32(stray.y % 11)), id: 1 }
+    if stray.lifts { disturbed.lift(other) } else { disturbed.drag(other) }
+  }
+
+  disturbed.drag(at(10, 10))
+  disturbed.lift(at(10, 10))
+  expect disturbed.plan == alone.plan and alone.plan != ring()
+}
