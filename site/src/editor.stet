@@ -11,7 +11,7 @@ pub type Tool = draw | widen | erase | follow
 pub data Pointer { at: Vec2, reach: F32, id: Int = 0 }
 
 // `touched` has the roads that this stroke has already been over.
-type Stroke { before: Plan, start: JunctionId?, last_at: Vec2, touched: List<RoadId> = [] }
+type Stroke { pointer_id: Int, before: Plan, start: JunctionId?, last_at: Vec2, touched: List<RoadId> = [] }
 
 pub type Editor {
   pub readonly plan: Plan,
@@ -42,7 +42,7 @@ pub fn Editor.drawing_from(self) -> JunctionId? {
 pub fn Editor.press(edit self, pointer: Pointer) fails Refusal {
   @cancel()  // The last stroke is still under way if its lift never came.
   if @tool is :follow { return }
-  @stroke = Stroke { before: @plan, start: pointer.junction_in(@plan), last_at: pointer.at }
+  @stroke = Stroke { pointer_id: pointer.id, before: @plan, start: pointer.junction_in(@plan), last_at: pointer.at }
   if pointer.road_in(@plan) is some(road) { @touch(road) }
 }
 
@@ -51,6 +51,7 @@ const brush_step: F32 = 1.5
 // A drag works on the roads that it runs along, and spares the ones that it only crosses. It's
 // still on a road that it has just erased, or it would go on to take that one's neighbors.
 pub fn Editor.drag(edit self, pointer: Pointer) fails Refusal {
+  if @stroke?.pointer_id != pointer.id { return }
   var refused: Refusal? = none
   while edit @stroke is some(stroke) and (pointer.at - stroke.last_at).length() >= brush_step {
     heading = (pointer.at - stroke.last_at).normalize_or_zero()
@@ -73,8 +74,9 @@ fn Editor.touch(edit self, road: RoadId) fails Refusal {
 }
 
 pub fn Editor.lift(edit self, pointer: Pointer) fails Refusal {
+  if @stroke?.pointer_id != pointer.id { return }
   from = @drawing_from()
-  stroke = @stroke.take() else return
+  stroke = @stroke.take() else never
   if from is some(start) and pointer.junction_in(@plan) is some(end) { @plan.draw(start, end) }
   @remember(stroke.before)
 }
