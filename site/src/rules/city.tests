@@ -58,6 +58,18 @@ test "a jam drives people off the route that's quickest when it's empty" {
   expect is_about_a_tenth(drivers_on(city, by_side_streets), 600)
 }
 
+test "a road that's undone and drawn again before night changes nobody's route" {
+  var city = quiet_town(by_avenues), plan = ring()
+  plan.draw(0, 2)
+  finish_day(edit city, plan)
+  regulars = drivers_on(city, [10])
+
+  plan.restore(ring())
+  plan.draw(2, 0)
+  finish_day(edit city, plan)
+  expect drivers_on(city, [10]) >= regulars > 0
+}
+
 type Roadworks = draw(u8, u8) | widen(u8) | erase(u8) | put_back
 
 fn carry_out(edit plan: Plan, works: Roadworks) {
