@@ -1,4 +1,4 @@
-import ./plan { ring }
+import ./plan { Kind, ring }
 import ./travel_times { Trip, across_the_ring, by_avenues, by_side_streets }
 
 pub fn finish_morning(edit city: City) {
@@ -93,5 +93,31 @@ test "whatever is done to the roads, everyone wakes with a way to work" (
     finish_day(edit city, plan)
     streets = TravelTimes.of_empty_streets(city.network)
     expect city.drivers.all(driver => streets.arrival(driver.trip, driver.route) is not none)
+  }
+}
+
+// What someone who looks at the map would see between each two junctions.
+fn as_seen(plan: Plan) -> List<(Kind, Int)?> {
+  var seen = List<(Kind, Int)?>()
+  for to in 0..plan.junctions.size {
+    for from in 0..to {
+      road = plan.roads.first_where(it => it.lanes > 0 and it.joins(from, to))
+      seen.push(road.map(it => (it.kind, Int(it.lanes))))
+    }
+  }
+
+  seen
+}
+
+test "two plans differ only if they look different, however they came about" (
+  history: [Roadworks; 30],
+) {
+  var plan = ring(), earlier_plans = List<Plan>()
+  for works in history {
+    earlier_plans.push(plan)
+    carry_out(edit plan, works) catch _ {}
+    for earlier in earlier_plans {
+      expect plan.changes_since(earlier).is_empty() == (as_seen(plan) == as_seen(earlier))
+    }
   }
 }
