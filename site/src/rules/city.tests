@@ -97,12 +97,12 @@ test "whatever is done to the roads, everyone wakes with a way to work" (
 }
 
 // What someone who looks at the map would see between each two junctions.
-fn as_seen(plan: Plan) -> List<(Kind, Int)?> {
-  var seen = List<(Kind, Int)?>()
+fn as_seen(plan: Plan) -> List<List<(Kind, Int)>> {
+  var seen = List<List<(Kind, Int)>>()
   for to in 0..plan.junctions.size {
     for from in 0..to {
-      road = plan.roads.first_where(it => it.lanes > 0 and it.joins(from, to))
-      seen.push(road.map(it => (it.kind, Int(it.lanes))))
+      roads = plan.roads.filter(it => it.lanes > 0 and it.joins(from, to))
+      seen.push(roads.map(it => (it.kind, Int(it.lanes))))
     }
   }
 

@@ -41,15 +41,28 @@ pub data Plan { junctions: List<Vec2>, roads: List<Road> }
 
 pub fn Plan.ends(self, road: Road) -> (Vec2, Vec2) { (@junctions[road.from], @junctions[road.to]) }
 
+// A road that's drawn for a second time is the same road, so its drivers can keep to it.
 pub fn Plan.draw(edit self, from: JunctionId, to: JunctionId) fails Refusal {
   spec drawn = Road { from, to, kind: :new_road, lanes: 3 }
+  spec earlier = old @roads.find_where(road => road.kind is :new_road and road.joins(from, to))
   claim fails == (from == to or old @roads.any(road => road.lanes > 0 and road.joins(from, to)))
-  claim @roads == if fails { old @roads } else { old @roads + [drawn] }
+  claim if fails {
+    @roads == old @roads
+  } else if earlier is some(id) {
+    only_sets_lanes(id, 3, old self, self)
+  } else {
+    @roads == old @roads + [drawn]
+  }
+
   claim keeps_positions(old self, self) and cuts_nothing_off(old self, self)
 
   if from == to { fail Refusal.same_junction }
   if @roads.any(road => road.is_open() and road.joins(from, to)) { fail Refusal.already_joined }
-  @roads.push(Road { from, to, kind: :new_road, lanes: lanes_when_drawn })
+  if @roads.find_where(road => road.kind is :new_road and road.joins(from, to)) is some(erased) {
+    @roads[erased].lanes = lanes_when_drawn
+  } else {
+    @roads.push(Road { from, to, kind: :new_road, lanes: lanes_when_drawn })
+  }
 }
 
 pub fn Plan.widen(edit self, id: RoadId) fails Refusal {
