@@ -1,6 +1,18 @@
 import ./map/streets { build_shortcut }
 import ./survey { Census }
 
+fn first_census(plan: Plan) -> Census {
+  Census {
+    day: 1,
+    plan,
+    commutes: [],
+    minutes: 20,
+    minutes_by_district: [],
+    cars_by_road: [],
+    stranded: 0,
+  }
+}
+
 // The commute was 20 minutes on the plan that came before.
 fn lesson_after(
   before: Plan,
@@ -10,18 +22,12 @@ fn lesson_after(
   stranded: Size = 0,
 ) -> Lesson {
   var survey = Survey()
-  first = Census {
-    day: 1,
-    plan: before,
-    commutes: [],
-    minutes: 20,
-    minutes_by_district: [],
-    cars_by_road: [],
-    stranded: 0,
+  first = first_census(before)
+  survey.add(first)
+  for day in 2..=1 + mornings {
+    survey.add(Census { ..first, day, plan: after, minutes, stranded })
   }
 
-  survey.add(first)
-  survey.add(Census { ..first, day: 1 + mornings, plan: after, minutes, stranded })
   Lesson.of(survey)
 }
 
@@ -59,4 +65,21 @@ test "new road isn't blamed for a delay if other road was erased" {
   var swapped = with_shortcut()
   swapped.erase(0)
   expect lesson_after(first_plan, swapped, 12, 40) is :hurt
+}
+
+// Another road is widened on each night that's true.
+fn lesson_after_nights(nights: [Bool]) -> Lesson {
+  var survey = Survey(), census = first_census(first_plan)
+  survey.add(census)
+  for road, is_widened in nights {
+    if is_widened { census.plan.widen(road) }
+    census.day += 1
+    survey.add(census)
+  }
+
+  Lesson.of(survey)
+}
+
+test "the last of twelve changes in a row doesn't get a verdict on its first morning" {
+  expect lesson_after_nights([true; 12]) is :adjusting
 }
