@@ -83,3 +83,12 @@ fn lesson_after_nights(nights: [Bool]) -> Lesson {
 test "the last of twelve changes in a row doesn't get a verdict on its first morning" {
   expect lesson_after_nights([true; 12]) is :adjusting
 }
+
+test "the verdict comes on the twelfth morning after the last change, and stays" (
+  earlier: [Bool; 14],
+) {
+  set_time_limit(2m)
+  mornings = each(1, 11, 12, 50)
+  nights = List.filled_by(earlier.size + mornings, k => earlier.get(k) else (k == earlier.size))
+  expect lesson_after_nights(nights) == if mornings < 12 { :adjusting } else { :no_difference }
+}
