@@ -72,7 +72,8 @@ pub fn Lesson.of(survey: Survey) -> Lesson {
   latest = survey.latest else return :invitation
   if latest.stranded > 0 { return :gridlock }
 
-  has_settled = latest.day - before.day >= mornings_to_settle
+  changed_days = survey.days.filter(day => day.has_new_roads)
+  has_settled = changed_days.all(day => latest.day - day.number + 1 >= mornings_to_settle)
   trend = trend_of(latest.minutes - before.minutes)
   conclusion(experiment_between(before.plan, latest.plan), has_settled, trend)
 }
