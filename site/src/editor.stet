@@ -11,7 +11,13 @@ pub type Tool = draw | widen | erase | follow
 pub data Pointer { at: Vec2, reach: F32, id: Int = 0 }
 
 // `touched` has the roads that this stroke has already been over.
-type Stroke { pointer_id: Int, before: Plan, start: JunctionId?, last_at: Vec2, touched: List<RoadId> = [] }
+type Stroke {
+  pointer_id: Int,
+  before: Plan,
+  start: JunctionId?,
+  last_at: Vec2,
+  touched: List<RoadId> = [],
+}
 
 pub type Editor {
   pub readonly plan: Plan,
@@ -42,7 +48,13 @@ pub fn Editor.drawing_from(self) -> JunctionId? {
 pub fn Editor.press(edit self, pointer: Pointer) fails Refusal {
   @cancel()  // The last stroke is still under way if its lift never came.
   if @tool is :follow { return }
-  @stroke = Stroke { pointer_id: pointer.id, before: @plan, start: pointer.junction_in(@plan), last_at: pointer.at }
+  @stroke = Stroke {
+    pointer_id: pointer.id,
+    before: @plan,
+    start: pointer.junction_in(@plan),
+    last_at: pointer.at,
+  }
+
   if pointer.road_in(@plan) is some(road) { @touch(road) }
 }
 

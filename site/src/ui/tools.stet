@@ -13,7 +13,11 @@ var fingers = Pointers()
 
 fn pointer_of(event: PointerEvent) -> Pointer {
   pixels: F32 = if event.touch { 18 } else { 12 }
-  Pointer { at: viewport.point_under(event), reach: max(pixels * viewport.grain, 1.5), id: event.id }
+  Pointer {
+    at: viewport.point_under(event),
+    reach: max(pixels * viewport.grain, 1.5),
+    id: event.id,
+  }
 }
 
 pub fn press(event: PointerEvent) {
