@@ -3,10 +3,17 @@ import random
 import ./morning { Morning, driver_along }
 import ./network { Network, Street }
 
+// The streets all meet at one junction, and each has another to itself.
+fn network_of(streets: [Street]) -> Network {
+  var exits = List.filled(streets.size + 1, List<Size>())
+  for id, street in streets { exits[street.from].push(id) }
+  Network { streets, exits }
+}
+
 test "two queues for a full street take turns" {
   bridge = Street { from: 1, to: 0, ticks: 2, flow: 1, room: 1 }
   avenue = Street { from: 2, to: 1, ticks: 1, flow: 9, room: 9 }
-  network = Network { streets: [bridge, avenue, Street { ..avenue, from: 3 }], exits: [] }
+  network = network_of([bridge, avenue, Street { ..avenue, from: 3 }])
   drivers = List.filled(4, driver_along([1, 0])) + List.filled(4, driver_along([2, 0]))
   var morning = Morning(network, drivers.size)
   while not morning.is_over() { morning.tick(network, drivers) }
@@ -39,7 +46,7 @@ test "while a car waits for a street, no other line gets two turns at it" (
     Street { from, to, ticks, flow, room }
   })
 
-  network = Network { streets, exits: [] }
+  network = network_of(streets)
   cars = outings.sorted_by(outing => outing.delay)
   drivers = cars.map(car => {
     route: List<Size> = if ids.get(car.line) is some(feeder) { [feeder, bridge] } else { [bridge] }

@@ -54,7 +54,7 @@ pub fn Morning.new(network: Network, car_count: Size) -> Morning {
     progress: List.filled(car_count, Progress {}),
     stopwatch: Stopwatch(network.streets.size),
     driveways: List.filled(network.streets.size, Deque<CarId>()),
-    turns: Turns(network.streets.size),
+    turns: Turns(network),
   }
 }
 
@@ -94,7 +94,8 @@ fn Morning.move_cars(edit self, network: Network, drivers: [Driver]) {
   claim every id, street in network.streets { departures(id, old self, self) <= street.flow }
 
   @wake(drivers)
-  order = @approaches_in_turn(network)
+  order = @turns.order.filter(approach => @has_cars(approach))
+  prove every id: StreetId { order.count(approach => approach == :street(id)) <= 1 }
   for turn, approach in order {
     // No car has left a street that has yet to have its turn.
     invariant every id, street in network.streets {
@@ -119,21 +120,11 @@ fn Morning.wake(edit self, drivers: [Driver]) {
   }
 }
 
-fn Morning.approaches_in_turn(self, network: Network) -> List<Approach> {
-  claim every id: StreetId { result.count(approach => approach == :street(id)) <= 1 }
-
-  var waiting = List<Approach>()
-  for id, queue in @traffic.queues {
-    invariant every other: StreetId {
-      waiting.count(approach => approach == :street(other)) <= (if other < id { 1 } else { 0 })
-    }
-
-    if not @driveways[id].is_empty() { waiting.push(:driveways(id)) }
-    if not queue.cars.is_empty() { waiting.push(:street(id)) }
+fn Morning.has_cars(self, approach: Approach) -> Bool {
+  match approach {
+    :street(id) => not @traffic.queues[id].cars.is_empty()
+    :driveways(id) => not @driveways[id].is_empty()
   }
-
-  @turns.sort(edit waiting, network)
-  waiting
 }
 
 // Lets as many cars out of a street's driveways as it has room for.
@@ -147,7 +138,7 @@ fn Morning.leave_homes(edit self, id: StreetId, network: Network, drivers: [Driv
 
     if not @traffic.set_out(car, drivers[car].route[0]) { return }
     _ = @driveways[id].pop_front()
-    @turns.send_to_back(:driveways(id))
+    @turns.send_to_back(:driveways(id), network)
     @progress[car].since = @now
   }
 }
@@ -192,7 +183,7 @@ fn Morning.move_first_car(edit self, id: StreetId, network: Network, drivers: [D
     @at_work += 1
   }
 
-  @turns.send_to_back(:street(id))
+  @turns.send_to_back(:street(id), network)
   @stopwatch.record(car, id, since, @now)
   @progress[car].leg += 1
   @progress[car].since = @now

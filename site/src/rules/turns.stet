@@ -15,26 +15,37 @@ fn Approach.junction(self, network: Network) -> JunctionId {
   }
 }
 
-fn Approach.slot(self) -> Size {
-  match self {
-    :street(id) => 2 * id
-    :driveways(id) => 2 * id + 1
+// `order` goes a junction at a time, and `starts` has where each one's part begins. The approach
+// that has gone longest without a turn is first. The others follow straight after it, or they could
+// take room that came free once it had been turned away.
+pub type Turns { pub readonly order: List<Approach>, starts: List<Size> }
+  claim every id: StreetId { @order.count(approach => approach == :street(id)) <= 1 }
+
+pub fn Turns.new(network: Network) -> Turns {
+  var order = List<Approach>()
+  for id in 0..network.streets.size {
+    invariant every other: StreetId {
+      order.count(approach => approach == :street(other)) <= (if other < id { 1 } else { 0 })
+    }
+
+    order.push(:driveways(id))
+    order.push(:street(id))
   }
-}
 
-// Turns are numbered as they're taken, and `latest` has the number of each approach's last one.
-pub type Turns { latest: List<Size>, taken: Size = 0 }
-
-pub fn Turns.new(street_count: Size) -> Turns { Turns { latest: List.filled(2 * street_count, 0) } }
-
-// At each junction, the approach that has gone longest without a turn is first. The others follow
-// straight after it, or they could take room that came free once it had been turned away.
-pub fn Turns.sort(self, edit waiting: [Approach], network: Network) {
-  waiting.sort_by(approach => (approach.junction(network), @latest[approach.slot()]))
+  order.sort_by(approach => approach.junction(network))
+  starts: List<Size> = List.filled_by(
+    network.exits.size + 1,
+    junction => order.partition_point(approach => approach.junction(network) < junction),
+  )
+  Turns { order, starts }
 }
 
 // An approach has had its turn only once a car has left it.
-pub fn Turns.send_to_back(edit self, approach: Approach) {
-  @taken += 1
-  @latest[approach.slot()] = @taken
+pub fn Turns.send_to_back(edit self, approach: Approach, network: Network) {
+  junction = approach.junction(network)
+  last = @starts[junction + 1] - 1
+  if @order[last] == approach { return }
+  for at in @starts[junction]..last {
+    if @order[at] == approach { @order.swap(at, at + 1) }
+  }
 }
