@@ -119,7 +119,4 @@ pub proof fn first_car_is_unique(traffic: Traffic, from: StreetId) {
       (car == traffic.line(from)[0]) == (street == from and position == 0)
     }
   }
-
-  line = traffic.line(from)
-  prove every position in 1..line.size { line[1..][position - 1] != line[0] }
 }

@@ -78,7 +78,6 @@ pub fn Stopwatch.record(edit self, car: CarId, street: StreetId, entered: Ticks,
   @ticks[at] += left - entered
   @cars[at] += 1
   for later in at + 1..=slot(street, left) {
-    invariant @cleared.size == old @cleared.size
     invariant every other, time in old @cleared {
       @cleared[other] == if at < other < later { max(time, left) } else { time }
     }
