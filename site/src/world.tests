@@ -29,3 +29,9 @@ test "a morning is surveyed once, and a pause holds the night" {
   world.advance(1, :fast, ring())
   expect world.city.day == 2 and world.survey.days.size == 1
 }
+
+// Goes on until the next morning has been surveyed. The plan is built in the night after it.
+pub fn live_a_day(edit world: World, plan: Plan) {
+  surveyed = world.survey.latest?.day
+  while world.survey.latest?.day == surveyed { world.advance(1, :fast, plan) }
+}
