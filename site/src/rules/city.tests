@@ -70,9 +70,9 @@ test "a road that's undone and drawn again before night changes nobody's route" 
   expect drivers_on(city, [10]) >= regulars > 0
 }
 
-type Roadworks = draw(u8, u8) | widen(u8) | erase(u8) | put_back
+pub type Roadworks = draw(u8, u8) | widen(u8) | erase(u8) | put_back
 
-fn carry_out(edit plan: Plan, works: Roadworks) {
+pub fn carry_out(edit plan: Plan, works: Roadworks) {
   match works {
     :draw(from, to) => plan.draw(from % 5, to % 5)
     :widen(road) => plan.widen(Int(road) % plan.roads.size)

@@ -1,0 +1,126 @@
+// Checks the world against a plain model, which lives a small town's days over again from the
+// first, with the latest change and without it.
+import shading { vec2 }
+import ./lesson { Lesson }
+import ./rules/city { City, Roadworks, carry_out, finish_day, finish_morning }
+import ./rules/driver { Driver }
+import ./rules/plan { Plan, ring }
+import ./rules/travel_times { Trip, across_the_ring, by_avenues }
+import ./survey { Census }
+import ./world { Speed, World, live_a_day, world_of }
+
+// No generated roadworks reach the ring's extra junction.
+const nowhere = 5
+
+fn town_plan() -> Plan {
+  Plan { ..ring(), junctions: ring().junctions + [vec2(-10, 0)] }
+}
+
+// The avenues are jammed, so these drivers go on changing their routes for many nights.
+fn busy_town() -> City {
+  City(
+    town_plan(),
+    List.filled_by(400, k => Driver(Trip { ..across_the_ring, leaves: k / 40 }, by_avenues)),
+  )
+}
+
+// The plan that's built on each night.
+fn plans_of(nights: [Roadworks?]) -> List<Plan> {
+  var plan = town_plan()
+  nights.map(night => {
+    if night is some(works) {
+      carry_out(edit plan, works) catch _ {}
+    }
+
+    plan
+  })
+}
+
+// The town at the end of the morning after these nights.
+fn replay(plans: [Plan]) -> City {
+  var city = busy_town()
+  for plan in plans { finish_day(edit city, plan) }
+  finish_morning(edit city)
+  city
+}
+
+// The same nights, had the latest run of changes never been made.
+fn without_latest_change(plans: [Plan]) -> List<Plan>? {
+  all = [town_plan()] + plans
+  is_change = List.filled_by(plans.size, k => not all[k + 1].changes_since(all[k]).is_empty())
+  var first = try is_change.find_last_where(it => it)
+  while first > 0 and is_change[first - 1] { first -= 1 }
+  List.filled_by(plans.size, night => all[min(night + 1, first)])
+}
+
+type Frame { speed: Speed, milliseconds: u8 }
+
+// Goes round the frames until this day's morning has been surveyed.
+fn watch(edit world: World, day: Size, frames: [Frame], plan: Plan) {
+  loop {
+    for frame in frames + [Frame { speed: :fast, milliseconds: 10 }] {
+      world.advance(F64(frame.milliseconds) / 1000, frame.speed, plan)
+      if world.survey.latest?.day == day { return }
+    }
+  }
+}
+
+test "each morning is compared with what it would have been without the latest change" (
+  nights: [Roadworks?; 8],
+  frames: [Frame; 3],
+) {
+  set_time_limit(5m)
+  var world = world_of(busy_town())
+  plans = plans_of(nights)
+  for past, plan in plans {
+    watch(edit world, past + 1, frames, plan)
+    real = Census.of(replay(plans[..past]))
+    some(other_plans) = without_latest_change(plans[..past]) else {
+      expect world.survey.comparison() is none
+      continue
+    }
+
+    other = Census.of(replay(other_plans))
+    found = world.survey.comparison() else panic("the roads have changed")
+    expect found.minutes == real.minutes - other.minutes
+    for k, minutes in found.minutes_by_district {
+      expect minutes == real.minutes_by_district[k] - other.minutes_by_district[k]
+    }
+
+    delays = List.filled_by(400, car => real.commutes[car] - other.commutes[car])
+    expect found.later == delays.count(ticks => ticks >= 15)
+    expect found.earlier == delays.count(ticks => ticks <= -15)
+  }
+}
+
+test "comparing never affects the city on screen" (nights: [Roadworks?; 8], frames: [Frame; 3]) {
+  set_time_limit(5m)
+  var world = world_of(busy_town()), alone = busy_town()
+  for past, plan in plans_of(nights) {
+    watch(edit world, past + 1, frames, plan)
+    finish_morning(edit alone)
+    expect world.survey.latest == Census.of(alone) and world.city.drivers == alone.drivers
+    finish_day(edit alone, plan)
+  }
+}
+
+test "a road that nobody can use is never credited or blamed, whatever came before it" (
+  nights: [Roadworks?; 5],
+) {
+  set_time_limit(5m)
+  var world = world_of(busy_town())
+  for earlier in plans_of(nights + [none]) { live_a_day(edit world, earlier) }
+
+  // After that quiet night, this is a change of its own.
+  var plan = copy world.city.plan
+  plan.draw(0, nowhere)
+  live_a_day(edit world, plan)
+  for _ in 0..12 {
+    live_a_day(edit world, plan)
+    found = world.survey.comparison() else panic("the roads have changed")
+    expect (found.minutes, found.later, found.earlier) == (0, 0, 0)
+    expect found.minutes_by_district.all(minutes => minutes == 0)
+  }
+
+  expect Lesson.of(world.survey) is :no_difference
+}
