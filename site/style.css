@@ -71,6 +71,7 @@ main { position: fixed; inset: 0; display: grid; grid-template: minmax(0, 1fr) /
 
 .legend { display: grid; grid-template-columns: auto auto; gap: 2px 12px; margin: auto 0 0; padding: 0; font-size: 12px; color: var(--faint); }
 .legend li { display: flex; align-items: center; gap: 8px; margin: 0; }
+.legend .note { grid-column: 1 / -1; }
 .legend i { width: 16px; height: 3px; border-radius: 8px; }
 .legend .moving { background: var(--gold); }
 .legend .queuing { background: #ff3b3b; }

@@ -19,7 +19,7 @@ import ./ui/tools
 import ./ui/viewport
 import ./world { Speed, World }
 
-const slices_per_frame = 8
+const slices_per_frame = 16
 
 var screen: HTMLCanvasElement? = none
 var has_gpu: Bool? = none

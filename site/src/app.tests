@@ -199,7 +199,8 @@ test "the panel and the map's labels report what a lost bridge did" {
   expect becomes_true(10s, () => tab.is_visible("Day 3"))
 
   expect text(tab, ".commute strong") == "44.5 min" and tab.count(css(".commute rect")) == 2
-  expect text(tab, ".commute p") == "+25.6 min since day 1 39,502 people are later, 0 earlier"
+  expect tab.texts(css(".commute p"))
+    == ["+25.6 min, compared with no change", "39,502 people are later for it, 0 earlier"]
   expect text(tab, ".bridge > *") == "East Bridge 40,169 cars"
   expect tab.texts(css(".district > *"))[..4] == ["Larkhill", "+33.2 min", "Northgate", "+35.8 min"]
 
@@ -218,7 +219,7 @@ test "the lesson's buttons lead from the missing bridge to the paradox" {
   tab.click("Draw it for me")
   expect text(tab, ".lesson h2") == "Roadworks"
   expect becomes_true(30s, () => text(tab, ".lesson h2") == "The shortcut is open")
-  expect text(tab, ".commute p.shorter") == "−0.3 min since day 1"
+  expect text(tab, ".commute p.shorter") == "−0.3 min, compared with no change"
 
   expect text(tab, ".today p").starts_with("2,")
   tab.click("Hurry on to the verdict")

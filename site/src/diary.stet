@@ -24,8 +24,8 @@ pub fn Diary.of(car: CarId, world: World) -> Diary {
     entries.push("Took {minutes(latest.commutes[car])} on day {latest.day}.")
   }
 
-  if world.survey.before is some(before) {
-    entries.push("Took {minutes(before.commutes[car])} before the roads changed.")
+  if world.survey.without_change is some(without) {
+    entries.push("Would have taken {minutes(without.commutes[car])} with no change.")
   }
 
   if driver.hoped_to_save is some(saving) {

@@ -18,7 +18,7 @@ test "a diary sets what a driver hoped to save beside what happened" {
   expect Diary.of(0, world).entries == [
     "On the way since 6:00.",
     "Took 1.2 min on day 60.",
-    "Took 2.7 min before the roads changed.",
+    "Would have taken 2.7 min with no change.",
     "Switched to this route to save 1.5 min.",
   ]
 }

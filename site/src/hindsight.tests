@@ -76,12 +76,12 @@ test "each morning is compared with what it would have been without the latest c
     watch(edit world, past + 1, frames, plan)
     real = Census.of(replay(plans[..past]))
     some(other_plans) = without_latest_change(plans[..past]) else {
-      expect world.survey.comparison() is none
+      expect world.survey.comparison is none
       continue
     }
 
     other = Census.of(replay(other_plans))
-    found = world.survey.comparison() else panic("the roads have changed")
+    found = world.survey.comparison else panic("the roads have changed")
     expect found.minutes == real.minutes - other.minutes
     for k, minutes in found.minutes_by_district {
       expect minutes == real.minutes_by_district[k] - other.minutes_by_district[k]
@@ -117,7 +117,7 @@ test "a road that nobody can use is never credited or blamed, whatever came befo
   live_a_day(edit world, plan)
   for _ in 0..12 {
     live_a_day(edit world, plan)
-    found = world.survey.comparison() else panic("the roads have changed")
+    found = world.survey.comparison else panic("the roads have changed")
     expect (found.minutes, found.later, found.earlier) == (0, 0, 0)
     expect found.minutes_by_district.all(minutes => minutes == 0)
   }

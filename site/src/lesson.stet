@@ -29,13 +29,13 @@ pub table explanation(lesson: Lesson) -> Str {
   :roadworks     => "Changes are built overnight. The first figures come in once everyone has driven to work on the new roads."
   :early_gains   => "The first drivers to find it save several minutes. Each night, more of them will hear about it."
   :filling_up    => "Watch the brake lights. Drivers who take the shortcut cross both old bridges, where they used to need only one."
-  :paradox       => "Drivers only ever switched to routes that looked quicker. Yet together they're slower, because the shortcut lures them over both old bridges. This is Braess's paradox."
+  :paradox       => "Drivers only ever switched to routes that looked quicker. Yet together they're slower than they'd be without the shortcut, because it lures them over both old bridges. This is Braess's paradox."
   :adjusting     => "One driver in ten reconsiders each night, so it takes about twelve mornings to see what a change really does."
-  :backfired     => "You added road, and the average commute grew. Look for the bottleneck that it leads drivers into."
-  :less_is_more  => "You took road away, and the average commute shrank. Can you find a shortcut that does help?"
-  :helped        => "The average commute is shorter. How low can you get it? Is any neighborhood paying for the others?"
-  :hurt          => "The average commute is longer. The brake lights show which streets can't cope."
-  :no_difference => "The average commute has barely moved. Try changing where the river can be crossed."
+  :backfired     => "You added road, and the average commute is longer than it would be with no change. Look for the bottleneck that the road leads drivers into."
+  :less_is_more  => "You took road away, and the average commute is shorter than it would be with no change. Can you find a shortcut that does help?"
+  :helped        => "The average commute is shorter than it would be with no change. How low can you get it? Is any neighborhood paying for the others?"
+  :hurt          => "The average commute is longer than it would be with no change. The brake lights show which streets can't cope."
+  :no_difference => "The average commute is about what it would be with no change. Try changing where the river can be crossed."
   :gridlock      => "Some people still weren't at work by noon, and their commutes only count up to then."
 }
 
@@ -68,12 +68,12 @@ table conclusion(experiment: Experiment, has_settled: Bool, trend: Trend) -> Les
 }
 
 pub fn Lesson.of(survey: Survey) -> Lesson {
-  before = survey.before else return :invitation
+  without = survey.without_change else return :invitation
   latest = survey.latest else return :invitation
   if latest.stranded > 0 { return :gridlock }
 
   changed_days = survey.days.filter(day => day.has_new_roads)
   has_settled = changed_days.all(day => latest.day - day.number + 1 >= mornings_to_settle)
-  trend = trend_of(latest.minutes - before.minutes)
-  conclusion(experiment_between(before.plan, latest.plan), has_settled, trend)
+  trend = trend_of(latest.minutes - without.minutes)
+  conclusion(experiment_between(without.plan, latest.plan), has_settled, trend)
 }

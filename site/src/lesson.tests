@@ -13,7 +13,7 @@ fn first_census(plan: Plan) -> Census {
   }
 }
 
-// The commute was 20 minutes on the plan that came before.
+// The commute would have stayed at 20 minutes on the plan that came before.
 fn lesson_after(
   before: Plan,
   after: Plan,
@@ -23,9 +23,10 @@ fn lesson_after(
 ) -> Lesson {
   var survey = Survey()
   first = first_census(before)
-  survey.add(first)
+  survey.add(first, none)
   for day in 2..=1 + mornings {
-    survey.add(Census { ..first, day, plan: after, minutes, stranded })
+    without: Census? = if after == before { none } else { Census { ..first, day } }
+    survey.add(Census { ..first, day, plan: after, minutes, stranded }, without)
   }
 
   Lesson.of(survey)
@@ -70,11 +71,11 @@ test "new road isn't blamed for a delay if other road was erased" {
 // Another road is widened on each night that's true.
 fn lesson_after_nights(nights: [Bool]) -> Lesson {
   var survey = Survey(), census = first_census(first_plan)
-  survey.add(census)
+  survey.add(census, none)
   for road, is_widened in nights {
     if is_widened { census.plan.widen(road) }
     census.day += 1
-    survey.add(census)
+    survey.add(census, Census { ..census, plan: first_plan })
   }
 
   Lesson.of(survey)

@@ -5,42 +5,39 @@ import ./map/streets { build_shortcut, first_plan }
 import ./rules/city { City, finish_day, finish_morning }
 import ./rules/plan { Plan }
 import ./rules/router { Router }
-import ./survey { Census, Comparison, Survey }
+import ./survey { Census, Comparison }
 import ./words { trend_of }
+import ./world { World, live_a_day }
 
-// Opens the plan's roads, and compares each of the next mornings with the one before that.
-fn try_out(edit city: City, plan: Plan, mornings: Size) -> List<Comparison> {
-  var survey = Survey()
-  finish_morning(edit city)
-  survey.add(Census.of(city))
+// Opens the plan's roads after the next morning, and gives the comparison for each one after that.
+fn try_out(edit world: World, plan: Plan, mornings: Size) -> List<Comparison> {
+  live_a_day(edit world, plan)
   List.filled_by(mornings, _ => {
-    finish_day(edit city, plan)
-    finish_morning(edit city)
-    expect city.morning.at_work == 50_000
-    survey.add(Census.of(city))
-    survey.comparison() else panic("the plan has to differ from the city's")
+    live_a_day(edit world, plan)
+    expect world.survey.latest?.stranded == 0
+    world.survey.comparison else panic("the plan has to differ from the city's")
   })
 }
 
 test "the bridge between the quays helps at first, then makes most people later till it's erased" {
   set_time_limit(10m)
-  var city = City(first_plan, people.commuters()), plan = copy first_plan
+  var world = World(), plan = copy first_plan
   build_shortcut(edit plan)
-  built = try_out(edit city, plan, 12)
+  built = try_out(edit world, plan, 12)
   expect built[1].minutes < -0.3
   expect built[11].minutes > 4 and built[11].later > 25_000
 
   plan.erase(plan.roads.size - 1)
-  erased = try_out(edit city, plan, 10)
+  erased = try_out(edit world, plan, 10)
   expect erased[9].minutes < -3
 }
 
 test "with both old bridges widened, the same shortcut does help" {
   set_time_limit(10m)
-  var city = City(first_plan, people.commuters()), plan = copy first_plan
+  var world = World(), plan = copy first_plan
   build_shortcut(edit plan)
   for bridge in [0, 0, 1, 1] { plan.widen(bridge) }
-  expect try_out(edit city, plan, 12)[11].minutes < -1
+  expect try_out(edit world, plan, 12)[11].minutes < -1
 }
 
 // Otherwise the lesson would blame a change to the roads for what would have happened anyway.
@@ -67,21 +64,19 @@ test "left alone, everyone keeps exactly the same commute" {
 
 test "the shortcut's figures are README.md's, whether it's built at once or after a week" {
   set_time_limit(10m)
-  var city = City(first_plan, people.commuters()), plan = copy first_plan, survey = Survey()
-  for _ in 0..each(0, 7) { finish_day(edit city, first_plan) }
-  finish_morning(edit city)
-  survey.add(Census.of(city))
+  var world = World(), plan = copy first_plan
+  days_before = each(0, 7)
+  for _ in 0..days_before { live_a_day(edit world, first_plan) }
 
   build_shortcut(edit plan)
+  live_a_day(edit world, plan)
   lessons = List.filled_by(12, _ => {
-    finish_day(edit city, plan)
-    finish_morning(edit city)
-    survey.add(Census.of(city))
-    Lesson.of(survey)
+    live_a_day(edit world, plan)
+    Lesson.of(world.survey)
   })
 
   // The average starts at 19 minutes, is shorter for three mornings, and is 24 on the twelfth.
-  minutes = survey.days.map(day => day.minutes)
+  minutes = world.survey.days[days_before..].map(day => day.minutes)
   trends = minutes[1..].map(today => trend_of(today - minutes[0]))
   expect minutes[0].round() == 19 and minutes[12].round() == 24
   expect trends[..4] == [:shorter, :shorter, :shorter, :same]
@@ -90,7 +85,7 @@ test "the shortcut's figures are README.md's, whether it's built at once or afte
   expect lessons[4..11].all(lesson => lesson is :filling_up) and lessons[11] is :paradox
 
   // About two thirds are later, and about a tenth are earlier.
-  verdict = survey.comparison() else panic("the roads have changed")
+  verdict = world.survey.comparison else panic("the roads have changed")
   expect (F64(verdict.later) / 50_000 - 2.0 / 3).abs() < 0.04
   expect (F64(verdict.earlier) / 50_000 - 0.1).abs() < 0.02
 }

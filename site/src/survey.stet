@@ -1,5 +1,5 @@
-// The figures that are taken after each morning, and how they compare with those from before the
-// roads were changed.
+// The figures that are taken after each morning, and how they compare with what that morning would
+// have been without the latest change to the roads.
 import ./map/districts { District }
 import ./map/people { district_of_junction }
 import ./rules/city { City }
@@ -45,50 +45,43 @@ fn average_minutes(ticks: Int, cars: Int) -> F64 { clock.to_minutes(ticks) / F64
 
 pub data Day { key number: Size, minutes: F64, has_new_roads: Bool }
 
-// How the latest morning differs from the last one before the roads changed. A driver is `later`
+// How a morning differs from what it would have been without the latest change. A driver is `later`
 // or `earlier` if the difference is a minute or more.
-pub data Comparison {
-  since: Size,
-  mornings: Int,
-  minutes: F64,
-  minutes_by_district: List<F64>,
-  later: Size,
-  earlier: Size,
-}
+pub data Comparison { minutes: F64, minutes_by_district: List<F64>, later: Size, earlier: Size }
 
-const days_kept = 40
+fn Comparison.of(real: Census, without: Census) -> Comparison {
+  require real.day == without.day
 
-// `before` is the last morning before the roads changed. Changes on one night after another count
-// as one, since drawing a few roads can take longer than a day does.
-pub type Survey {
-  pub readonly days: List<Day> = [],
-  pub readonly latest: Census? = none,
-  pub readonly before: Census? = none,
-}
-
-pub fn Survey.new() -> Survey { Survey {} }
-
-pub fn Survey.add(edit self, take census: Census) {
-  has_new_roads = @latest is some(latest) and not census.plan.changes_since(latest.plan).is_empty()
-  if has_new_roads and @days.last()?.has_new_roads != true { @before = @latest.take() }
-
-  @days.push(Day { number: census.day, minutes: census.minutes, has_new_roads })
-  if @days.size > days_kept { @days.remove(0) }
-  @latest = census
-}
-
-pub fn Survey.comparison(self) -> Comparison? {
-  (before, latest) = (try @before, try @latest)
-  delays = List.filled_by(latest.commutes.size, car => latest.commutes[car] - before.commutes[car])
+  delays = List.filled_by(real.commutes.size, car => real.commutes[car] - without.commutes[car])
   Comparison {
-    since: before.day,
-    mornings: latest.day - before.day,
-    minutes: latest.minutes - before.minutes,
+    minutes: real.minutes - without.minutes,
     minutes_by_district: List.filled_by(
-      latest.minutes_by_district.size,
-      k => latest.minutes_by_district[k] - before.minutes_by_district[k],
+      real.minutes_by_district.size,
+      k => real.minutes_by_district[k] - without.minutes_by_district[k],
     ),
     later: delays.count(delay => delay >= clock.minute),
     earlier: delays.count(delay => delay <= -clock.minute),
   }
+}
+
+const days_kept = 40
+
+// `without_change` is the latest morning as it would have gone without the latest change. It's none
+// until the roads have changed, and so is the comparison.
+pub type Survey {
+  pub readonly days: List<Day> = [],
+  pub readonly latest: Census? = none,
+  pub readonly without_change: Census? = none,
+  pub readonly comparison: Comparison? = none,
+}
+
+pub fn Survey.new() -> Survey { Survey {} }
+
+pub fn Survey.add(edit self, take census: Census, take without_change: Census?) {
+  has_new_roads = @latest is some(latest) and not census.plan.changes_since(latest.plan).is_empty()
+  @days.push(Day { number: census.day, minutes: census.minutes, has_new_roads })
+  if @days.size > days_kept { @days.remove(0) }
+  @comparison = without_change.map(without => Comparison.of(census, without))
+  @latest = census
+  @without_change = without_change
 }

@@ -13,48 +13,37 @@ test "a census averages the commutes, and counts the cars on each road" {
   expect census.cars_by_road == [3, 3, 1, 1, 0] and census.stranded == 0
 }
 
-// Surveys one morning for each number of lanes that the ring's first road is given.
-fn survey_of(lanes: [Int]) -> Survey {
-  var survey = Survey(), plan = ring()
-  for k, count in lanes {
-    plan.roads[0].lanes = count
-    survey.add(Census {
-      day: k + 1,
-      plan,
-      commutes: [100 + 15 * k, 100 + 14 * k, 100 + 20 * k, 1000 - 15 * k],
-      minutes: F64(k * k),
-      minutes_by_district: [F64(k), F64(-k)],
-      cars_by_road: [],
-      stranded: 0,
-    })
+fn census_of(day: Size, commutes: [Ticks], minutes: F64, by_district: [F64]) -> Census {
+  Census {
+    day,
+    plan: ring(),
+    commutes,
+    minutes,
+    minutes_by_district: by_district,
+    cars_by_road: [],
+    stranded: 0,
   }
-
-  survey
 }
 
 test "there's nothing to compare until the roads change" {
-  expect survey_of([]).comparison() is none and survey_of([2, 2, 2]).comparison() is none
+  var survey = Survey()
+  for day in 1..=each(0, 3) { survey.add(census_of(day, [100], 1, [1]), none) }
+  expect survey.comparison is none
 }
 
-test "a morning is compared with the last one before the roads changed" {
-  expect survey_of([2, 2, 3]).comparison() == Comparison {
-    since: 2,
-    mornings: 1,
-    minutes: 3,
-    minutes_by_district: [1, -1],
-    later: 2,
-    earlier: 1,
-  }
-
-  expect survey_of([2, 2, 3, 3, 3]).comparison()?.since == 2
-  expect survey_of([2, 2, 3, 3, 4]).comparison()?.since == 4
-}
-
-test "changes on one night after another count as one" {
-  expect survey_of([2, 2, 3, 4, 5, 5]).comparison()?.since == 2
+test "a morning is compared with the same one without the change" {
+  var survey = Survey()
+  survey.add(census_of(1, [1, 1, 1, 1, 1], 9, [9, 9]), none)
+  survey.add(
+    census_of(2, [115, 114, 120, 985, 986], 4, [2, 1]),
+    census_of(2, [100, 100, 100, 1000, 1000], 1, [1, 2]),
+  )
+  expect survey.comparison
+    == Comparison { minutes: 3, minutes_by_district: [1, -1], later: 2, earlier: 1 }
 }
 
 test "only the last forty days are kept" {
-  days = survey_of(List.filled(45, 2)).days
-  expect days.size == 40 and days[0].number == 6
+  var survey = Survey()
+  for day in 1..=45 { survey.add(census_of(day, [], 1, []), none) }
+  expect survey.days.size == 40 and survey.days[0].number == 6
 }

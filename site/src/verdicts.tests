@@ -34,6 +34,6 @@ test "a side street isn't blamed for what the shortcut goes on doing" {
   class.go_to(12)
   class.widen_side_street()
   class.go_to(25)
-  expect class.world.survey.comparison().map(it => change_in_minutes(it.minutes)) == "no change"
+  expect class.world.survey.comparison.map(it => change_in_minutes(it.minutes)) == "no change"
   expect Lesson.of(class.world.survey) is :no_difference
 }

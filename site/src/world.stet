@@ -1,10 +1,11 @@
-// Runs the city against the real clock, and surveys each morning as it ends.
+// Runs the city and its twin against the real clock, and surveys each morning as it ends.
 import ./map/people
 import ./map/streets { first_plan }
 import ./rules/city { City }
 import ./rules/clock
 import ./rules/plan { Plan }
 import ./survey { Census, Survey }
+import ./twin { Twin }
 
 pub table Speed | ticks_per_second: F64 | nights_per_second: F64 {
   paused        | 0                     | 0
@@ -13,8 +14,18 @@ pub table Speed | ticks_per_second: F64 | nights_per_second: F64 {
   fast          | 1400                  | 3
 }
 
-// `owed_ticks` is the part of a tick that has passed since the last whole one.
-pub type World { pub readonly city: City, pub readonly survey: Survey, owed_ticks: F64 = 0 }
+// The twin's morning may last longer than the city's. The rest of it is run at this pace, which is
+// as much work as running both of them fast.
+const catch_up_ticks_per_second = 2 * Speed.fast.ticks_per_second
+
+// There's no twin until the roads first change. `owed_ticks` is the part of a tick that has passed
+// since the last whole one.
+pub type World {
+  pub readonly city: City,
+  pub readonly survey: Survey,
+  twin: Twin? = none,
+  owed_ticks: F64 = 0,
+}
 
 // The page opens on a rush hour that's already under way.
 pub fn World.new() -> World {
@@ -31,31 +42,51 @@ pub fn World.advance(edit self, seconds: F64, speed: Speed, plan: Plan) {
     identical(@city.plan, old @city.plan)
   }
 
-  if @city.night is none {
+  if speed is :paused { return }
+  if @is_waiting_for_twin() and edit @twin is some(twin) {
+    twin.catch_up((seconds * catch_up_ticks_per_second).ceil().to_int_clamped())
+  } else if @city.night is none {
     @drive(seconds * speed.ticks_per_second, plan)
   } else {
     @sleep(seconds * speed.nights_per_second)
   }
 }
 
+// Nightfall is the slowest step, so the city and its twin never take it in the same call.
+fn World.is_waiting_for_twin(self) -> Bool {
+  has_finished_morning = @city.night is not none or @city.morning.is_over()
+  has_finished_morning and @twin is some(twin) and twin.city.night is none
+}
+
 fn World.drive(edit self, ticks: F64, plan: Plan) {
   @owed_ticks += ticks
   while @owed_ticks >= 1 and not @city.morning.is_over() {
     @city.drive()
+    if edit @twin is some(twin) { twin.drive() }
     @owed_ticks -= 1
   }
 
   if @city.morning.is_over() {
     @owed_ticks = 0
-    @survey.add(Census.of(@city))
-    @city.begin_night(plan)
+    if not @is_waiting_for_twin() { @begin_night(plan) }
   }
+}
+
+fn World.begin_night(edit self, plan: Plan) {
+  @survey.add(Census.of(@city), @twin?.census)
+
+  // Changes on one night after another count as one, since drawing a few roads can take longer than
+  // a day does.
+  has_roadworks = not plan.changes_since(@city.plan).is_empty()
+  if has_roadworks and @survey.days.last()?.has_new_roads != true { @twin = Twin.of(@city) }
+  @city.begin_night(plan)
 }
 
 fn World.sleep(edit self, nights: F64) {
   for _ in 0..(nights * F64(@city.drivers.size)).ceil().to_int_clamped() {
     if @city.night is none { return }
     @city.pass_night()
+    if edit @twin is some(twin) { twin.pass_night() }
   }
 }
 

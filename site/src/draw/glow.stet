@@ -1,5 +1,5 @@
-// Each neighborhood glows warm if its commute has lengthened since the roads changed, and cool if
-// it has shrunk.
+// Each neighborhood glows warm if its commute is longer than it would be without the latest change,
+// and cool if it's shorter.
 import graphics { Fragment }
 import shading { Quad, Rgb, Rgba, Vec2, exp, mix, rgb, smoothstep, tanh }
 import ../map/districts { District }

@@ -60,6 +60,7 @@ pub fn Scene.draw(
   seconds: F32,
 ) {
   if @day != world.city.day { @begin_day(world) }
+  if world.survey.comparison is some(comparison) { @glow.show(comparison) }
   @glow.ease(seconds)
   @occupancy.ease(world.city.morning, seconds)
 
@@ -86,7 +87,6 @@ pub fn Scene.draw(
 fn Scene.begin_day(edit self, world: World) {
   @day = world.city.day
   @roads = gpu.Buffer.of(roads.surfaces(world.open_roads()))
-  if world.survey.comparison() is some(comparison) { @glow.show(comparison) }
 }
 
 fn Scene.draw_glow(self, edit frame: Frame) -> Texture {

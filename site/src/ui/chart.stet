@@ -1,6 +1,6 @@
 // The average commute: the latest figure, and a bar for each day.
 import ../survey { Day }
-import ../words { change_in_minutes, trend_of }
+import ../words { effect_of_change, trend_of }
 import ./figures
 
 const width = 270.0
@@ -17,11 +17,10 @@ pub view Commute() {
     </h2>
     <Chart days={figures.days}/>
     if figures.comparison is some(change) {
-      <p class="{trend_of(change.minutes).name}">
-        "{change_in_minutes(change.minutes)} since day {change.since}"
-      </p>
+      <p class="{trend_of(change.minutes).name}">{effect_of_change(change.minutes)}</p>
       <p class="muted">
-        "{change.later.with_commas()} people are later, {change.earlier.with_commas()} earlier"
+        "{change.later.with_noun("person is", "people are")} later for it, "
+        "{change.earlier.with_commas()} earlier"
       </p>
     }
   </section>

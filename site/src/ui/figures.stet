@@ -35,7 +35,7 @@ fn copy_survey(survey: Survey) {
   if latest.day == @days.last()?.number { return }
   if @days.is_empty() { @first_minutes = survey.days[0].minutes }
   @days = survey.days
-  @comparison = survey.comparison()
+  @comparison = survey.comparison
   @lesson = Lesson.of(survey)
   @surveyed_plan = latest.plan
   @cars_by_road = latest.cars_by_road

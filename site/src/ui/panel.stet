@@ -45,5 +45,6 @@ view Legend() {
     <li><i class="glow longer"></i>"Longer commute"</li>
     <li><i class="queuing"></i>"Queuing cars"</li>
     <li><i class="glow shorter"></i>"Shorter commute"</li>
+    <li class="note">"Glows and minutes on the map are compared with no change."</li>
   </ul>
 }
