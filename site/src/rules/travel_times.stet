@@ -17,11 +17,11 @@ pub data Passage { car: CarId, street: StreetId, entered: Ticks, left: Ticks }
 
 // Collects a morning's times as the cars go by. For each slot it keeps a total, a count, and when
 // the cars from earlier periods had `cleared` the street. `passages` has all that it was told, and
-// exists only in proofs.
+// exists only in proofs. A page packs lists of u32s, where it would copy lists of Sizes each frame.
 pub type Stopwatch {
-  ticks: List<Ticks>,
-  cars: List<Size>,
-  cleared: List<Ticks>,
+  ticks: List<u32>,
+  cars: List<u32>,
+  cleared: List<u32>,
   pub readonly passages: ProofOnly<List<Passage>> = proof_only([]),
 }
   claim @ticks.size == @cars.size == @cleared.size
@@ -75,14 +75,14 @@ pub fn Stopwatch.record(edit self, car: CarId, street: StreetId, entered: Ticks,
   claim @passages == old @passages + [passage]
 
   at = slot(street, entered)
-  @ticks[at] += left - entered
+  @ticks[at] += u32(left - entered)
   @cars[at] += 1
   for later in at + 1..=slot(street, left) {
     invariant every other, time in old @cleared {
       @cleared[other] == if at < other < later { max(time, left) } else { time }
     }
 
-    @cleared[later] = max(@cleared[later], left)
+    @cleared[later] = max(@cleared[later], u32(left))
   }
 
   @passages = proof_only(@passages + [passage])
