@@ -2,7 +2,7 @@
 import shading { vec2 }
 import ./editor { Pointer }
 import ./lesson { Lesson }
-import ./map/streets { build_shortcut, first_plan }
+import ./map/streets { build_shortcut, first_plan, road_at }
 import ./rules/plan { Plan }
 import ./words { change_in_minutes }
 import ./world { World, live_a_day }
@@ -36,4 +36,16 @@ test "a side street isn't blamed for what the shortcut goes on doing" {
   class.go_to(25)
   expect class.world.survey.comparison.map(it => change_in_minutes(it.minutes)) == "no change"
   expect Lesson.of(class.world.survey) is :no_difference
+}
+
+test "a bridge that's erased and put back the next night gets no verdict" {
+  set_time_limit(10m)
+  var class = Class { world: World(), plan: first_plan }
+  class.plan.erase(road_at(:west_bridge, class.plan) else panic("it's in the first plan"))
+  class.go_to(1)
+  class.plan.restore(first_plan)
+  for day in 3..=14 {
+    class.go_to(day)
+    expect Lesson.of(class.world.survey).headline == "Back as it was"
+  }
 }
