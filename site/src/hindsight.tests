@@ -2,7 +2,7 @@
 // first, with the latest change and without it.
 import shading { vec2 }
 import ./lesson { Lesson }
-import ./rules/city { City, Roadworks, carry_out, finish_day, finish_morning }
+import ./rules/city { City, Roadworks, as_seen, carry_out, finish_day, finish_morning }
 import ./rules/driver { Driver }
 import ./rules/plan { Plan, ring }
 import ./rules/travel_times { Trip, across_the_ring, by_avenues }
@@ -123,4 +123,20 @@ test "a road that nobody can use is never credited or blamed, whatever came befo
   }
 
   expect Lesson.of(world.survey) is :no_difference
+}
+
+test "the card says that it's back as it was just when the latest change came to nothing" (
+  nights: [Roadworks?; 5],
+) {
+  set_time_limit(5m)
+  var world = world_of(busy_town())
+
+  // The quiet nights go on past the morning when a verdict would be due.
+  plans = plans_of(nights + List.filled(14, none))
+  for past, plan in plans {
+    live_a_day(edit world, plan)
+    other_plans = without_latest_change(plans[..past]) else continue
+    is_back = as_seen(plans[past - 1]) == as_seen(other_plans[past - 1])
+    expect (Lesson.of(world.survey).headline == "Back as it was") == is_back
+  }
 }

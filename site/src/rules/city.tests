@@ -97,7 +97,7 @@ test "whatever is done to the roads, everyone wakes with a way to work" (
 }
 
 // What someone who looks at the map would see between each two junctions.
-fn as_seen(plan: Plan) -> List<List<(Kind, Int)>> {
+pub fn as_seen(plan: Plan) -> List<List<(Kind, Int)>> {
   var seen = List<List<(Kind, Int)>>()
   for to in 0..plan.junctions.size {
     for from in 0..to {
