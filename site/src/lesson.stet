@@ -21,29 +21,33 @@ pub table Lesson | suggestion: Suggestion? | headline: Str {
   helped         | none                    | "That helped"
   hurt           | none                    | "That made things worse"
   no_difference  | none                    | "Hardly any difference"
+  back_as_it_was | none                    | "Back as it was"
   gridlock       | none                    | "Gridlock"
 }
 
 pub table explanation(lesson: Lesson) -> Str {
-  :invitation    => "Both ways across town loop far around the river. Draw a bridge between the two dead ends in the middle. Will people get to work sooner?"
-  :roadworks     => "Changes are built overnight. The first figures come in once everyone has driven to work on the new roads."
-  :early_gains   => "The first drivers to find it save several minutes. Each night, more of them will hear about it."
-  :filling_up    => "Watch the brake lights. Drivers who take the shortcut cross both old bridges, where they used to need only one."
-  :paradox       => "Drivers only ever switched to routes that looked quicker. Yet together they're slower than they'd be without the shortcut, because it lures them over both old bridges. This is Braess's paradox."
-  :adjusting     => "One driver in ten reconsiders each night, so it takes about twelve mornings to see what a change really does."
-  :backfired     => "You added road, and the average commute is longer than it would be with no change. Look for the bottleneck that the road leads drivers into."
-  :less_is_more  => "You took road away, and the average commute is shorter than it would be with no change. Can you find a shortcut that does help?"
-  :helped        => "The average commute is shorter than it would be with no change. How low can you get it? Is any neighborhood paying for the others?"
-  :hurt          => "The average commute is longer than it would be with no change. The brake lights show which streets can't cope."
-  :no_difference => "The average commute is about what it would be with no change. Try changing where the river can be crossed."
-  :gridlock      => "Some people still weren't at work by noon, and their commutes only count up to then."
+  :invitation     => "Both ways across town loop far around the river. Draw a bridge between the two dead ends in the middle. Will people get to work sooner?"
+  :roadworks      => "Changes are built overnight. The first figures come in once everyone has driven to work on the new roads."
+  :early_gains    => "The first drivers to find it save several minutes. Each night, more of them will hear about it."
+  :filling_up     => "Watch the brake lights. Drivers who take the shortcut cross both old bridges, where they used to need only one."
+  :paradox        => "Drivers only ever switched to routes that looked quicker. Yet together they're slower than they'd be without the shortcut, because it lures them over both old bridges. This is Braess's paradox."
+  :adjusting      => "One driver in ten reconsiders each night, so it takes about twelve mornings to see what a change really does."
+  :backfired      => "You added road, and the average commute is longer than it would be with no change. Look for the bottleneck that the road leads drivers into."
+  :less_is_more   => "You took road away, and the average commute is shorter than it would be with no change. Can you find a shortcut that does help?"
+  :helped         => "The average commute is shorter than it would be with no change. How low can you get it? Is any neighborhood paying for the others?"
+  :hurt           => "The average commute is longer than it would be with no change. The brake lights show which streets can't cope."
+  :no_difference  => "The average commute is about what it would be with no change. Try changing where the river can be crossed."
+  :back_as_it_was => "The roads are as they were before these changes, so there's nothing to judge. Drivers may need time to return to their routes."
+  :gridlock       => "Some people still weren't at work by noon, and their commutes only count up to then."
 }
 
 // `shortcut` is the bridge between the quays, added to the first plan and with nothing else.
-type Experiment = shortcut | more_road | less_road | some_of_each
+type Experiment = nothing | shortcut | more_road | less_road | some_of_each
 
 fn experiment_between(before: Plan, after: Plan) -> Experiment {
   changes = after.changes_since(before)
+  if changes.is_empty() { return :nothing }
+
   was_untouched = before.changes_since(first_plan).is_empty()
   if was_untouched and changes.size == 1 and road_at(:quays, after) is not none { return :shortcut }
 
@@ -56,6 +60,7 @@ fn experiment_between(before: Plan, after: Plan) -> Experiment {
 }
 
 table conclusion(experiment: Experiment, has_settled: Bool, trend: Trend) -> Lesson {
+  :nothing   | _     | _        => :back_as_it_was
   :shortcut  | false | :longer  => :filling_up
   :shortcut  | false | _        => :early_gains
   :shortcut  | true  | :longer  => :paradox

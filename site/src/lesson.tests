@@ -62,6 +62,15 @@ test "any other change is judged once drivers have settled" {
   expect lesson_after(first_plan, wider, 1, 90, stranded: 1) is :gridlock
 }
 
+test "gridlock comes before all else, but only if it's in the city on screen" {
+  var survey = Survey()
+  (clear, jammed) = (first_census(first_plan), Census { ..first_census(first_plan), stranded: 1 })
+  survey.add(jammed, clear)
+  expect Lesson.of(survey) is :gridlock
+  survey.add(clear, jammed)
+  expect Lesson.of(survey) is :back_as_it_was
+}
+
 test "new road isn't blamed for a delay if other road was erased" {
   var swapped = with_shortcut()
   swapped.erase(0)
