@@ -199,8 +199,12 @@ test "the panel and the map's labels report what a lost bridge did" {
   expect becomes_true(10s, () => tab.is_visible("Day 3"))
 
   expect text(tab, ".commute strong") == "44.5 min" and tab.count(css(".commute rect")) == 2
-  expect tab.texts(css(".commute p"))
-    == ["+25.6 min, compared with no change", "39,502 people are later for it, 0 earlier"]
+  expect tab.texts(css(".commute p")) == [
+    "+25.6 min, compared with no change",
+    "44.5 min against 18.9 without the latest change",
+    "39,502 people are later for it, 0 earlier",
+    "+25.6 min since day 1",
+  ]
   expect text(tab, ".bridge > *") == "East Bridge 40,169 cars"
   expect tab.texts(css(".district > *"))[..4] == ["Larkhill", "+33.2 min", "Northgate", "+35.8 min"]
 

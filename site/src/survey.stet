@@ -70,6 +70,7 @@ const days_kept = 40
 // until the roads have changed, and so is the comparison.
 pub type Survey {
   pub readonly days: List<Day> = [],
+  pub readonly first_minutes: F64 = 0,
   pub readonly latest: Census? = none,
   pub readonly without_change: Census? = none,
   pub readonly comparison: Comparison? = none,
@@ -79,6 +80,7 @@ pub fn Survey.new() -> Survey { Survey {} }
 
 pub fn Survey.add(edit self, take census: Census, take without_change: Census?) {
   has_new_roads = @latest is some(latest) and not census.plan.changes_since(latest.plan).is_empty()
+  if @days.is_empty() { @first_minutes = census.minutes }
   @days.push(Day { number: census.day, minutes: census.minutes, has_new_roads })
   if @days.size > days_kept { @days.remove(0) }
   @comparison = without_change.map(without => Comparison.of(census, without))

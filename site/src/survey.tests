@@ -13,7 +13,7 @@ test "a census averages the commutes, and counts the cars on each road" {
   expect census.cars_by_road == [3, 3, 1, 1, 0] and census.stranded == 0
 }
 
-fn census_of(day: Size, commutes: [Ticks], minutes: F64, by_district: [F64]) -> Census {
+pub fn census_of(day: Size, commutes: [Ticks], minutes: F64, by_district: [F64]) -> Census {
   Census {
     day,
     plan: ring(),

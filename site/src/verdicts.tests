@@ -1,51 +1,149 @@
 // What a class would try, on the whole city. A change "on day 13" is built after that morning.
 import shading { vec2 }
+import ./caption { Caption }
 import ./editor { Pointer }
 import ./lesson { Lesson }
+import ./map/main_roads { Crossing }
 import ./map/streets { build_shortcut, first_plan, road_at }
-import ./rules/plan { Plan }
-import ./words { change_in_minutes }
+import ./rules/plan { Plan, RoadId }
 import ./world { World, live_a_day }
 
 type Class { world: World, plan: Plan }
 
 fn Class.with_shortcut() -> Class {
-  var plan = copy first_plan
-  build_shortcut(edit plan)
-  var world = World()
-  live_a_day(edit world, plan)
-  Class { world, plan }
+  var class = Class { world: World(), plan: first_plan }
+  build_shortcut(edit class.plan)
+  class.go_to(1)
+  class
 }
 
-// Whatever has been done to the plan is built in the night after this day's morning.
+// Whatever has been done to the plan is built in the night after the next morning.
 fn Class.go_to(edit self, day: Size) {
   while @world.survey.latest?.day != day { live_a_day(edit @world, @plan) }
 }
 
-fn Class.widen_side_street(edit self) {
-  @plan.widen(
-    Pointer { at: vec2(150, 38), reach: 5 }.road_in(@plan) else panic("Eastcliff has roads")
-  )
+fn Class.road(self, crossing: Crossing) -> RoadId {
+  road_at(crossing, @plan) else panic("it has to be open")
+}
+
+fn Class.widen_side_street(edit self, on_day: Size) {
+  @go_to(on_day - 1)
+  pointer = Pointer { at: vec2(150, 38), reach: 5 }
+  @plan.widen(pointer.road_in(@plan) else panic("Eastcliff has roads"))
+}
+
+fn Class.erase_shortcut(edit self, on_day: Size) {
+  @go_to(on_day - 1)
+  @plan.erase(@road(:quays))
+}
+
+// The card's headline and the caption's lines, once that day's morning is over.
+fn Class.read_on(edit self, day: Size) -> List<Text> {
+  @go_to(day)
+  caption = Caption.of(@world.survey) else panic("the roads have changed")
+  [Lesson.of(@world.survey).headline, caption.effect] + caption.details
 }
 
 test "a side street isn't blamed for what the shortcut goes on doing" {
-  set_time_limit(10m)
+  set_time_limit(15m)
   var class = Class.with_shortcut()
-  class.go_to(12)
-  class.widen_side_street()
-  class.go_to(25)
-  expect class.world.survey.comparison.map(it => change_in_minutes(it.minutes)) == "no change"
-  expect Lesson.of(class.world.survey) is :no_difference
+  class.widen_side_street(13)
+  expect class.read_on(13) == [
+    "One road too many",
+    "+5.0 min, compared with no change",
+    "23.9 min against 18.9 without the latest change",
+    "32,908 people are later for it, 5,438 earlier",
+    "+5.0 min since day 1",
+  ]
+
+  for day in 14..=25 {
+    class.go_to(day)
+    change = class.world.survey.comparison else panic("the roads have changed")
+    expect (change.minutes, change.later, change.earlier) == (0, 0, 0)
+    expect change.minutes_by_district.all(minutes => minutes == 0)
+  }
+
+  expect class.read_on(25) == [
+    "Hardly any difference",
+    "No change from what would have happened anyway",
+    "26.1 min against 26.1 without the latest change",
+    "0 people are later for it, 0 earlier",
+    "+7.2 min since day 1",
+  ]
+}
+
+test "erasing the shortcut in its good mornings is credited with the bad ones that it averts" {
+  set_time_limit(15m)
+  var class = Class.with_shortcut()
+  class.erase_shortcut(3)
+  expect class.read_on(4)[2] == "18.9 min against 18.4 without the latest change"
+  expect class.read_on(15)[..4] == [
+    "Less road, less delay",
+    "−5.8 min, compared with no change",
+    "18.9 min against 24.7 without the latest change",
+    "5,613 people are later for it, 33,194 earlier",
+  ]
+}
+
+test "erasing the shortcut after its verdict is judged by where the commute was heading" {
+  set_time_limit(15m)
+  var class = Class.with_shortcut()
+  class.erase_shortcut(14)
+  expect class.read_on(26)[..4] == [
+    "Less road, less delay",
+    "−7.0 min, compared with no change",
+    "19.1 min against 26.1 without the latest change",
+    "5,110 people are later for it, 34,734 earlier",
+  ]
+}
+
+test "a side street isn't credited with what erasing the shortcut goes on doing" {
+  set_time_limit(15m)
+  var class = Class.with_shortcut()
+  class.erase_shortcut(14)
+  class.widen_side_street(16)
+  expect class.read_on(28)[..3] == [
+    "Hardly any difference",
+    "No change from what would have happened anyway",
+    "19.1 min against 19.1 without the latest change",
+  ]
+}
+
+test "widening both old bridges helps nearly everyone whom the shortcut delays" {
+  set_time_limit(15m)
+  var class = Class.with_shortcut()
+  class.go_to(13)
+  for bridge in [Crossing.west_bridge, :east_bridge] { class.plan.widen(class.road(bridge)) }
+  expect class.read_on(26)[..4] == [
+    "That helped",
+    "−9.9 min, compared with no change",
+    "16.2 min against 26.1 without the latest change",
+    "1 person is later for it, 39,321 earlier",
+  ]
+}
+
+test "a side street that's widened the night after the shortcut is judged with it" {
+  set_time_limit(15m)
+  var class = Class.with_shortcut()
+  class.widen_side_street(2)
+  expect class.read_on(13)[0] == "Drivers are adjusting"
+  expect class.read_on(14)[..3] == [
+    "More road, more delay",
+    "+5.4 min, compared with no change",
+    "24.2 min against 18.9 without the latest change",
+  ]
 }
 
 test "a bridge that's erased and put back the next night gets no verdict" {
-  set_time_limit(10m)
+  set_time_limit(15m)
   var class = Class { world: World(), plan: first_plan }
-  class.plan.erase(road_at(:west_bridge, class.plan) else panic("it's in the first plan"))
+  class.plan.erase(class.road(:west_bridge))
   class.go_to(1)
   class.plan.restore(first_plan)
-  for day in 3..=14 {
-    class.go_to(day)
-    expect Lesson.of(class.world.survey).headline == "Back as it was"
-  }
+  for day in 3..14 { expect class.read_on(day)[0] == "Back as it was" }
+  expect class.read_on(14)[..3] == [
+    "Back as it was",
+    "+0.9 min, compared with no change",
+    "19.8 min against 18.9 without the latest change",
+  ]
 }

@@ -17,13 +17,5 @@ pub fn change_in_minutes(minutes: F64) -> Text {
   }
 }
 
-pub fn effect_of_change(minutes: F64) -> Text {
-  if trend_of(minutes) is :same { return "No change from what would have happened anyway" }
-  "{change_in_minutes(minutes)}, compared with no change"
-}
-
-expect effect_of_change(5) == "+5.0 min, compared with no change"
-expect effect_of_change(0.1) == "No change from what would have happened anyway"
-
 expect [-2.26, -0.1, 0.1, 0.2].map(change_in_minutes)
   == ["−2.3 min", "no change", "no change", "+0.2 min"]

@@ -1,6 +1,6 @@
 // The average commute: the latest figure, and a bar for each day.
 import ../survey { Day }
-import ../words { effect_of_change, trend_of }
+import ../words { trend_of }
 import ./figures
 
 const width = 270.0
@@ -16,12 +16,9 @@ pub view Commute() {
       </strong>
     </h2>
     <Chart days={figures.days}/>
-    if figures.comparison is some(change) {
-      <p class="{trend_of(change.minutes).name}">{effect_of_change(change.minutes)}</p>
-      <p class="muted">
-        "{change.later.with_noun("person is", "people are")} later for it, "
-        "{change.earlier.with_commas()} earlier"
-      </p>
+    if figures.caption is some(caption) {
+      <p class="{caption.trend.name}">{caption.effect}</p>
+      for k, detail in caption.details key k { <p class="muted">{detail}</p> }
     }
   </section>
 }

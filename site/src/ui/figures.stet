@@ -1,4 +1,5 @@
 // The figures that the page shows. The world is too large to keep in a var, so they're copied here.
+import ../caption { Caption }
 import ../lesson { Lesson }
 import ../map/streets { first_plan }
 import ../rules/clock
@@ -11,6 +12,7 @@ pub var now = Instant { day: 1, time: "", at_home: 0, driving: 0, at_work: 0, sw
 pub var days: List<Day> = []
 pub var first_minutes = 0.0
 pub var comparison: Comparison? = none
+pub var caption: Caption? = none
 pub var lesson = Lesson.invitation
 pub var surveyed_plan = first_plan
 pub var cars_by_road: List<Size> = []
@@ -33,9 +35,10 @@ pub fn copy_from(world: World) {
 fn copy_survey(survey: Survey) {
   latest = survey.latest else return
   if latest.day == @days.last()?.number { return }
-  if @days.is_empty() { @first_minutes = survey.days[0].minutes }
+  @first_minutes = survey.first_minutes
   @days = survey.days
   @comparison = survey.comparison
+  @caption = Caption.of(survey)
   @lesson = Lesson.of(survey)
   @surveyed_plan = latest.plan
   @cars_by_road = latest.cars_by_road
