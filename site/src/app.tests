@@ -214,6 +214,30 @@ test "the panel and the map's labels report what a lost bridge did" {
   expect (label.x + label.width / 2 - map.x - on_canvas(tab, vec2(104.25, 50)).0).abs() < 1
 }
 
+// West Bridge is erased on day 1, and put back on day 3.
+fn lose_and_regain_a_bridge() -> BrowserTab {
+  tab = open_city()
+  tab.set_gpu_drawing(false)
+  tab.click("Erase")
+  click_map(tab, 56, 50)
+  tab.click("Fast")
+  expect becomes_true(15s, () => tab.is_visible("Day 3"))
+  tab.click("Undo")
+  expect becomes_true(15s, () => tab.count(css(".commute rect")) == 5)
+  tab.click("Pause")
+  tab
+}
+
+test "each bar has the color of its own morning's comparison" {
+  set_time_limit(16m)
+  tab = lose_and_regain_a_bridge()
+  days = ["same", "longer", "shorter"].map(
+    trend => tab.bounding_boxes(css(".commute rect.{trend}")).map(bar => bar.x)
+  )
+  bars = tab.bounding_boxes(css(".commute rect")).map(bar => bar.x)
+  expect days == [bars[..1], bars[1..3], bars[3..]]
+}
+
 test "the lesson's buttons lead from the missing bridge to the paradox" {
   set_time_limit(16m)
   tab = open_city()
