@@ -1,12 +1,14 @@
 // Checks the world against a plain model, which lives a small town's days over again from the
 // first, with the latest change and without it.
 import shading { vec2 }
+import ./caption { Caption }
 import ./lesson { Lesson }
 import ./rules/city { City, Roadworks, as_seen, carry_out, finish_day, finish_morning }
 import ./rules/driver { Driver }
 import ./rules/plan { Plan, ring }
 import ./rules/travel_times { Trip, across_the_ring, by_avenues }
 import ./survey { Census }
+import ./words { Trend }
 import ./world { Speed, World, live_a_day, world_of }
 
 // No generated roadworks reach the ring's extra junction.
@@ -90,6 +92,18 @@ test "each morning is compared with what it would have been without the latest c
     delays = List.filled_by(400, car => real.commutes[car] - other.commutes[car])
     expect found.later == delays.count(ticks => ticks >= 15)
     expect found.earlier == delays.count(ticks => ticks <= -15)
+  }
+}
+
+test "each day keeps the trend of its own comparison, whatever is changed later" (
+  nights: [Roadworks?; 10],
+) {
+  set_time_limit(5m)
+  var world = world_of(busy_town()), trends = List<Trend>()
+  for plan in plans_of(nights) {
+    live_a_day(edit world, plan)
+    trends.push(Caption.of(world.survey)?.trend else :same)
+    expect world.survey.days.map(day => day.trend) == trends
   }
 }
 

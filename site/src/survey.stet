@@ -6,6 +6,7 @@ import ./rules/city { City }
 import ./rules/clock { Ticks }
 import ./rules/network { road_of }
 import ./rules/plan { Plan }
+import ./words { Trend, trend_of }
 
 // One morning. `commutes` has a time for each car, and `cars_by_road` counts both directions.
 pub data Census {
@@ -43,7 +44,7 @@ pub fn Census.of(city: City) -> Census {
 
 fn average_minutes(ticks: Int, cars: Int) -> F64 { clock.to_minutes(ticks) / F64(max(cars, 1)) }
 
-pub data Day { key number: Size, minutes: F64, has_new_roads: Bool }
+pub data Day { key number: Size, minutes: F64, trend: Trend, has_new_roads: Bool }
 
 // How a morning differs from what it would have been without the latest change. A driver is `later`
 // or `earlier` if the difference is a minute or more.
@@ -81,7 +82,8 @@ pub fn Survey.new() -> Survey { Survey {} }
 pub fn Survey.add(edit self, take census: Census, take without_change: Census?) {
   has_new_roads = @latest is some(latest) and not census.plan.changes_since(latest.plan).is_empty()
   if @days.is_empty() { @first_minutes = census.minutes }
-  @days.push(Day { number: census.day, minutes: census.minutes, has_new_roads })
+  trend = trend_of(census.minutes - @first_minutes)
+  @days.push(Day { number: census.day, minutes: census.minutes, trend, has_new_roads })
   if @days.size > days_kept { @days.remove(0) }
   @comparison = without_change.map(without => Comparison.of(census, without))
   @latest = census

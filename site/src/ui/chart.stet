@@ -1,6 +1,5 @@
 // The average commute: the latest figure, and a bar for each day.
 import ../survey { Day }
-import ../words { trend_of }
 import ./figures
 
 const width = 270.0
@@ -33,7 +32,7 @@ view Chart(days: [Day]) {
   <svg viewBox="0 0 {width} {height}" role="img" aria-label="The average commute on each day">
     for k, day in days {
       <rect
-        class="{trend_of(day.minutes - first).name}"
+        class="{day.trend.name}"
         x={slot * F64(k)}
         y={height - day.minutes * scale}
         width={slot * 0.76}
