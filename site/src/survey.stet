@@ -44,6 +44,7 @@ pub fn Census.of(city: City) -> Census {
 
 fn average_minutes(ticks: Int, cars: Int) -> F64 { clock.to_minutes(ticks) / F64(max(cars, 1)) }
 
+// `trend` is from that morning's own comparison, and is `same` if it had none.
 pub data Day { key number: Size, minutes: F64, trend: Trend, has_new_roads: Bool }
 
 // How a morning differs from what it would have been without the latest change. A driver is `later`
@@ -82,10 +83,10 @@ pub fn Survey.new() -> Survey { Survey {} }
 pub fn Survey.add(edit self, take census: Census, take without_change: Census?) {
   has_new_roads = @latest is some(latest) and not census.plan.changes_since(latest.plan).is_empty()
   if @days.is_empty() { @first_minutes = census.minutes }
-  trend = trend_of(census.minutes - @first_minutes)
+  @comparison = without_change.map(without => Comparison.of(census, without))
+  trend = trend_of(@comparison?.minutes else 0)
   @days.push(Day { number: census.day, minutes: census.minutes, trend, has_new_roads })
   if @days.size > days_kept { @days.remove(0) }
-  @comparison = without_change.map(without => Comparison.of(census, without))
   @latest = census
   @without_change = without_change
 }
