@@ -61,12 +61,15 @@ main { position: fixed; inset: 0; display: grid; grid-template: minmax(0, 1fr) /
 .at-work { color: #9dbcff; text-align: right; }
 
 .commute strong { font: 600 22px var(--font-sans); }
-.commute svg { display: block; width: 100%; max-width: 400px; margin: 4px 0 6px; border-bottom: 1px solid var(--line); }
+.commute svg { display: block; width: 100%; max-width: 400px; margin: 4px 0 6px; overflow: visible; border-bottom: 1px solid var(--line); }
 .commute rect { fill: currentColor; }
 .commute rect.same { opacity: 0.5; }
 .commute circle { fill: #c4a6ff; }
 .commute line { stroke: var(--ink); stroke-width: 0.7; stroke-dasharray: 2 3; }
+.commute polyline { fill: none; stroke: #d9c6ff; stroke-width: 1.5; stroke-linejoin: round; filter: drop-shadow(0 0 1px #000); }
 .commute text { fill: var(--faint); font-size: 12px; text-anchor: middle; }
+.commute .label { fill: var(--ink); font-size: 9.5px; text-anchor: start; dominant-baseline: central; }
+.commute .label.without { fill: #d9c6ff; }
 .commute .muted { font-size: 13px; }
 
 .legend { display: grid; grid-template-columns: auto auto; gap: 2px 12px; margin: auto 0 0; padding: 0; font-size: 12px; color: var(--faint); }

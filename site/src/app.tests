@@ -238,6 +238,26 @@ test "each bar has the color of its own morning's comparison" {
   expect days == [bars[..1], bars[1..3], bars[3..]]
 }
 
+test "the chart has labeled lines for day 1, and for the average without the latest change" {
+  set_time_limit(16m)
+  tab = lose_and_regain_a_bridge()
+  expect tab.texts(css(".commute .label")) == ["Day 1", "With no change"]
+  (bars, labels) =
+    (tab.bounding_boxes(css(".commute rect")), tab.bounding_boxes(css(".commute .label")))
+  (dashed, line) =
+    (tab.bounding_box(css(".commute line")), tab.bounding_box(css(".commute polyline")))
+  expect (dashed.y - bars[0].y).abs() < 1
+    and (labels[0].y + labels[0].height / 2 - dashed.y).abs() < 1
+  expect (line.x - bars[3].x).abs() < 1
+    and (line.x + line.width - bars[4].x - bars[4].width).abs() < 1
+
+  // The line ends at the figure in the caption, on the bars' scale.
+  expect tab.texts(css(".commute p"))[1] == "32.1 min against 53.2 without the latest change"
+  level = labels[1].y + labels[1].height / 2
+  expect ((bars[0].y + bars[0].height - level) / bars[0].height - 53.2 / 18.9).abs() < 0.05
+  expect line.y - 1 < level < line.y + line.height + 1
+}
+
 test "the lesson's buttons lead from the missing bridge to the paradox" {
   set_time_limit(16m)
   tab = open_city()

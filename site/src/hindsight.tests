@@ -85,6 +85,7 @@ test "each morning is compared with what it would have been without the latest c
     other = Census.of(replay(other_plans))
     found = world.survey.comparison else panic("the roads have changed")
     expect found.minutes == real.minutes - other.minutes
+    expect world.survey.days.last()?.minutes_without == other.minutes
     for k, minutes in found.minutes_by_district {
       expect minutes == real.minutes_by_district[k] - other.minutes_by_district[k]
     }

@@ -44,8 +44,15 @@ pub fn Census.of(city: City) -> Census {
 
 fn average_minutes(ticks: Int, cars: Int) -> F64 { clock.to_minutes(ticks) / F64(max(cars, 1)) }
 
-// `trend` is from that morning's own comparison, and is `same` if it had none.
-pub data Day { key number: Size, minutes: F64, trend: Trend, has_new_roads: Bool }
+// `trend` is from that morning's own comparison, and is `same` if it had none. `minutes_without` is
+// the average without the latest change, for the mornings since that was made.
+pub data Day {
+  key number: Size,
+  minutes: F64,
+  minutes_without: F64?,
+  trend: Trend,
+  has_new_roads: Bool,
+}
 
 // How a morning differs from what it would have been without the latest change. A driver is `later`
 // or `earlier` if the difference is a minute or more.
@@ -80,12 +87,26 @@ pub type Survey {
 
 pub fn Survey.new() -> Survey { Survey {} }
 
+// Changes on one night after another count as one, since drawing a few roads can take longer than a
+// day does. This says whether a change in the night after the latest morning would join another.
+pub fn Survey.is_in_a_run_of_changes(self) -> Bool { @days.last()?.has_new_roads == true }
+
 pub fn Survey.add(edit self, take census: Census, take without_change: Census?) {
   has_new_roads = @latest is some(latest) and not census.plan.changes_since(latest.plan).is_empty()
+  if has_new_roads and not @is_in_a_run_of_changes() {
+    for edit day in @days { day.minutes_without = none }
+  }
+
   if @days.is_empty() { @first_minutes = census.minutes }
   @comparison = without_change.map(without => Comparison.of(census, without))
-  trend = trend_of(@comparison?.minutes else 0)
-  @days.push(Day { number: census.day, minutes: census.minutes, trend, has_new_roads })
+  @days.push(Day {
+    number: census.day,
+    minutes: census.minutes,
+    minutes_without: without_change?.minutes,
+    trend: trend_of(@comparison?.minutes else 0),
+    has_new_roads,
+  })
+
   if @days.size > days_kept { @days.remove(0) }
   @latest = census
   @without_change = without_change

@@ -42,6 +42,19 @@ test "a morning is compared with the same one without the change" {
     == Comparison { minutes: 3, minutes_by_district: [1, -1], later: 2, earlier: 1 }
 }
 
+test "the averages without a change are kept until one that isn't on the very next night" {
+  var survey = Survey(), census = census_of(0, [], 1, [])
+  survey.add(census, none)
+  lines = [3, 4, 4, 5, 5].map(lanes => {
+    census.day += 1
+    census.plan.roads[0].lanes = lanes
+    survey.add(census, Census { ..census, minutes: F64(census.day) })
+    survey.days.filter_map(day => day.minutes_without)
+  })
+
+  expect lines == [[1], [1, 2], [1, 2, 3], [4], [4, 5]]
+}
+
 test "only the last forty days are kept" {
   var survey = Survey()
   for day in 1..=45 { survey.add(census_of(day, [], 1, []), none) }

@@ -70,6 +70,9 @@ test "a side street isn't blamed for what the shortcut goes on doing" {
     "0 people are later for it, 0 earlier",
     "+7.2 min since day 1",
   ]
+
+  bars = class.world.survey.days.map(day => day.trend)
+  expect bars[5..13].all(bar => bar is :longer) and bars[13..].all(bar => bar is :same)
 }
 
 test "erasing the shortcut in its good mornings is credited with the bad ones that it averts" {
@@ -95,6 +98,8 @@ test "erasing the shortcut after its verdict is judged by where the commute was 
     "19.1 min against 26.1 without the latest change",
     "5,110 people are later for it, 34,734 earlier",
   ]
+
+  expect class.world.survey.days[14..].all(day => day.trend is :shorter)
 }
 
 test "a side street isn't credited with what erasing the shortcut goes on doing" {

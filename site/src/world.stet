@@ -74,11 +74,8 @@ fn World.drive(edit self, ticks: F64, plan: Plan) {
 
 fn World.begin_night(edit self, plan: Plan) {
   @survey.add(Census.of(@city), @twin?.census)
-
-  // Changes on one night after another count as one, since drawing a few roads can take longer than
-  // a day does.
   has_roadworks = not plan.changes_since(@city.plan).is_empty()
-  if has_roadworks and @survey.days.last()?.has_new_roads != true { @twin = Twin.of(@city) }
+  if has_roadworks and not @survey.is_in_a_run_of_changes() { @twin = Twin.of(@city) }
   @city.begin_night(plan)
 }
 
