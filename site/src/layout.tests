@@ -33,3 +33,35 @@ test "the Follow card covers neither the legend nor the day's figures" {
   follow_someone(tab)
   expect not overlap(tab.bounding_box(css(".diary")), tab.bounding_box(css(other)))
 }
+
+// Phones both ways up, a tablet, laptops and a projector.
+const windows: List<(Int, Int)> = [
+  (320, 568), (390, 800), (800, 390), (768, 1024), (1000, 560), (1280, 720), (1366, 768),
+  (1920, 1080),
+]
+
+fn are_all_apart(boxes: [BoundingBox]) -> Bool {
+  boxes.all(box => boxes.count(other => overlap(box, other)) == 1)
+}
+
+test "in any window, the Follow card comes into view, and no part of the panel covers another" {
+  set_time_limit(16m)
+  tab = open_at(1000, 560)
+  tab.click("Draw it for me")
+  tab.click("Fast")
+  wait(4s)
+  tab.click("Pause")
+  for (width, height) in windows {
+    tab.resize(width, height)
+    wait(250ms)
+    follow_someone(tab)
+    (card, panel) = (tab.bounding_box(css(".diary")), tab.bounding_box(css(".panel")))
+    expect panel.y <= card.y and card.y + card.height <= panel.y + panel.height
+    for distance in [0.0, -2000, 2000] {
+      tab.scroll_by(css(".panel"), 0, distance)
+      expect are_all_apart(tab.bounding_boxes(css(".panel > *")))
+    }
+
+    tab.scroll_by(css(".panel"), 0, -2000)
+  }
+}
