@@ -80,7 +80,7 @@ main { position: fixed; inset: 0; display: grid; grid-template: minmax(0, 1fr) /
 .legend .queuing { background: #ff3b3b; }
 .legend .glow { height: 16px; background: radial-gradient(closest-side, currentColor, transparent); }
 
-.diary { position: sticky; bottom: 0; padding: 10px 14px; border: 1px solid #7cf9b355; border-radius: 10px; font-size: 13px; background: #0d181c; }
+.diary { position: relative; scroll-margin: 14px; padding: 10px 14px; border: 1px solid #7cf9b355; border-radius: 10px; font-size: 13px; background: #0d181c; }
 .diary :is(h2, p) { margin: 0; }
 .diary h2 { margin-bottom: 2px; font-size: 16px; font-weight: 400; color: #7cf9b3; }
 .diary button { position: absolute; top: 4px; right: 4px; }
@@ -94,5 +94,6 @@ main { position: fixed; inset: 0; display: grid; grid-template: minmax(0, 1fr) /
 @media (max-aspect-ratio: 1) {
   main { grid-template: minmax(0, 3fr) minmax(0, 2fr) / minmax(0, 1fr); }
   .panel header p { display: none; }
+  .commute, .legend { order: 1; }
   .panel { order: 1; gap: 12px; padding: 14px 16px; border-top: 1px solid var(--line); border-right: 0; }
 }

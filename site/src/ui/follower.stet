@@ -18,9 +18,18 @@ pub fn copy_from(world: World) {
   @shown = @car.map(followed => Diary.of(followed, world))
 }
 
+// The panel may be too short for the card, so it scrolls to a new one, or one that has grown.
+task bring_into_view {
+  run while @shown is not none
+  restart on @car, @shown?.entries.size
+
+  await next_draw()
+  Window.scroll_into_view("diary")
+}
+
 pub view Follower() {
   if @shown is some(shown) {
-    <section class="diary">
+    <section id="diary" class="diary">
       <h2>{shown.title}</h2>
       <button class="ghost icon small" aria-label="Stop following" on.click={pick(none)}>
         <Icon name={icons.x}/>
