@@ -1,6 +1,6 @@
 // Nothing on the page may hide anything else.
-import test_tabs { BoundingBox, BrowserTab, css, wait }
-import ./browsing { click_map, open_city }
+import test_tabs { BoundingBox, BrowserTab, becomes_true, css, wait }
+import ./browsing { click_map, open_city, point_at }
 
 with test_tabs
 
@@ -64,4 +64,33 @@ test "in any window, the Follow card comes into view, and no part of the panel c
 
     tab.scroll_by(css(".panel"), 0, -2000)
   }
+}
+
+// West Bridge is erased, and later put back along with the shortcut. So there are three bridges to
+// name, and long figures in most neighborhoods.
+fn open_with_every_label() -> BrowserTab {
+  tab = open_at(1000, 560)
+  tab.click("Erase")
+  click_map(tab, 56, 50)
+  tab.click("Fast")
+  expect becomes_true(15s, () => tab.is_visible("Day 3"))
+  tab.click("Undo")
+  tab.click("Draw")
+  point_at(tab, 75.5, 50)
+  tab.pointer_down()
+  point_at(tab, 85, 50)
+  tab.pointer_up()
+  expect becomes_true(15s, () => tab.count(css(".commute rect")) == 4)
+  tab.click("Pause")
+  tab
+}
+
+test "on a phone, the bridges are named, and Northgate's figure is clear of Highmoor's" {
+  set_time_limit(16m)
+  tab = open_with_every_label()
+  tab.resize(390, 800)
+  wait(250ms)
+  expect tab.texts(css(".bridge b")) == ["West Bridge", "Shortcut", "East Bridge"]
+  figures = tab.bounding_boxes(css(".district span"))
+  expect figures.size == 13 and not overlap(figures[1], figures[6])
 }
