@@ -94,3 +94,18 @@ test "on a phone, the bridges are named, and Northgate's figure is clear of High
   figures = tab.bounding_boxes(css(".district span"))
   expect figures.size == 13 and not overlap(figures[1], figures[6])
 }
+
+test "in any window and at any zoom, no labels overlap, and none of the figures is missing" {
+  set_time_limit(16m)
+  tab = open_with_every_label()
+  figures = tab.texts(css(".district span"))
+  for (width, height) in windows {
+    tab.resize(width, height)
+    for key in ["+", "+", "+", "-", "-", "-"] {
+      tab.press_in(css("canvas"), key)
+      wait(250ms)
+      expect are_all_apart(tab.bounding_boxes(css(".labels :is(b, span)")))
+      expect tab.texts(css(".bridge b")).size == 3 and tab.texts(css(".district span")) == figures
+    }
+  }
+}
