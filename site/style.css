@@ -25,14 +25,15 @@ main { position: fixed; inset: 0; display: grid; grid-template: minmax(0, 1fr) /
 
 .hint { position: absolute; inset: 12px 12px auto; width: fit-content; margin: 0 auto; padding: 3px 12px; border-radius: 14px; text-align: center; color: #c9cce0; background: #0b0e18b3; pointer-events: none; }
 
-.labels > div { position: absolute; display: grid; justify-items: center; white-space: nowrap; line-height: 1.3; pointer-events: none; text-shadow: 0 0 3px #000, 0 0 6px #000, 0 1px 2px #000; }
-.labels .district { translate: -50% -0.5em; }
+.labels > div { position: absolute; display: grid; justify-items: center; gap: 1px; translate: -50% -50%; white-space: nowrap; line-height: 1.3; pointer-events: none; text-shadow: 0 0 3px #000, 0 0 6px #000, 0 1px 2px #000; }
+.labels .district { align-content: start; }
 .labels .district b { font-size: 11px; font-weight: 600; letter-spacing: 0.12em; text-transform: uppercase; }
 .labels .district span { padding: 0 6px; border-radius: 9px; font-size: 13px; font-weight: 600; background: #0b0e18cc; }
-.labels .bridge { translate: -50% -100%; font-size: 11px; color: #c5d3f5; }
+.labels .bridge { align-content: end; font-size: 11px; color: #c5d3f5; }
 .labels .bridge b { font: italic 13px var(--font-heading); }
-.labels.far :is(b, .bridge) { display: none; }
-.labels.far .district span { font-size: 10px; }
+.labels.far :is(.district b, .bridge span) { display: none; }
+.labels.far .district span { padding: 0 4px; font-size: 10px; }
+.labels.far .bridge b { font-size: 11px; }
 .longer { color: var(--warm); }
 .shorter { color: var(--cool); }
 .same { color: var(--faint); }

@@ -66,12 +66,12 @@ test "in any window, the Follow card comes into view, and no part of the panel c
   }
 }
 
-// West Bridge is erased, and later put back along with the shortcut. So there are three bridges to
-// name, and long figures in most neighborhoods.
+// East Bridge is erased, and later put back along with the shortcut. So there are three bridges to
+// name, and a figure in each neighborhood.
 fn open_with_every_label() -> BrowserTab {
   tab = open_at(1000, 560)
   tab.click("Erase")
-  click_map(tab, 56, 50)
+  click_map(tab, 104, 50)
   tab.click("Fast")
   expect becomes_true(15s, () => tab.is_visible("Day 3"))
   tab.click("Undo")
@@ -80,7 +80,7 @@ fn open_with_every_label() -> BrowserTab {
   tab.pointer_down()
   point_at(tab, 85, 50)
   tab.pointer_up()
-  expect becomes_true(15s, () => tab.count(css(".commute rect")) == 4)
+  expect becomes_true(15s, () => tab.count(css(".commute rect")) == 5)
   tab.click("Pause")
   tab
 }
@@ -99,6 +99,7 @@ test "in any window and at any zoom, no labels overlap, and none of the figures 
   set_time_limit(16m)
   tab = open_with_every_label()
   figures = tab.texts(css(".district span"))
+  expect figures.size == 13
   for (width, height) in windows {
     tab.resize(width, height)
     for key in ["+", "+", "+", "-", "-", "-"] {
