@@ -8,6 +8,17 @@ pub type Twin { pub readonly city: City, pub readonly census: Census? = none }
 
 pub fn Twin.of(take city: City) -> Twin { Twin { city } }
 
+// The two are on the same day, and at night they've come to the same driver. Either may begin the
+// night first, but neither goes on without the other.
+pub spec fn Twin.is_in_step_with(self, real: City) -> Bool {
+  @city.day == real.day
+    and @city.drivers.size == real.drivers.size
+    and (@city.night?.next else 0) == (real.night?.next else 0)
+    and if @city.night is not none {
+      @census?.day == real.day and (real.night is not none or real.morning.is_over())
+    }
+}
+
 pub fn Twin.drive(edit self) {
   claim identical(@city.plan, old @city.plan)
 

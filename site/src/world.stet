@@ -26,6 +26,7 @@ pub type World {
   twin: Twin? = none,
   owed_ticks: F64 = 0,
 }
+  claim if @twin is some(twin) { twin.is_in_step_with(@city) }
 
 // The page opens on a rush hour that's already under way.
 pub fn World.new() -> World {
@@ -73,6 +74,8 @@ fn World.drive(edit self, ticks: F64, plan: Plan) {
 }
 
 fn World.begin_night(edit self, plan: Plan) {
+  proved require if @twin is some(twin) { twin.census?.day == @city.day }
+
   @survey.add(Census.of(@city), @twin?.census)
   has_roadworks = not plan.changes_since(@city.plan).is_empty()
   if has_roadworks and not @survey.is_in_a_run_of_changes() { @twin = Twin.of(@city) }

@@ -1,6 +1,6 @@
 import ./rules/driver { Driver }
 import ./rules/plan { ring }
-import ./rules/travel_times { across_the_ring, by_avenues }
+import ./rules/travel_times { across_the_ring, by_avenues, by_side_streets }
 
 pub fn world_of(take city: City) -> World { World { city, survey: Survey() } }
 
@@ -34,4 +34,27 @@ test "a morning is surveyed once, and a pause holds the night" {
 pub fn live_a_day(edit world: World, plan: Plan) {
   surveyed = world.survey.latest?.day
   while world.survey.latest?.day == surveyed { world.advance(1, :fast, plan) }
+}
+
+test "a twin that's out till noon is waited for, but not for long, and not during a pause" {
+  set_time_limit(2m)
+
+  // The side streets can't take this many by noon, and the avenues can.
+  drivers = List.filled(25_000, Driver(across_the_ring, by_side_streets))
+  var world = world_of(City(ring(), drivers)), plan = ring(), frames_waited = 0
+  plan.erase(2)
+  live_a_day(edit world, plan)
+  while world.city.night is not none or not world.city.morning.is_over() {
+    world.advance(0.01, :fast, plan)
+  }
+
+  while world.city.night is none {
+    world.advance(9, :paused, plan)
+    world.advance(0.01, :slow, plan)
+    frames_waited += 1
+  }
+
+  // It has about 1,800 ticks to go, which would take three minutes at the chosen speed.
+  expect 50 < frames_waited < 100
+  expect world.survey.latest?.stranded == 0 and (world.survey.without_change?.stranded else 0) > 500
 }
