@@ -1,4 +1,5 @@
 import ./plan { Kind, ring }
+import ./router { Router }
 import ./travel_times { Trip, across_the_ring, by_avenues, by_side_streets }
 
 pub fn finish_morning(edit city: City) {
@@ -119,5 +120,54 @@ test "two plans differ only if they look different, however they came about" (
     for earlier in earlier_plans {
       expect plan.changes_since(earlier).is_empty() == (as_seen(plan) == as_seen(earlier))
     }
+  }
+}
+
+// Drivers go from every junction of the ring to every other, and jam most of its streets.
+pub fn crowded_town() -> City {
+  var router = Router()
+  times = TravelTimes.of_empty_streets(Network.of(ring()))
+  drivers = List.filled_by(400, car => {
+    trip = Trip { home: car % 5, job: (car + 1 + car / 5 % 4) % 5, leaves: car / 200 }
+    Driver(trip, router.propose(trip, times) else panic("the ring is connected"))
+  })
+
+  City(ring(), drivers)
+}
+
+// Each driver's junctions, and how long they took.
+pub fn journeys(city: City) -> List<(List<Size>, Int)> {
+  List.filled_by(city.drivers.size, car => {
+    driver = city.drivers[car]
+    (driver.route.map(street => city.network.streets[street].to), city.morning.commute(car, driver))
+  })
+}
+
+test "the order and direction of drawing change nobody's journey, and nor does what was undone" (
+  undone: [Roadworks; 4],
+  ends: [(u8, u8); 5],
+) {
+  set_time_limit(2m)
+  var plain = ring(), roundabout = ring()
+  for works in undone {
+    carry_out(edit roundabout, works) catch _ {}
+  }
+
+  roundabout.restore(ring())
+  for (from, to) in ends {
+    carry_out(edit plain, :draw(from, to)) catch _ {}
+  }
+
+  for (from, to) in ends.reversed() {
+    carry_out(edit roundabout, :draw(to, from)) catch _ {}
+  }
+
+  var city = crowded_town(), other = crowded_town()
+  for _ in 0..4 {
+    finish_day(edit city, plain)
+    finish_day(edit other, roundabout)
+    finish_morning(edit city)
+    finish_morning(edit other)
+    expect journeys(city) == journeys(other)
   }
 }

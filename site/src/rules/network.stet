@@ -10,8 +10,12 @@ pub data Street { from: JunctionId, to: JunctionId, ticks: Ticks, flow: Size, ro
 
 pub fn Street.is_open(self) -> Bool { @room > 0 }
 
-// `exits` has the open streets that leave each junction.
-pub data Network { streets: List<Street>, exits: List<List<StreetId>> }
+// `exits` has the open streets that leave each junction, and `drawn` those that a person added.
+pub data Network {
+  streets: List<Street>,
+  exits: List<List<StreetId>>,
+  drawn: Set<StreetId> = Set(),
+}
 
 pub fn Network.of(plan: Plan) -> Network {
   claim result.is_built_from(plan)
@@ -22,11 +26,21 @@ pub fn Network.of(plan: Plan) -> Network {
     streets.extend([outward, Street { ..outward, from: road.to, to: road.from }])
   }
 
+  var network = Network { streets, exits: [] }
   for id, street in streets {
     if street.is_open() { exits[street.from].push(id) }
+    if plan.roads[road_of(id)].kind is :new_road { network.drawn.add(id) }
   }
 
-  Network { streets, exits }
+  for edit ways_out in exits { ways_out.sort_by(id => network.precedence(id)) }
+  network.exits = exits
+  network
+}
+
+// Settles ties between streets, and the least goes first. A drawn street's position depends on all
+// that was ever drawn or undone, which a link doesn't hold, so it goes by its junctions instead.
+pub fn Network.precedence(self, id: StreetId) -> (Bool, Size, Size) {
+  if @drawn.has(id) { (true, @streets[id].from, @streets[id].to) } else { (false, id, 0) }
 }
 
 // Each road is one street each way, and there are no other streets.

@@ -15,6 +15,12 @@ fn Approach.junction(self, network: Network) -> JunctionId {
   }
 }
 
+fn Approach.street_id(self) -> StreetId {
+  match self {
+    :street(id) | :driveways(id) => id
+  }
+}
+
 // `order` goes a junction at a time, and `starts` has where each one's part begins. The approach
 // that has gone longest without a turn is first. The others follow straight after it, or they could
 // take room that came free once it had been turned away.
@@ -32,7 +38,7 @@ pub fn Turns.new(network: Network) -> Turns {
     order.push(:street(id))
   }
 
-  order.sort_by(approach => approach.junction(network))
+  order.sort_by(approach => (approach.junction(network), network.precedence(approach.street_id())))
   starts: List<Size> = List.filled_by(
     network.exits.size + 1,
     junction => order.partition_point(approach => approach.junction(network) < junction),
