@@ -3,6 +3,8 @@
 import shading { vec2 }
 import ./caption { Caption }
 import ./lesson { Lesson }
+import ./net_change
+import ./notebook { Figures, Line }
 import ./rules/city { City, Roadworks, as_seen, carry_out, finish_day, finish_morning }
 import ./rules/driver { Driver }
 import ./rules/plan { Plan, ring }
@@ -153,5 +155,63 @@ test "the card says that it's back as it was just when the latest change came to
     other_plans = without_latest_change(plans[..past]) else continue
     is_back = as_seen(plans[past - 1]) == as_seen(other_plans[past - 1])
     expect (Lesson.of(world.survey).headline == "Back as it was") == is_back
+  }
+}
+
+// Each of these nights is followed by none, one, eleven or twelve quiet ones.
+type Spell { works: Roadworks, quiet: u8 }
+
+fn nights_of(spells: [Spell]) -> List<Roadworks?> {
+  spells.flat_map(spell => [some(spell.works)] + List.filled([0, 1, 11, 12][spell.quiet % 4], none))
+}
+
+// What the card and the caption gave for a morning.
+type Reading { headline: Text, figures: Figures? }
+
+fn read_panel(world: World) -> Reading {
+  headline: Text = Lesson.of(world.survey).headline
+  (some(day), some(change)) = (world.survey.days.last(), world.survey.comparison)
+    else return Reading { headline, figures: none }
+  without = day.minutes_without else panic("there's a comparison")
+  (minutes, later, earlier) = (day.minutes, change.later, change.earlier)
+  Reading { headline, figures: Figures { day: day.number, minutes, without, later, earlier } }
+}
+
+// Works the whole notebook out afresh, from each night's plan and each morning's panel.
+fn lines_from(plans: [Plan], readings: [Reading]) -> List<Line> {
+  all = [town_plan()] + plans
+  days =
+    List.filled_by(plans.size, k => k + 1).filter(day => as_seen(all[day]) != as_seen(all[day - 1]))
+  days.filter(day => not days.has(day - 1)).map(first_day => {
+    last_day = days.first_where(day => day >= first_day and not days.has(day + 1)) else never
+    next = days.first_where(day => day > last_day)
+    day = min(next else plans.size, last_day + 12)
+    Line {
+      first_day,
+      last_day,
+      net_change: net_change.describe(all[last_day].changes_since(all[first_day - 1])),
+      standing: if day == last_day + 12 {
+        :judged(readings[day - 1].headline)
+      } else if next is none {
+        :under_way
+      } else {
+        :cut_short
+      },
+      mornings: day - last_day,
+      figures: if day == first_day { none } else { readings[day - 1].figures },
+    }
+  })
+}
+
+test "the notebook has a line for each run of changes, with what the panel gave for its morning" (
+  spells: [Spell; 4],
+) {
+  set_time_limit(5m)
+  var world = world_of(busy_town()), readings = List<Reading>()
+  plans = plans_of(nights_of(spells))
+  for past, plan in plans {
+    live_a_day(edit world, plan)
+    readings.push(read_panel(world))
+    expect world.notebook.lines == lines_from(plans[..past + 1], readings)
   }
 }

@@ -8,9 +8,9 @@ import ./map/streets { build_shortcut, first_plan, road_at }
 import ./rules/plan { Plan, RoadId }
 import ./world { World, live_a_day }
 
-type Class { world: World, plan: Plan }
+pub data Class { world: World, plan: Plan }
 
-fn Class.with_shortcut() -> Class {
+pub fn Class.with_shortcut() -> Class {
   var class = Class { world: World(), plan: first_plan }
   build_shortcut(edit class.plan)
   class.go_to(1)
@@ -18,11 +18,11 @@ fn Class.with_shortcut() -> Class {
 }
 
 // Whatever has been done to the plan is built in the night after the next morning.
-fn Class.go_to(edit self, day: Size) {
+pub fn Class.go_to(edit self, day: Size) {
   while @world.survey.latest?.day != day { live_a_day(edit @world, @plan) }
 }
 
-fn Class.road(self, crossing: Crossing) -> RoadId {
+pub fn Class.road(self, crossing: Crossing) -> RoadId {
   road_at(crossing, @plan) else panic("it has to be open")
 }
 
@@ -32,13 +32,13 @@ fn Class.widen_side_street(edit self, on_day: Size) {
   @plan.widen(pointer.road_in(@plan) else panic("Eastcliff has roads"))
 }
 
-fn Class.erase_shortcut(edit self, on_day: Size) {
+pub fn Class.erase_shortcut(edit self, on_day: Size) {
   @go_to(on_day - 1)
   @plan.erase(@road(:quays))
 }
 
 // The card's headline and the caption's lines, once that day's morning is over.
-fn Class.read_on(edit self, day: Size) -> List<Text> {
+pub fn Class.read_on(edit self, day: Size) -> List<Text> {
   @go_to(day)
   caption = Caption.of(@world.survey) else panic("the roads have changed")
   [Lesson.of(@world.survey).headline, caption.effect] + caption.details

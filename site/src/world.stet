@@ -1,6 +1,8 @@
 // Runs the city and its twin against the real clock, and surveys each morning as it ends.
 import ./map/people
 import ./map/streets { first_plan }
+import ./net_change
+import ./notebook { Notebook }
 import ./rules/city { City }
 import ./rules/clock
 import ./rules/plan { Plan }
@@ -23,6 +25,7 @@ const catch_up_ticks_per_second = 2 * Speed.fast.ticks_per_second
 pub type World {
   pub readonly city: City,
   pub readonly survey: Survey,
+  pub readonly notebook: Notebook = Notebook(),
   twin: Twin? = none,
   owed_ticks: F64 = 0,
 }
@@ -77,8 +80,13 @@ fn World.begin_night(edit self, plan: Plan) {
   proved require if @twin is some(twin) { twin.census?.day == @city.day }
 
   @survey.add(Census.of(@city), @twin?.census)
-  has_roadworks = not plan.changes_since(@city.plan).is_empty()
-  if has_roadworks and not @survey.is_in_a_run_of_changes() { @twin = Twin.of(@city) }
+  @notebook.note_morning(@survey)
+  if not plan.changes_since(@city.plan).is_empty() {
+    if not @survey.is_in_a_run_of_changes() { @twin = Twin.of(@city) }
+    twin = @twin else panic("a run of changes has a twin")
+    @notebook.note_roadworks(@city.day, net_change.describe(plan.changes_since(twin.city.plan)))
+  }
+
   @city.begin_night(plan)
 }
 

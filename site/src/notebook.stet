@@ -1,0 +1,99 @@
+// A line for each experiment, which is a run of changes on one night after another.
+import ./lesson { Lesson, mornings_to_settle }
+import ./survey { Survey }
+import ./words { change_in_minutes }
+
+// One morning's average, the average with no change, and how many people were later and earlier.
+pub data Figures { day: Size, minutes: F64, without: F64, later: Size, earlier: Size }
+
+fn Figures.of(survey: Survey) -> Figures? {
+  (latest, without, change) = (try survey.latest, try survey.without_change, try survey.comparison)
+  Figures {
+    day: latest.day,
+    minutes: latest.minutes,
+    without: without.minutes,
+    later: change.later,
+    earlier: change.earlier,
+  }
+}
+
+pub type Standing = under_way | cut_short | judged(headline: Text)
+
+// The changes were built in the nights after its days. `mornings` counts those since the last.
+pub data Line {
+  first_day: Size,
+  last_day: Size,
+  net_change: List<Text>,
+  standing: Standing = :under_way,
+  mornings: Size = 0,
+  figures: Figures? = none,
+}
+
+pub type Notebook { pub readonly lines: List<Line> = [] }
+
+pub fn Notebook.new() -> Notebook { Notebook {} }
+
+// Call this once the survey has each new morning.
+pub fn Notebook.note_morning(edit self, survey: Survey) {
+  if @lines.last()?.standing != :under_way { return }
+  edit line = @lines[@lines.size - 1]
+  line.mornings += 1
+  line.figures = Figures.of(survey)
+  if line.mornings == mornings_to_settle { line.standing = :judged(Lesson.of(survey).headline) }
+}
+
+// Roads are changed in the night after this day. `net_change` is that of their whole run.
+pub fn Notebook.note_roadworks(edit self, day: Size, take net_change: List<Text>) {
+  if @lines.last()?.standing == :under_way {
+    edit line = @lines[@lines.size - 1]
+    if line.last_day + 1 == day {
+      (line.last_day, line.net_change, line.mornings) = (day, net_change, 0)
+      return
+    }
+
+    line.standing = :cut_short
+  }
+
+  @lines.push(Line { first_day: day, last_day: day, net_change })
+}
+
+// A line as it's read. The figures are blank until it has some.
+pub data Wording {
+  days: Text,
+  net_change: List<Text>,
+  standing: Text,
+  mornings: Text,
+  average: Text = "",
+  without: Text = "",
+  difference: Text = "",
+  later: Text = "",
+  earlier: Text = "",
+}
+
+pub fn Line.wording(self) -> Wording {
+  days = if @first_day == @last_day {
+    "Day {@first_day}"
+  } else {
+    "Days {@first_day} to {@last_day}"
+  }
+
+  standing: Text = match @standing {
+    :under_way => "Under way"
+    :cut_short => "Cut short"
+    :judged(headline) => headline
+  }
+
+  mornings = @mornings.with_noun("morning", "mornings")
+  figures = @figures else return Wording { days, net_change: @net_change, standing, mornings }
+  Wording {
+    days,
+    net_change: @net_change,
+    standing,
+    mornings: "{mornings}, figures for day {figures.day}",
+    average: "{figures.minutes.to_fixed(1)} min",
+    without: "{figures.without.to_fixed(1)} min",
+    difference: change_in_minutes(figures.minutes - figures.without),
+    later: figures.later.with_commas(),
+    earlier: figures.earlier.with_commas(),
+  }
+}

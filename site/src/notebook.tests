@@ -1,0 +1,53 @@
+// The lines that a class would see, on the whole city.
+import ./rules/city { City }
+import ./rules/driver { Driver }
+import ./rules/plan { ring }
+import ./rules/travel_times { across_the_ring, by_avenues }
+import ./verdicts { Class }
+import ./world { live_a_day, world_of }
+
+pub fn read(lines: [Line]) -> List<Text> {
+  lines.map(line => {
+    it = line.wording()
+    "{it.days}: {it.net_change.join(", ")}. {it.standing}, {it.mornings}: {it.average} against "
+      + "{it.without}, {it.difference}, {it.later} later and {it.earlier} earlier"
+  })
+}
+
+pub const shortcut_under_way = "Day 1: 1 road drawn (the shortcut). Under way, 1 morning, figures for day 2: 18.6 min against 18.9 min, −0.3 min, 0 later and 2,756 earlier"
+pub const shortcut_judged = "Day 1: 1 road drawn (the shortcut). One road too many, 12 mornings, figures for day 13: 23.9 min against 18.9 min, +5.0 min, 32,908 later and 5,438 earlier"
+
+test "a line is under way until its twelfth morning, and then keeps that morning's figures" {
+  set_time_limit(15m)
+  var class = Class.with_shortcut()
+  class.go_to(2)
+  expect read(class.world.notebook.lines) == [shortcut_under_way]
+  class.go_to(13)
+  expect read(class.world.notebook.lines) == [shortcut_judged]
+  expect class.read_on(45)[2].starts_with("26.2 min")
+  expect read(class.world.notebook.lines) == [shortcut_judged]
+}
+
+test "a line is cut short if another experiment is built first" {
+  set_time_limit(15m)
+  var class = Class.with_shortcut()
+  class.erase_shortcut(3)
+  class.go_to(15)
+  expect read(class.world.notebook.lines) == [
+    "Day 1: 1 road drawn (the shortcut). Cut short, 2 mornings, figures for day 3: 18.3 min against 18.9 min, −0.6 min, 0 later and 5,286 earlier",
+    "Day 3: 1 road erased (the shortcut). Less road, less delay, 12 mornings, figures for day 15: 18.9 min against 24.7 min, −5.8 min, 5,613 later and 33,194 earlier",
+  ]
+}
+
+test "a line is under way even in gridlock, and keeps that as its headline on the twelfth morning" {
+  set_time_limit(5m)
+
+  // The side streets can't take this many by noon.
+  var world = world_of(City(ring(), List.filled(25_000, Driver(across_the_ring, by_avenues))))
+  var plan = ring()
+  plan.erase(0)
+  for _ in 1..=12 { live_a_day(edit world, plan) }
+  expect Lesson.of(world.survey) is :gridlock and world.notebook.lines[0].standing is :under_way
+  live_a_day(edit world, plan)
+  expect world.notebook.lines[0].standing == :judged("Gridlock")
+}
