@@ -45,6 +45,7 @@ main { position: fixed; inset: 0; display: grid; grid-template: minmax(0, 1fr) /
 .panel :is(h1, h2, p, dl, dd) { margin: 0; }
 .panel h1 { margin-bottom: 4px; font-size: 25px; font-weight: 400; }
 .panel h1 em { color: var(--gold); }
+.panel header .row { --gap: 8px; margin-top: 10px; }
 .panel h2 { display: flex; justify-content: space-between; align-items: baseline; font-size: 18px; font-weight: 400; }
 
 .lesson { display: grid; gap: 8px; align-content: space-between; flex: none; padding: 14px; border: 1px solid #c4a6ff40; border-radius: 10px; background: #c4a6ff12; }
@@ -61,6 +62,7 @@ main { position: fixed; inset: 0; display: grid; grid-template: minmax(0, 1fr) /
 .driving { color: var(--gold); text-align: center; }
 .at-work { color: #9dbcff; text-align: right; }
 
+.commute h2 small { display: block; font: 13px var(--font-sans); color: var(--faint); }
 .commute strong { font: 600 22px var(--font-sans); }
 .commute svg { display: block; width: 100%; max-width: 400px; margin: 4px 0 6px; overflow: visible; border-bottom: 1px solid var(--line); }
 .commute rect { fill: currentColor; }
@@ -85,6 +87,13 @@ main { position: fixed; inset: 0; display: grid; grid-template: minmax(0, 1fr) /
 .diary :is(h2, p) { margin: 0; }
 .diary h2 { margin-bottom: 2px; font-size: 16px; font-weight: 400; color: #7cf9b3; }
 .diary button { position: absolute; top: 4px; right: 4px; }
+
+/* The notebook */
+.notebook { display: flex; flex-direction: column; gap: 10px; width: 1180px; max-width: calc(100vw - 16px); max-height: calc(100dvh - 32px); padding: 16px; }
+.notebook :is(h2, p) { margin: 0; }
+.notebook > header { display: flex; align-items: center; gap: 8px; margin: 0; }
+.notebook h2 { flex: 1; font-size: 22px; font-weight: 400; }
+.notebook .muted { font-size: 12px; }
 
 @media (max-width: 950px) {
   .toolbar { gap: 4px; }

@@ -11,6 +11,7 @@ import ./ui/figures
 import ./ui/follower
 import ./ui/hint { Hint }
 import ./ui/labels { Labels }
+import ./ui/notes { Notes }
 import ./ui/panel { Panel }
 import ./ui/playback
 import ./ui/teacher
@@ -113,6 +114,7 @@ view Page() {
       if @has_gpu == false { <p class="no-gpu">"This page needs WebGPU."</p> }
       <Toolbar/>
     </div>
+    <Notes/>
     <Tooltips/>
     <ToastList/>
   </main>

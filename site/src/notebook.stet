@@ -1,7 +1,8 @@
 // A line for each experiment, which is a run of changes on one night after another.
+import fields
 import ./lesson { Lesson, mornings_to_settle }
 import ./survey { Survey }
-import ./words { change_in_minutes }
+import ./words { Trend, change_in_minutes, trend_of }
 
 // One morning's average, the average with no change, and how many people were later and earlier.
 pub data Figures { day: Size, minutes: F64, without: F64, later: Size, earlier: Size }
@@ -66,9 +67,12 @@ pub data Wording {
   average: Text = "",
   without: Text = "",
   difference: Text = "",
+  trend: Trend = :same,
   later: Text = "",
   earlier: Text = "",
 }
+
+pub Wording is fields.Fields
 
 pub fn Line.wording(self) -> Wording {
   days = if @first_day == @last_day {
@@ -93,6 +97,7 @@ pub fn Line.wording(self) -> Wording {
     average: "{figures.minutes.to_fixed(1)} min",
     without: "{figures.without.to_fixed(1)} min",
     difference: change_in_minutes(figures.minutes - figures.without),
+    trend: trend_of(figures.minutes - figures.without),
     later: figures.later.with_commas(),
     earlier: figures.earlier.with_commas(),
   }

@@ -13,7 +13,10 @@ const label_height = 12.0
 pub view Commute() {
   <section class="commute">
     <h2>
-      <span>"Average commute"</span>
+      <span>
+        "Average commute"
+        if figures.days.last() is some(day) { <small>" on day {day.number}"</small> }
+      </span>
       <strong>
         if figures.days.last() is some(day) { "{day.minutes.to_fixed(1)} min" } else { "…" }
       </strong>

@@ -2,6 +2,7 @@
 import ../caption { Caption }
 import ../lesson { Lesson }
 import ../map/streets { first_plan }
+import ../notebook { Line }
 import ../rules/clock
 import ../survey { Comparison, Day, Survey }
 import ../world { World }
@@ -16,6 +17,7 @@ pub var caption: Caption? = none
 pub var lesson = Lesson.invitation
 pub var surveyed_plan = first_plan
 pub var cars_by_road: List<Size> = []
+pub var lines: List<Line> = []
 
 pub fn copy_from(world: World) {
   city = world.city
@@ -29,10 +31,11 @@ pub fn copy_from(world: World) {
     switched: city.switched_last_night,
   }
 
-  copy_survey(world.survey)
+  copy_survey(world)
 }
 
-fn copy_survey(survey: Survey) {
+fn copy_survey(world: World) {
+  survey = world.survey
   latest = survey.latest else return
   if latest.day == @days.last()?.number { return }
   @first_minutes = survey.first_minutes
@@ -42,4 +45,5 @@ fn copy_survey(survey: Survey) {
   @lesson = Lesson.of(survey)
   @surveyed_plan = latest.plan
   @cars_by_road = latest.cars_by_road
+  @lines = world.notebook.lines
 }

@@ -2,6 +2,7 @@
 import ./chart { Commute }
 import ./figures
 import ./follower { Follower }
+import ./notes { NotebookButton }
 import ./teacher { Teacher }
 
 pub view Panel() {
@@ -9,6 +10,7 @@ pub view Panel() {
     <header>
       <h1>"One Road " <em>"Too Many"</em></h1>
       <p class="muted">"50,000 people drive to work. Each night, a few look for a quicker way."</p>
+      <div class="row"><NotebookButton/></div>
     </header>
     <Teacher/>
     <Today/>
