@@ -6,6 +6,7 @@ import ./notebook { Notebook }
 import ./rules/city { City }
 import ./rules/clock
 import ./rules/plan { Plan }
+import ./story { Story, Works }
 import ./survey { Census, Survey }
 import ./twin { Twin }
 
@@ -20,21 +21,24 @@ pub table Speed | ticks_per_second: F64 | nights_per_second: F64 {
 // as much work as running both of them fast.
 const catch_up_ticks_per_second = 2 * Speed.fast.ticks_per_second
 
-// There's no twin until the roads first change. `owed_ticks` is the part of a tick that has passed
-// since the last whole one.
+// The page opens on a rush hour that's already under way, and so does a day that's gone back to.
+const opening_time = 35 * clock.minute
+
+// `works` has all that has been built. There's no twin until the roads first change. `owed_ticks`
+// is the part of a tick that has passed since the last whole one.
 pub type World {
   pub readonly city: City,
   pub readonly survey: Survey,
   pub readonly notebook: Notebook = Notebook(),
+  works: List<Works> = [],
   twin: Twin? = none,
   owed_ticks: F64 = 0,
 }
   claim if @twin is some(twin) { twin.is_in_step_with(@city) }
 
-// The page opens on a rush hour that's already under way.
 pub fn World.new() -> World {
   var city = City(first_plan, people.commuters())
-  for _ in 0..35 * clock.minute { city.drive() }
+  for _ in 0..opening_time { city.drive() }
   World { city, survey: Survey() }
 }
 
@@ -65,8 +69,7 @@ fn World.is_waiting_for_twin(self) -> Bool {
 fn World.drive(edit self, ticks: F64, plan: Plan) {
   @owed_ticks += ticks
   while @owed_ticks >= 1 and not @city.morning.is_over() {
-    @city.drive()
-    if edit @twin is some(twin) { twin.drive() }
+    @tick()
     @owed_ticks -= 1
   }
 
@@ -76,6 +79,17 @@ fn World.drive(edit self, ticks: F64, plan: Plan) {
   }
 }
 
+pub fn World.is_too_early(self) -> Bool {
+  @city.morning.now < opening_time and not @city.morning.is_over()
+}
+
+pub fn World.tick(edit self) {
+  require @city.night is none and not @city.morning.is_over()
+
+  @city.drive()
+  if edit @twin is some(twin) { twin.drive() }
+}
+
 fn World.begin_night(edit self, plan: Plan) {
   proved require if @twin is some(twin) { twin.census?.day == @city.day }
 
@@ -83,6 +97,7 @@ fn World.begin_night(edit self, plan: Plan) {
   @notebook.note_morning(@survey)
   if not plan.changes_since(@city.plan).is_empty() {
     if not @survey.is_in_a_run_of_changes() { @twin = Twin.of(@city) }
+    @works.push(Works.between(@city.day, @city.plan, plan))
     twin = @twin else panic("a run of changes has a twin")
     @notebook.note_roadworks(@city.day, net_change.describe(plan.changes_since(twin.city.plan)))
   }
@@ -101,6 +116,11 @@ fn World.sleep(edit self, nights: F64) {
 // The roads that the cars were last driving on. Tonight's changes open in the morning.
 pub fn World.open_roads(self) -> read Plan {
   if @city.night is not none and @survey.latest is some(today) { today.plan } else { @city.plan }
+}
+
+// How to get to this morning, or to the next if it's night.
+pub fn World.story(self) -> Story {
+  Story { works: @works, day: if @city.night is none { @city.day } else { @city.day + 1 } }
 }
 
 // The time that the picture shows, in ticks. It runs smoothly from the last tick to the next.

@@ -1,0 +1,105 @@
+import ./lesson { Lesson }
+import ./notebook { read, shortcut_judged, shortcut_under_way }
+import ./rules/city { Roadworks, as_seen, carry_out, crowded_town, journeys }
+import ./rules/plan { Road, ring }
+import ./verdicts { Class }
+import ./world { live_a_day, world_of }
+
+pub fn relive(take start: World, story: Story) -> World {
+  var replay = Replay(start, story)
+  while not replay.is_over() { replay.step() }
+  replay.into_world()
+}
+
+// The class carries on from the city that the story leads to.
+pub fn class_after(story: Story) -> Class {
+  world = relive(World(), story)
+  Class { plan: world.city.plan, world }
+}
+
+// Some roadworks are undone before night comes, and the rest are built.
+type Evening { undone: [Roadworks; 2], built: [Roadworks?; 2], is_quiet: Bool }
+
+fn Evening.use_tools(self, edit plan: Plan) {
+  before = copy plan
+  for works in @undone {
+    carry_out(edit plan, works) catch _ {}
+  }
+
+  plan.restore(before)
+  if not @is_quiet {
+    for works in @built { make_change(edit plan, works) }
+  }
+}
+
+fn make_change(edit plan: Plan, works: Roadworks?) {
+  carry_out(edit plan, works else return) catch _ {}
+}
+
+// Makes the same changes as someone else has, without any of their second thoughts.
+fn copy_changes(edit plan: Plan, before: Plan, after: Plan) {
+  for change in after.changes_since(before).reversed() {
+    road = change.road
+    if plan.roads.find_where(it => it.kind == road.kind and it.joins(road.from, road.to))
+        is some(id) {
+      plan.roads[id].lanes = road.lanes
+    } else {
+      plan.roads.push(Road { ..road, from: road.to, to: road.from })
+    }
+  }
+}
+
+fn expect_alike(world: World, other: World) {
+  expect (world.city.day, world.city.morning.now) == (other.city.day, other.city.morning.now)
+  expect as_seen(world.city.plan) == as_seen(other.city.plan)
+  expect journeys(world.city) == journeys(other.city)
+  expect world.city.drivers.map(it => it.hoped_to_save)
+    == other.city.drivers.map(it => it.hoped_to_save)
+  expect world.city.switched_last_night == other.city.switched_last_night
+  expect world.survey.days == other.survey.days
+    and world.survey.comparison == other.survey.comparison
+  expect world.survey.latest?.commutes == other.survey.latest?.commutes
+  expect world.survey.without_change?.commutes == other.survey.without_change?.commutes
+  expect Lesson.of(world.survey) == Lesson.of(other.survey)
+  expect world.notebook == other.notebook and world.story() == other.story()
+}
+
+test "a day that's gone back to is the one that was lived, and so are the days after it" (
+  evenings: [Evening; 8],
+  chosen: u8,
+) {
+  set_time_limit(5m)
+  var world = world_of(crowded_town()), plan = ring(), mornings = List<World>()
+  for evening in evenings {
+    while world.city.night is not none { world.advance(0.1, :fast, plan) }
+    while world.is_too_early() { world.tick() }
+    mornings.push(world)
+    evening.use_tools(edit plan)
+    live_a_day(edit world, plan)
+  }
+
+  day = Int(chosen) % evenings.size + 1
+  var again = relive(world_of(crowded_town()), world.story().until(day))
+  var plan_again = copy again.city.plan
+  for k in day..mornings.size {
+    expect_alike(again, mornings[k - 1])
+    copy_changes(edit plan_again, mornings[k - 1].city.plan, mornings[k].city.plan)
+    live_a_day(edit again, plan_again)
+    while again.city.night is not none { again.advance(0.3, :normal, plan_again) }
+    while again.is_too_early() { again.tick() }
+  }
+
+  expect_alike(again, mornings[mornings.size - 1])
+}
+
+test "going back to before a line was cut short lets it go on to its verdict" {
+  set_time_limit(15m)
+  var class = Class.with_shortcut()
+  class.erase_shortcut(3)
+  class.go_to(5)
+  class = class_after(class.world.story().until(3))
+  expect class.world.city.day == 3 and class.world.survey.days.size == 2
+  expect read(class.world.notebook.lines) == [shortcut_under_way]
+  class.go_to(13)
+  expect read(class.world.notebook.lines) == [shortcut_judged]
+}
