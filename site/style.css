@@ -93,7 +93,12 @@ main { position: fixed; inset: 0; display: grid; grid-template: minmax(0, 1fr) /
 .notebook :is(h2, p) { margin: 0; }
 .notebook > header { display: flex; align-items: center; gap: 8px; margin: 0; }
 .notebook h2 { flex: 1; font-size: 22px; font-weight: 400; }
+.notebook > footer { display: flex; justify-content: end; gap: 8px; margin: 0; }
 .notebook .muted { font-size: 12px; }
+
+.catching-up { display: grid; gap: 12px; width: 300px; }
+.catching-up p { margin: 0; font-size: 16px; }
+.catching-up progress { width: 100%; }
 
 @media (max-width: 950px) {
   .toolbar { gap: 4px; }

@@ -7,6 +7,8 @@ import widgets/tooltips { Tooltips }
 import ./draw/marks
 import ./draw/roads { Stroke }
 import ./draw/scene { Scene }
+import ./replay { Replay }
+import ./ui/catching_up { Progress }
 import ./ui/figures
 import ./ui/follower
 import ./ui/hint { Hint }
@@ -43,7 +45,9 @@ task find_gpu {
 task play {
   run while @screen is some(canvas)
 
-  var world = World(), scene: Scene? = none
+  // Making up the commuters takes too long to do again, so each replay begins with a copy of this.
+  start = World()
+  var world = copy start, replay: Replay? = none, scene: Scene? = none
   var last_frame = await Window.next_frame()
   loop {
     now = await Window.next_frame()
@@ -51,6 +55,13 @@ task play {
     // A hidden tab gets no frames, so the gap is limited.
     seconds = min(now - replace(edit last_frame, now), 250) / 1000
     if replace(edit @gpu_was_lost, false) { scene = none }
+    if catching_up.is_under_way {
+      world = catching_up.go_on(edit replay, start, seconds) else continue
+      arrive_in(world)
+      if edit scene is some(picture) { picture.start_over() }
+    }
+
+    replay = none
     if @has_gpu != true { continue }
 
     viewport.resize(canvas.client_width, canvas.client_height)
@@ -58,6 +69,16 @@ task play {
     if scene is none { scene = Scene(world, viewport.camera) }
     if edit scene is some(picture) { show_frame(canvas, edit world, edit picture, seconds) }
   }
+}
+
+// Nothing is left over from the city that this one replaces, apart from its notebook's lines.
+fn arrive_in(world: World) {
+  notes.set_aside_from(world.city.day)
+  notes.close()
+  figures.start_over(world)
+  tools.start_over(world.city.plan)
+  follower.pick(none)
+  playback.choose(:paused)
 }
 
 fn show_frame(canvas: HTMLCanvasElement, edit world: World, edit scene: Scene, seconds: F64) {
@@ -115,6 +136,7 @@ view Page() {
       <Toolbar/>
     </div>
     <Notes/>
+    <Progress/>
     <Tooltips/>
     <ToastList/>
   </main>

@@ -58,6 +58,13 @@ pub fn Notebook.note_roadworks(edit self, day: Size, take net_change: List<Text>
   @lines.push(Line { first_day: day, last_day: day, net_change })
 }
 
+// Going back to a day sets aside the lines that began then or later. Tries that began on the same
+// day end up side by side, with the older first.
+pub fn set_aside(edit aside: List<Line>, lines: [Line], day: Size) {
+  aside.extend(lines.filter(line => line.first_day >= day))
+  aside.sort_by(line => line.first_day)
+}
+
 // A line as it's read. The figures are blank until it has some.
 pub data Wording {
   days: Text,

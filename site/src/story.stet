@@ -16,7 +16,8 @@ pub fn Works.between(day: Size, before: Plan, after: Plan) -> Works {
 
 pub fn Works.build(self, edit plan: Plan) {
   for road in @roads {
-    if plan.roads.find_where(it => it.kind == road.kind and it.joins(road.from, road.to)) is some(id) {
+    if plan.roads.find_where(it => it.kind == road.kind and it.joins(road.from, road.to))
+        is some(id) {
       plan.roads[id].lanes = road.lanes
     } else {
       plan.roads.push(road)

@@ -42,6 +42,9 @@ pub fn Scene.aim(edit self, camera: Camera2d) {
   if camera != @camera { (@camera, @exposed) = (camera, 0) }
 }
 
+// For when another world takes the place of the one that was being drawn.
+pub fn Scene.start_over(edit self) { (@day, @glow, @exposed) = (none, Glow(), 0) }
+
 // How long a trail lasts, in seconds. When days fly by, a long one also keeps them from flashing.
 table shutter(speed: Speed) -> F32 {
   :paused => 0.5

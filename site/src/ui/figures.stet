@@ -4,6 +4,7 @@ import ../lesson { Lesson }
 import ../map/streets { first_plan }
 import ../notebook { Line }
 import ../rules/clock
+import ../story { Story }
 import ../survey { Comparison, Day, Survey }
 import ../world { World }
 
@@ -18,6 +19,13 @@ pub var lesson = Lesson.invitation
 pub var surveyed_plan = first_plan
 pub var cars_by_road: List<Size> = []
 pub var lines: List<Line> = []
+pub var story = Story {}
+
+// For when another world takes the place of the one that these came from.
+pub fn start_over(world: World) {
+  copy_survey(world)
+  copy_from(world)
+}
 
 pub fn copy_from(world: World) {
   city = world.city
@@ -31,19 +39,18 @@ pub fn copy_from(world: World) {
     switched: city.switched_last_night,
   }
 
-  copy_survey(world)
+  if world.survey.latest?.day != @days.last()?.number { copy_survey(world) }
 }
 
 fn copy_survey(world: World) {
   survey = world.survey
-  latest = survey.latest else return
-  if latest.day == @days.last()?.number { return }
   @first_minutes = survey.first_minutes
   @days = survey.days
   @comparison = survey.comparison
   @caption = Caption.of(survey)
   @lesson = Lesson.of(survey)
-  @surveyed_plan = latest.plan
-  @cars_by_road = latest.cars_by_road
+  @surveyed_plan = survey.latest?.plan else first_plan
+  @cars_by_road = survey.latest?.cars_by_road else []
   @lines = world.notebook.lines
+  @story = world.story()
 }

@@ -10,7 +10,8 @@ var picked_home: JunctionId? = none
 var shown: Diary? = none
 
 pub fn pick(home: JunctionId?) {
-  if home is none { @car = none } else { @picked_home = home }
+  @picked_home = home
+  if home is none { @car = none }
 }
 
 pub fn copy_from(world: World) {

@@ -3,31 +3,62 @@ import fields
 import icons { Icon }
 import extra/data_table { Query }
 import widgets/dialog { Dialog }
-import ../notebook { Wording }
+import ../notebook { Line, Wording }
+import ./catching_up
 import ./figures
 
 var is_open = false
+var set_aside: List<Line> = []
+
+// The browser loses the focus if another dialog was open over this one, and both close at once.
+pub action close() {
+  overlap if running
+
+  if not replace(edit @is_open, false) { return }
+  await next_draw()
+  Window.focus("open-notebook")
+}
+
+pub fn set_aside_from(day: Size) { notebook.set_aside(edit @set_aside, figures.lines, day) }
+
+fn go_back_to(day: Size) { catching_up.head_for(figures.story.until(day)) }
+
+fn clear_set_aside() {
+  @set_aside = []
+  Window.focus("close-notebook")
+}
 
 pub view NotebookButton() {
-  <button class="small" on.click={@is_open = true}>
+  <button id="open-notebook" class="small" on.click={@is_open = true}>
     <Icon name={icons.notebook_pen}/>"Notebook"
   </button>
 }
 
 pub view Notes() {
   if not @is_open { return }
-  <Dialog class="notebook" aria-labelledby="notebook-title" on.close={@is_open = false}>
+  <Dialog class="notebook" aria-labelledby="notebook-title" on.close={close()}>
     <header>
       <h2 id="notebook-title">"Notebook"</h2>
-      <button class="ghost icon" aria-label="Close the notebook" on.click={@is_open = false}>
+      <button
+        id="close-notebook"
+        class="ghost icon"
+        aria-label="Close the notebook"
+        on.click={close()}
+      >
         <Icon name={icons.x}/>
       </button>
     </header>
     <Lines/>
+    <footer>
+      if not @set_aside.is_empty() {
+        <button on.click={clear_set_aside()}>"Clear set-aside lines"</button>
+      }
+      <button on.click={go_back_to(1)}>"Start again"</button>
+    </footer>
   </Dialog>
 }
 
-data Row { number: Size, words: Wording }
+data Row { number: Size, first_day: Size, is_set_aside: Bool, words: Wording }
 Row is fields.Fields
 
 const columns = [
@@ -39,15 +70,28 @@ const columns = [
   figure("words.difference", "Difference"),
   figure("words.later", "People later"),
   figure("words.earlier", "People earlier"),
+  data_table.actions_column("Go back", width: 104),
 ]
 
 fn figure(field: Str, label: Str) -> data_table.Column {
   data_table.column(field, label, sortable: false, numeric: true, cell_class: "figure")
 }
 
+fn rows_of(current: [Line], aside: [Line]) -> List<Row> {
+  lines = current + aside
+  List.filled_by(lines.size, number => {
+    line = lines[number]
+    Row {
+      number,
+      first_day: line.first_day,
+      is_set_aside: number >= current.size,
+      words: line.wording(),
+    }
+  })
+}
+
 view Lines() {
-  live rows =
-    List.filled_by(figures.lines.size, k => Row { number: k, words: figures.lines[k].wording() })
+  live rows = rows_of(figures.lines, @set_aside)
 
   // The lines differ in height, so they're all drawn, as one page.
   live table =
@@ -67,6 +111,17 @@ view Lines() {
           <p class="muted">{row.words.mornings}</p>
         }
         "words.difference" => <p class="{row.words.trend.name}">{row.words.difference}</p>
+        "actions" => if row.is_set_aside {
+          <p class="badge set-aside">"Set aside"</p>
+        } else {
+          <button
+            class="small"
+            aria-label="Go back to day {row.first_day}"
+            on.click={go_back_to(row.first_day)}
+          >
+            "Go back"
+          </button>
+        }
         else => <p>{@table.cell_text(row, field)}</p>
       }
     }

@@ -3,7 +3,7 @@ import extra/gestures { Pointers }
 import widgets/toasts
 import ../editor { Editor, Pointer, Tool }
 import ../map/streets { first_plan }
-import ../rules/plan { Refusal }
+import ../rules/plan { Plan, Refusal }
 import ./follower
 import ./viewport
 
@@ -55,6 +55,13 @@ pub fn cancel() { @desk.cancel() }
 pub fn pick_up(tool: Tool) { @desk.pick_up(tool) }
 
 pub fn undo() { @desk.undo() }
+
+// Drops any unbuilt changes, and all that there was to undo.
+pub fn start_over(plan: Plan) {
+  tool = copy @desk.tool
+  @desk = Editor(plan)
+  @desk.pick_up(tool)
+}
 
 pub fn restore_first_plan() { @desk.change((edit plan) => plan.restore(first_plan)) }
 

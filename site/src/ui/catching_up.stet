@@ -1,0 +1,52 @@
+// Lives the days over again, out of sight. The city on screen waits, in case that's canceled.
+import widgets/dialog { AlertDialog }
+import ../replay { Replay, seconds_per_step }
+import ../story { Story }
+import ../world { World }
+import ./tools
+
+// A computer that can keep up goes this many times as quickly as Fast. One that can't still gives
+// it more of each frame than Fast gets, and has nothing to draw.
+const pace = 20
+const time_per_frame = 30ms
+
+var goal: Story? = none
+var has_begun = false
+var day: Size = 1
+
+pub live is_under_way = @goal is not none
+
+pub fn head_for(take story: Story) {
+  tools.cancel()
+  (@goal, @has_begun, @day) = (story, false, 1)
+}
+
+fn cancel() { @goal = none }
+
+// Does a frame's share of the work, and gives the world once it has got there.
+pub fn go_on(edit replay: Replay?, start: World, seconds: F64) -> World? {
+  deadline = Clock.monotonic() + time_per_frame
+  if not replace(edit @has_begun, true) { replay = Replay(start, try @goal) }
+  edit current = replay else panic("it has begun")
+  for _ in 0..(seconds * pace / seconds_per_step).ceil().to_int_clamped() {
+    if current.is_over() { break }
+    current.step()
+    if Clock.monotonic() > deadline { break }
+  }
+
+  @day = current.world.city.day
+  if not current.is_over() { return none }
+  @goal = none
+  (try replay.take()).into_world()
+}
+
+// It's modal, so the page takes no edits meanwhile.
+pub view Progress() {
+  last_day = @goal?.day else return
+
+  <AlertDialog class="catching-up" aria-label="Catching up" on.close={cancel()}>
+    <p role="status">"Catching up: day {@day} of {last_day}"</p>
+    <progress aria-hidden="true" value={@day} max={last_day}></progress>
+    <button on.click={cancel()}>"Cancel"</button>
+  </AlertDialog>
+}
