@@ -6,7 +6,7 @@ pub type JunctionId = Size
 pub type RoadId = Size
 
 pub const most_lanes = 6
-const lanes_when_drawn = 3
+pub const lanes_when_drawn = 3
 
 // The lanes in each direction. An erased road has none.
 pub type Lanes = Int where 0 <= it <= most_lanes

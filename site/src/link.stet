@@ -1,0 +1,134 @@
+// A story as the part of an address after its "#". That has a version, the day and each night's
+// works, in base 64, and then a checksum. A night has its day, a count and that many roads.
+import codec
+import crc
+import cursor { Cursor }
+import ./lesson { mornings_to_settle }
+import ./rules/inspection { could_be_made }
+import ./rules/plan { Kind, Lanes, Plan, Road }
+import ./story { Story, Works }
+
+pub const last_day = 1000
+pub const most_changed_roads = 2000
+
+// Change this if the map or the traffic changes, since an old link would then open another city.
+const version: u8 = 1
+const checksum_size = 8
+
+// The days after the last verdict aren't worth waiting for.
+fn up_to_verdict(story: Story) -> Story {
+  latest = story.works.last() else return Story {}
+  Story { ..story, day: min(story.day, latest.day + mornings_to_settle + 1) }
+}
+
+// As much of a story as its link holds.
+pub fn shared_part(story: Story) -> Story {
+  var day = min(story.day, last_day), changed_roads = 0
+  for works in story.works {
+    changed_roads += works.roads.size
+    if changed_roads > most_changed_roads { day = min(day, works.day) }
+  }
+
+  up_to_verdict(story.until(day))
+}
+
+pub fn is_past_the_limit(story: Story) -> Bool { shared_part(story) != up_to_verdict(story) }
+
+// It's empty if nothing has been built.
+pub fn code_for(story: Story) -> Text {
+  shared = shared_part(story)
+  if shared.works.is_empty() { "" } else { seal(bytes_of(shared)) }
+}
+
+fn bytes_of(story: Story) -> List<u8> {
+  var bytes: List<u8> = [version]
+  bytes.put_be16(u16(story.day))
+  for works in story.works {
+    bytes.put_be16(u16(works.day))
+    bytes.put_be16(u16(works.roads.size))
+    for road in works.roads {
+      bytes.put_be16(u16(road.from))
+      bytes.put_be16(u16(road.to))
+      bytes.push(u8(Int(road.kind) * 16 + road.lanes))
+    }
+  }
+
+  bytes
+}
+
+// The checksum is in hex, since a chat may take a last "-" or "_" for punctuation.
+fn seal(bytes: [u8]) -> Text {
+  codec.base64_url(bytes) + crc.crc32(0, bytes).hex(checksum_size)
+}
+
+pub table BadLink | reason: Str {
+  damaged         | "That link is damaged, so it wasn't opened. Check that all of it was copied."
+  impossible      | "That link has roads that the tools couldn't have made, so it wasn't opened."
+}
+
+// `first` is the plan that the city starts with.
+pub fn story_in(code: Str, first: Plan) -> Story fails BadLink {
+  if code.is_empty() { return Story {} }
+  story = read_story(unseal(code) else fail BadLink.damaged) catch e {
+    match e {
+      BadLink(why) => fail why
+      cursor.Error(_) => fail BadLink.damaged
+    }
+  }
+
+  if not is_in_order(story) or story != shared_part(story) { fail BadLink.damaged }
+  if not could_be_built(story, first) { fail BadLink.impossible }
+  story
+}
+
+fn unseal(code: Str) -> List<u8>? {
+  if code.size < checksum_size { return none }
+  bytes =
+    try codec.from_base64_exact(code.bytes[..code.size - checksum_size], codec.base64_url_safe)
+  if seal(bytes) == code { bytes } else { none }
+}
+
+fn read_story(bytes: [u8]) -> Story {
+  var input = cursor.new(bytes)
+  if input.u8() != version { fail BadLink.damaged }
+  var story = Story { day: input.be16() }
+  while not input.is_at_end() {
+    var works = Works { day: input.be16(), roads: [] }
+    for _ in 0..input.be16() { works.roads.push(read_road(edit input)) }
+    story.works.push(works)
+  }
+
+  story
+}
+
+fn read_road(edit input: Cursor) -> Road {
+  (from, to, build) = (input.be16(), input.be16(), Int(input.u8()))
+  kind = Kind.all.get(build / 16) else fail BadLink.impossible
+  lanes = Lanes.of(build % 16) else fail BadLink.impossible
+  Road { from, to, kind, lanes }
+}
+
+// Something has been built, on nights that come one after another.
+fn is_in_order(story: Story) -> Bool {
+  var previous = 0
+  for works in story.works {
+    if works.day <= previous or works.roads.is_empty() { return false }
+    previous = works.day
+  }
+
+  previous > 0
+}
+
+// Each night has to make just the changes that it lists, and leave roads that the tools could have.
+fn could_be_built(story: Story, first: Plan) -> Bool {
+  var plan = copy first
+  for works in story.works {
+    before = copy plan
+    works.build(edit plan)
+    if not could_be_made(plan, first) or Works.between(works.day, before, plan) != works {
+      return false
+    }
+  }
+
+  true
+}

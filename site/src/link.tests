@@ -1,0 +1,152 @@
+import ./map/streets { build_shortcut, first_plan }
+import ./rules/city { City, Roadworks, carry_out }
+import ./rules/driver { Driver }
+import ./rules/plan { ring }
+import ./rules/travel_times { TravelTimes, across_the_ring, by_avenues }
+import ./replay { relive }
+import ./world { world_of }
+
+// The story of a city that has each plan from the night after its day.
+pub fn story_of(first: Plan, plans: [(Size, Plan)], day: Size) -> Story {
+  var before = copy first
+  works = plans.map(((night, plan)) => Works.between(night, replace(edit before, plan), plan))
+  Story { works: works.filter(it => not it.roads.is_empty()), day }
+}
+
+// The first plan with the shortcut, and so many lanes on each old bridge.
+pub fn with_bridges(lanes: Lanes) -> Plan {
+  var plan = copy first_plan
+  build_shortcut(edit plan)
+  (plan.roads[0].lanes, plan.roads[1].lanes) = (lanes, lanes)
+  plan
+}
+
+pub fn widened_on_day_14(day: Size) -> Story {
+  story_of(first_plan, [(1, with_bridges(2)), (14, with_bridges(3))], day)
+}
+
+test "a link opens on its own day, but no later than the day after the last verdict" {
+  (copied, opens) = each((15, 15), (26, 26), (27, 27), (28, 27), (30, 27), (5000, 27))
+  expect story_in(code_for(widened_on_day_14(copied)), first_plan) == widened_on_day_14(opens)
+  expect not is_past_the_limit(widened_on_day_14(copied))
+}
+
+test "with nothing built, a link is the plain address" {
+  expect code_for(Story { day: 9 }) == "" and story_in("", first_plan) == Story { day: 1 }
+  expect not is_past_the_limit(Story { day: 5000 })
+}
+
+test "a link that has been handed out goes on opening the same city" {
+  expect story_in("AQAbAAEAAQA8AD1DAA4AAgAAAAEzAAIAAzM3be9178c", first_plan)
+    == widened_on_day_14(27)
+}
+
+test "a link is refused if it's cut short anywhere, added to, or has any one character wrong" {
+  code = code_for(widened_on_day_14(30))
+  for at in 0..code.size {
+    other = if code[at] == 'A' { "B" } else { "A" }
+    for damaged in [code[..at] + other + code[at + 1..], code[..max(at, 1)] + "", code + other] {
+      expect story_in(damaged, first_plan) fails BadLink.damaged
+    }
+  }
+}
+
+// These have a good checksum, as if someone had made them by hand.
+pub fn impossible_codes() -> List<Text> {
+  var no_bridges = copy first_plan, far_away = with_bridges(2)
+  (no_bridges.roads[0].lanes, no_bridges.roads[1].lanes) = (0, 0)
+  far_away.roads[first_plan.roads.size].to = first_plan.junctions.size
+
+  var seven_lanes = bytes_of(story_of(first_plan, [(1, with_bridges(2))], 2))
+  seven_lanes[seven_lanes.size - 1] += 4
+  [
+    code_for(story_of(first_plan, [(1, no_bridges)], 2)),
+    seal(seven_lanes),
+    code_for(story_of(first_plan, [(1, far_away)], 2)),
+    code_for(story_of(first_plan, [(1, no_bridges), (2, first_plan)], 3)),
+    code_for(story_of(first_plan, [(1, with_bridges(1))], 2)),
+  ]
+}
+
+test "a link is refused if the tools couldn't have made its roads, even for just one night" {
+  for code in impossible_codes() { expect story_in(code, first_plan) fails BadLink.impossible }
+}
+
+test "a link is refused if its days are out of order, or go further than a link's can" {
+  good = widened_on_day_14(27)
+  (first, second) = (good.works[0], good.works[1])
+  story = each(
+    Story { ..good, day: 28 },
+    Story { ..good, day: 14 },
+    Story { works: [], day: 1 },
+    Story { works: [second, first], day: 14 },
+    Story { works: [Works { ..first, day: 0 }], day: 2 },
+    Story { works: [first, Works { ..second, day: 1 }], day: 2 },
+    Story { works: [first, Works { ..second, roads: [] }], day: 27 },
+    Story { works: [Works { ..first, day: 1000 }], day: 1001 },
+  )
+  expect story_in(seal(bytes_of(story)), first_plan) fails BadLink.damaged
+}
+
+// Two roads are drawn or erased on every night before this day, and any `extra` on the first.
+pub fn busy_story(day: Size, extra: Size = 0) -> Story {
+  unjoined = List
+    .filled_by(2400, k => Road { from: k / 200, to: 200 + k % 200, kind: :new_road, lanes: 3 })
+    .filter(road => not first_plan.roads.any(it => it.joins(road.from, road.to)))
+  works = List.filled_by(day - 1, k => {
+    roads = unjoined[..if k == 0 { 2 + extra } else { 2 }]
+    Works {
+      day: k + 1,
+      roads: roads.map(road => Road { ..road, lanes: if k % 2 == 0 { 3 } else { 0 } }),
+    }
+  })
+
+  Story { works, day }
+}
+
+test "a link reaches day 1,000 and 2,000 changed roads, and then stops at the last day that fitted" {
+  set_time_limit(2m)
+  (day, extra, opens) = each((1000, 2, 1000), (1001, 0, 1000), (1000, 3, 999), (5, 1998, 2))
+  story = busy_story(day, extra)
+  expect story_in(code_for(story), first_plan) == story.until(opens)
+  expect is_past_the_limit(story) == (opens < day)
+}
+
+test "if not even the first night fits, the link is the plain address" {
+  story = each(busy_story(2, extra: 1999), story_of(first_plan, [(1000, with_bridges(2))], 1001))
+  expect code_for(story) == "" and is_past_the_limit(story)
+}
+
+// One work is carried out on each night, unless it's one that the pointer couldn't have picked.
+fn ring_story(nights: [Roadworks]) -> Story {
+  var plan = ring(), plans = List<(Size, Plan)>()
+  for k, works in nights {
+    if works is :widen(road) and not plan.roads[Int(road) % plan.roads.size].is_open() { continue }
+    carry_out(edit plan, works) catch _ {}
+    plans.push((k + 1, plan))
+  }
+
+  story_of(ring(), plans, nights.size + 1)
+}
+
+test "whatever has been built comes back from its link" (nights: [Roadworks; 12]) {
+  story = ring_story(nights)
+  expect story_in(code_for(story), ring()).works == story.works
+}
+
+test "a link that's tampered with is refused, or opens just what it says, with a way to work for all" (
+  nights: [Roadworks; 6],
+  at: u8,
+) {
+  set_time_limit(5m)
+  var bytes = bytes_of(ring_story(nights))
+  for value in [u8(0), 1, 2, 3, 4, 5, 0x11, 0x17, 0x40, 0x43, 0xff] {
+    bytes[Int(at) % bytes.size] = value
+    story = story_in(seal(bytes), ring()) catch _ { continue }
+    world = relive(world_of(City(ring(), [Driver(across_the_ring, by_avenues)])), story)
+    expect world.story() == story and not world.city.plan.reachable_from(0).has(false)
+    driver = world.city.drivers[0]
+    streets = TravelTimes.of_empty_streets(world.city.network)
+    expect streets.arrival(driver.trip, driver.route) is not none
+  }
+}
