@@ -8,6 +8,7 @@ import ./draw/marks
 import ./draw/roads { Stroke }
 import ./draw/scene { Scene }
 import ./replay { Replay }
+import ./ui/address
 import ./ui/catching_up { Progress }
 import ./ui/figures
 import ./ui/follower
@@ -55,13 +56,14 @@ task play {
     // A hidden tab gets no frames, so the gap is limited.
     seconds = min(now - replace(edit last_frame, now), 250) / 1000
     if replace(edit @gpu_was_lost, false) { scene = none }
-    if catching_up.is_under_way {
-      world = catching_up.go_on(edit replay, start, seconds) else continue
+    if catching_up.go_on(edit replay, start, seconds) is some(arrived) {
+      world = arrived
       arrive_in(world)
       if edit scene is some(picture) { picture.start_over() }
     }
 
-    replay = none
+    // While catching up, the last picture stays as it is.
+    if catching_up.is_under_way and scene is not none { continue }
     if @has_gpu != true { continue }
 
     viewport.resize(canvas.client_width, canvas.client_height)
@@ -71,20 +73,22 @@ task play {
   }
 }
 
-// Nothing is left over from the city that this one replaces, apart from its notebook's lines.
+// Nothing is left over from the city that this one replaces, apart from any set-aside lines.
 fn arrive_in(world: World) {
-  notes.set_aside_from(world.city.day)
+  address.move_to(world.story(), catching_up.is_for_a_link)
   notes.close()
   figures.start_over(world)
   tools.start_over(world.city.plan)
   follower.pick(none)
-  playback.choose(:paused)
+
+  is_plain_address = catching_up.is_for_a_link and world.city.day == 1
+  playback.choose(if is_plain_address { :normal } else { :paused })
 }
 
 fn show_frame(canvas: HTMLCanvasElement, edit world: World, edit scene: Scene, seconds: F64) {
   roadworks = tools.desk.settled_plan().changes_since(world.open_roads())
   speed = playback.pace(has_roadworks: not roadworks.is_empty())
-  advance(edit world, seconds, speed)
+  if not catching_up.is_under_way { advance(edit world, seconds, speed) }
 
   figures.copy_from(world)
   follower.copy_from(world)

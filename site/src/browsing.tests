@@ -4,12 +4,12 @@ import test_tabs { BrowserTab, TestColor, css, open_blank_tab, wait }
 import ./draw/camera
 
 // The software GPU is slow, so the window is small and frames are few.
-pub fn open_city() -> BrowserTab {
-  tab = open_blank_tab()
+pub fn open_city(address: Str = "/", browser: Str = "tab") -> BrowserTab {
+  tab = open_blank_tab(browser)
   tab.add_gpu()
   tab.resize(1000, 560)
   tab.set_frame_rate(4)
-  tab.visit("/")
+  tab.visit(address)
   wait(600ms)
   tab
 }

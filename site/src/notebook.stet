@@ -1,11 +1,13 @@
 // A line for each experiment, which is a run of changes on one night after another.
 import fields
+import json { Json }
 import ./lesson { Lesson, mornings_to_settle }
 import ./survey { Survey }
 import ./words { Trend, change_in_minutes, trend_of }
 
 // One morning's average, the average with no change, and how many people were later and earlier.
 pub data Figures { day: Size, minutes: F64, without: F64, later: Size, earlier: Size }
+pub Figures is Json
 
 fn Figures.of(survey: Survey) -> Figures? {
   (latest, without, change) = (try survey.latest, try survey.without_change, try survey.comparison)
@@ -19,6 +21,7 @@ fn Figures.of(survey: Survey) -> Figures? {
 }
 
 pub type Standing = under_way | cut_short | judged(headline: Text)
+pub Standing is Json
 
 // The changes were built in the nights after its days. `mornings` counts those since the last.
 pub data Line {
@@ -29,6 +32,8 @@ pub data Line {
   mornings: Size = 0,
   figures: Figures? = none,
 }
+
+pub Line is Json
 
 pub type Notebook { pub readonly lines: List<Line> = [] }
 

@@ -1,4 +1,7 @@
 import ./lesson { Lesson }
+import ./link
+import ./map/main_roads { Crossing }
+import ./map/streets { build_shortcut, first_plan }
 import ./notebook { read, shortcut_judged, shortcut_under_way }
 import ./rules/city { Roadworks, as_seen, carry_out, crowded_town, journeys }
 import ./rules/plan { Road, ring }
@@ -102,4 +105,35 @@ test "going back to before a line was cut short lets it go on to its verdict" {
   expect read(class.world.notebook.lines) == [shortcut_under_way]
   class.go_to(13)
   expect read(class.world.notebook.lines) == [shortcut_judged]
+}
+
+fn open_link(class: Class) -> Class {
+  class_after(link.story_in(link.code_for(class.world.story()), first_plan))
+}
+
+test "a run of changes can be carried on after its link is opened" {
+  set_time_limit(15m)
+  var class = Class { world: World(), plan: first_plan }
+  class.plan.erase(class.road(:west_bridge))
+  class.go_to(1)
+  while class.world.city.morning.now < 900 { class.world.advance(0.1, :fast, class.plan) }
+  class = open_link(class)
+  class.plan.restore(first_plan)
+  class.go_to(14)
+  expect read(class.world.notebook.lines) == [
+    "Days 1 to 2: No net change. Back as it was, 12 mornings, figures for day 14: 19.8 min against 18.9 min, +0.9 min, 7,535 later and 0 earlier",
+  ]
+}
+
+test "a link opens if its old bridges could only be erased once the shortcut was drawn" {
+  set_time_limit(15m)
+  var class = Class { world: World(), plan: first_plan }
+  build_shortcut(edit class.plan)
+  for bridge in [Crossing.west_bridge, :east_bridge] { class.plan.erase(class.road(bridge)) }
+  class.go_to(13)
+  opened = open_link(class).world
+  expect opened.city.day == 14 and opened.notebook == class.world.notebook
+  expect read(opened.notebook.lines) == [
+    "Day 1: 1 road drawn (the shortcut), 2 roads erased (West Bridge, East Bridge). That made things worse, 12 mornings, figures for day 13: 37.5 min against 18.9 min, +18.6 min, 41,180 later and 211 earlier",
+  ]
 }

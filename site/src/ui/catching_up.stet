@@ -3,6 +3,7 @@ import widgets/dialog { AlertDialog }
 import ../replay { Replay, seconds_per_step }
 import ../story { Story }
 import ../world { World }
+import ./address
 import ./tools
 
 // A computer that can keep up goes this many times as quickly as Fast. One that can't still gives
@@ -11,20 +12,29 @@ const pace = 20
 const time_per_frame = 30ms
 
 var goal: Story? = none
+pub var is_for_a_link = false
 var has_begun = false
 var day: Size = 1
 
 pub live is_under_way = @goal is not none
 
-pub fn head_for(take story: Story) {
+pub fn head_for(take story: Story, is_for_a_link: Bool = false) {
   tools.cancel()
-  (@goal, @has_begun, @day) = (story, false, 1)
+  (@goal, @is_for_a_link, @has_begun, @day) = (story, is_for_a_link, false, 1)
 }
 
-fn cancel() { @goal = none }
+fn cancel() {
+  @goal = none
+  address.put_back()
+}
 
 // Does a frame's share of the work, and gives the world once it has got there.
 pub fn go_on(edit replay: Replay?, start: World, seconds: F64) -> World? {
+  if not @is_under_way {
+    replay = none
+    return none
+  }
+
   deadline = Clock.monotonic() + time_per_frame
   if not replace(edit @has_begun, true) { replay = Replay(start, try @goal) }
   edit current = replay else panic("it has begun")

@@ -17,6 +17,7 @@ pub var comparison: Comparison? = none
 pub var caption: Caption? = none
 pub var lesson = Lesson.invitation
 pub var surveyed_plan = first_plan
+pub var built_plan = first_plan
 pub var cars_by_road: List<Size> = []
 pub var lines: List<Line> = []
 pub var story = Story {}
@@ -50,6 +51,7 @@ fn copy_survey(world: World) {
   @caption = Caption.of(survey)
   @lesson = Lesson.of(survey)
   @surveyed_plan = survey.latest?.plan else first_plan
+  @built_plan = world.city.plan
   @cars_by_road = survey.latest?.cars_by_road else []
   @lines = world.notebook.lines
   @story = world.story()

@@ -4,11 +4,11 @@ import icons { Icon }
 import extra/data_table { Query }
 import widgets/dialog { Dialog }
 import ../notebook { Line, Wording }
+import ./address
 import ./catching_up
 import ./figures
 
 var is_open = false
-var set_aside: List<Line> = []
 
 // The browser loses the focus if another dialog was open over this one, and both close at once.
 pub action close() {
@@ -19,12 +19,10 @@ pub action close() {
   Window.focus("open-notebook")
 }
 
-pub fn set_aside_from(day: Size) { notebook.set_aside(edit @set_aside, figures.lines, day) }
-
 fn go_back_to(day: Size) { catching_up.head_for(figures.story.until(day)) }
 
 fn clear_set_aside() {
-  @set_aside = []
+  address.clear_set_aside()
   Window.focus("close-notebook")
 }
 
@@ -49,8 +47,11 @@ pub view Notes() {
       </button>
     </header>
     <Lines/>
+    if address.is_storage_refused and not address.set_aside.is_empty() {
+      <p class="warning">"This browser won't keep the set-aside lines through a reload."</p>
+    }
     <footer>
-      if not @set_aside.is_empty() {
+      if not address.set_aside.is_empty() {
         <button on.click={clear_set_aside()}>"Clear set-aside lines"</button>
       }
       <button on.click={go_back_to(1)}>"Start again"</button>
@@ -91,7 +92,7 @@ fn rows_of(current: [Line], aside: [Line]) -> List<Row> {
 }
 
 view Lines() {
-  live rows = rows_of(figures.lines, @set_aside)
+  live rows = rows_of(figures.lines, address.set_aside)
 
   // The lines differ in height, so they're all drawn, as one page.
   live table =

@@ -3,6 +3,7 @@ import ./chart { Commute }
 import ./figures
 import ./follower { Follower }
 import ./notes { NotebookButton }
+import ./sharing { CopyLink, LinkLimit }
 import ./teacher { Teacher }
 
 pub view Panel() {
@@ -10,8 +11,9 @@ pub view Panel() {
     <header>
       <h1>"One Road " <em>"Too Many"</em></h1>
       <p class="muted">"50,000 people drive to work. Each night, a few look for a quicker way."</p>
-      <div class="row"><NotebookButton/></div>
+      <div class="row"><NotebookButton/><CopyLink/></div>
     </header>
+    <LinkLimit/>
     <Teacher/>
     <Today/>
     <Commute/>

@@ -1,0 +1,178 @@
+// Links and reloads, in the page.
+import test_tabs { BrowserTab, css, wait }
+import ./browsing { click_map, open_city, point_at, text }
+import ./link {
+  BadLink, busy_story, code_for, impossible_codes, story_of, widened_on_day_14, with_bridges,
+}
+import ./map/streets { first_plan }
+import ./notes { is_paused_on, play_through, read_notebook, read_page, wait_to_catch_up }
+
+with test_tabs
+
+fn open_link(address: Str, browser: Str = "tab") -> BrowserTab {
+  tab = open_city(address, browser)
+  tab.set_gpu_drawing(false)
+  wait_to_catch_up(tab)
+  tab
+}
+
+// Gives the address without its site.
+fn copy_link(tab: BrowserTab) -> Text {
+  tab.click("Copy link")
+  wait(250ms)
+  (tab.copied() else "").strip_prefix("https://page.test") else panic("a link has its site")
+}
+
+fn reload(tab: BrowserTab) {
+  tab.reload()
+  tab.set_gpu_drawing(false)
+  wait_to_catch_up(tab)
+}
+
+fn shortcut_link(day: Size) -> Text {
+  "/#{code_for(story_of(first_plan, [(1, with_bridges(2))], day))}"
+}
+
+const shortcut_line = "Day 1 | 1 road drawn (the shortcut) | One road too many | 12 mornings, figures for day 13 | 23.9 min | 18.9 min | +5.0 min | 32,908 | 5,438 | Go back"
+const widened_line = "Day 14 | 2 roads widened (West Bridge, East Bridge) | That helped | 12 mornings, figures for day 26 | 16.2 min | 26.1 min | −9.9 min | 1 | 39,321 | Go back"
+const erased_line = "Day 14 | 1 road erased (the shortcut) | Less road, less delay | 12 mornings, figures for day 26 | 19.1 min | 26.1 min | −7.0 min | 5,110 | 34,734 | Set aside"
+
+fn expect_morning_27(tab: BrowserTab) {
+  expect is_paused_on(tab, 27)
+  play_through(tab, 27)
+  expect tab.texts(css(".commute p"))[..3] == [
+    "−9.8 min, compared with no change",
+    "16.2 min against 26.0 without the latest change",
+    "1 person is later for it, 39,368 earlier",
+  ]
+}
+
+test "a class goes back to try something else, shares that, reloads, and starts again" {
+  set_time_limit(30m)
+  tab = open_link(shortcut_link(45))
+  expect is_paused_on(tab, 14)
+  tab.click("Erase the shortcut")
+  play_through(tab, 26)
+  tab.click("Notebook")
+  tab.click("Go back to day 14")
+  wait_to_catch_up(tab)
+  expect is_paused_on(tab, 14) and text(tab, ".lesson h2") == "One road too many"
+
+  tab.click("Widen")
+  for x in [F32(56), 104] { click_map(tab, x, 50) }
+  play_through(tab, 29)
+  expect read_notebook(tab) == [shortcut_line, widened_line, erased_line]
+
+  tab.click("Normal")
+  wait(2s)
+  tab.click("Pause")
+  tab.click("Draw")
+  point_at(tab, 68, 73)
+  tab.pointer_down()
+  point_at(tab, 63, 92)
+  tab.pointer_up()
+  address = copy_link(tab)
+  expect tab.is_visible("Day 30") and address == "/#{code_for(widened_on_day_14(27))}"
+  expect tab.is_visible(
+    "Link copied. It opens on day 27. Changes that aren't built yet are left out."
+  )
+
+  page = read_page(tab)
+  tab.visit("/#{code_for(story_of(first_plan, [(1, with_bridges(0))], 14))}")
+  wait(250ms)
+  expect text(tab, ".catching-up p").ends_with(" of 14")
+  tab.click("Cancel")
+  wait(250ms)
+  expect read_page(tab) == page and tab.address() == address
+  expect read_notebook(tab) == [shortcut_line, widened_line, erased_line]
+
+  other = open_link(address, browser: "other")
+  expect read_notebook(other) == [shortcut_line, widened_line]
+  expect_morning_27(other)
+  other.close()
+
+  reload(tab)
+  expect read_notebook(tab) == [shortcut_line, widened_line, erased_line]
+  expect_morning_27(tab)
+
+  tab.click("Notebook")
+  tab.click("Start again")
+  wait_to_catch_up(tab)
+  expect is_paused_on(tab, 1) and tab.count(css(".commute rect")) == 0 and tab.address() == "/"
+  expect tab.texts(css(".bridge b")) == ["West Bridge", "East Bridge"]
+  expect read_notebook(tab)
+    == [shortcut_line, erased_line, widened_line].map(it => it.replace("Go back", "Set aside"))
+}
+
+test "a link that's copied at night has that night's roads, and playing adds no steps to Back" {
+  set_time_limit(16m)
+  tab = open_link("/")
+  tab.click("Draw it for me")
+  expect copy_link(tab) == "/"
+  play_through(tab, 1)
+  expect text(tab, ".today time") == "Night" and copy_link(tab) == shortcut_link(2)
+  expect tab.is_visible("Link copied. It opens on day 2.")
+
+  tab.visit("/#{code_for(story_of(first_plan, [(1, with_bridges(3))], 2))}")
+  wait_to_catch_up(tab)
+  play_through(tab, 3)
+  tab.back()
+  wait_to_catch_up(tab)
+  expect tab.address() == shortcut_link(2) and is_paused_on(tab, 2)
+}
+
+test "a reload keeps the set-aside lines, even if it's canceled first, and a link doesn't" {
+  set_time_limit(16m)
+  tab = open_link(shortcut_link(2))
+  tab.click("Notebook")
+  tab.click("Start again")
+  wait_to_catch_up(tab)
+  reload(tab)
+  expect tab.attribute("Normal", "aria-pressed") == "true" and read_notebook(tab).size == 1
+
+  tab.click("Draw it for me")
+  play_through(tab, 2)
+  lines = read_notebook(tab)
+  tab.reload()
+  tab.set_gpu_drawing(false)
+  tab.click("Cancel")
+  play_through(tab, 1)
+  reload(tab)
+  expect is_paused_on(tab, 3) and lines.size == 2 and read_notebook(tab) == lines
+
+  tab.visit(tab.address())
+  wait_to_catch_up(tab)
+  expect read_notebook(tab) == lines[..1]
+}
+
+test "a bad link is refused with a message, and the city stays as it was" {
+  set_time_limit(16m)
+  whole = code_for(widened_on_day_14(30))
+  cut_short = "/#{whole[..whole.size - 3]}"
+  tab = open_link(cut_short)
+  expect tab.is_visible(BadLink.damaged.reason) and tab.is_visible("Day 1") and tab.address() == "/"
+
+  tab.click("Draw it for me")
+  play_through(tab, 1)
+  (page, lines) = (read_page(tab), read_notebook(tab))
+  for address in impossible_codes().map(code => "/#{code}") + [cut_short] {
+    tab.click("Dismiss")
+    tab.visit(address)
+    wait(250ms)
+    expect tab.is_visible((if address == cut_short { BadLink.damaged } else { :impossible }).reason)
+    expect read_page(tab) == page and read_notebook(tab) == lines
+    expect tab.address() == shortcut_link(2)
+  }
+}
+
+test "past the limit, the page says where links and reloads stop" {
+  set_time_limit(16m)
+  notice = "Links and reloads stop at day 2, the last day that fitted."
+  address = "/#{code_for(busy_story(2, extra: 1998))}"
+  tab = open_link(address)
+  expect is_paused_on(tab, 2) and not tab.is_visible(notice)
+  tab.click("Put back the original roads")
+  play_through(tab, 2)
+  expect tab.is_visible(notice) and tab.address() == address and copy_link(tab) == address
+  expect tab.is_visible("Link copied. {notice}")
+}

@@ -1,0 +1,45 @@
+// Copies the city's link, and says what it leaves out.
+import browser
+import icons { Icon }
+import widgets/toasts
+import ../link
+import ./figures
+import ./tools
+
+live last_day = link.shared_part(figures.story).day
+live is_past_the_limit = link.is_past_the_limit(figures.story)
+live limit = "Links and reloads stop at day {@last_day}, the last day that fitted."
+
+action copy_link() {
+  skip if running
+
+  code = link.code_for(figures.story)
+  address = "{window.origin}/{if code.is_empty() { "" } else { "#" }}{code}"
+  notice = reach()
+  if await Clipboard.write(address) {
+    toasts.show("Link copied. {notice}", duration: 8s)
+  } else {
+    toasts.show(
+      "This browser wouldn't copy the link, but it's in the address bar. {notice}",
+      kind: :warning,
+      duration: 0s,
+    )
+  }
+}
+
+fn reach() -> Text {
+  var notice: Text = if @is_past_the_limit { @limit } else { "It opens on day {@last_day}." }
+  if not tools.desk.plan.changes_since(figures.built_plan).is_empty() {
+    notice.add(" Changes that aren't built yet are left out.")
+  }
+
+  notice
+}
+
+pub view CopyLink() {
+  <button class="small" on.click={copy_link()}><Icon name={icons.link}/>"Copy link"</button>
+}
+
+pub view LinkLimit() {
+  if @is_past_the_limit { <p class="limit warning" role="status">{@limit}</p> }
+}
