@@ -41,11 +41,11 @@ main { position: fixed; inset: 0; display: grid; grid-template: minmax(0, 1fr) /
 .toasts { --toasts-inset: auto 1rem 4.5rem auto; }
 
 /* The panel */
-.panel { display: flex; flex-direction: column; gap: 18px; padding: 20px; overflow-y: auto; border-right: 1px solid var(--line); }
+.panel { display: flex; flex-direction: column; gap: 12px; padding: 14px 20px; overflow-y: auto; border-right: 1px solid var(--line); }
 .panel :is(h1, h2, p, dl, dd) { margin: 0; }
 .panel h1 { margin-bottom: 4px; font-size: 25px; font-weight: 400; }
 .panel h1 em { color: var(--gold); }
-.panel header .row { --gap: 8px; margin-top: 10px; }
+.panel header .row { --gap: 8px; margin-top: 8px; }
 .panel h2 { display: flex; justify-content: space-between; align-items: baseline; font-size: 18px; font-weight: 400; }
 
 .lesson { display: grid; gap: 8px; align-content: space-between; flex: none; padding: 14px; border: 1px solid #c4a6ff40; border-radius: 10px; background: #c4a6ff12; }
@@ -62,7 +62,7 @@ main { position: fixed; inset: 0; display: grid; grid-template: minmax(0, 1fr) /
 .driving { color: var(--gold); text-align: center; }
 .at-work { color: #9dbcff; text-align: right; }
 
-.commute h2 small { display: block; font: 13px var(--font-sans); color: var(--faint); }
+.commute h2 small { display: block; font: 13px/1 var(--font-sans); color: var(--faint); }
 .commute strong { font: 600 22px var(--font-sans); }
 .commute svg { display: block; width: 100%; max-width: 400px; margin: 4px 0 6px; overflow: visible; border-bottom: 1px solid var(--line); }
 .commute rect { fill: currentColor; }
@@ -89,12 +89,35 @@ main { position: fixed; inset: 0; display: grid; grid-template: minmax(0, 1fr) /
 .diary button { position: absolute; top: 4px; right: 4px; }
 
 /* The notebook */
-.notebook { display: flex; flex-direction: column; gap: 10px; width: 1180px; max-width: calc(100vw - 16px); max-height: calc(100dvh - 32px); padding: 16px; }
+.notebook { display: flex; flex-direction: column; gap: 10px; width: 1280px; max-width: calc(100vw - 16px); max-height: calc(100dvh - 32px); padding: 16px; }
+.notebook, .catching-up { background: #141827; }
 .notebook :is(h2, p) { margin: 0; }
 .notebook > header { display: flex; align-items: center; gap: 8px; margin: 0; }
 .notebook h2 { flex: 1; font-size: 22px; font-weight: 400; }
 .notebook > footer { display: flex; justify-content: end; gap: 8px; margin: 0; }
 .notebook .muted { font-size: 12px; }
+.notebook th { background: #141827; }
+.notebook tr { --row-background: transparent; }
+.notebook td { padding-block: 6px; }
+.notebook td:not(.change) p { white-space: nowrap; }
+.notebook tr:has(.set-aside) td { color: #b4b7cc; }
+.notebook tr:not(:has(.set-aside)) + tr:has(.set-aside) { box-shadow: inset 0 2px #c4a6ff80; }
+.notebook .set-aside { font-style: italic; color: #d9c6ff; }
+
+/* Each line is a short card, with its figures side by side so that they're easy to compare. */
+@media (max-width: 1150px) {
+  .notebook { width: 560px; padding: 12px; }
+  .notebook :is(table, tbody) { display: block; min-width: 0; }
+  .notebook thead { display: none; }
+  .notebook tbody tr { display: grid; grid-template-columns: 5fr 5fr 6fr 4fr 3fr; gap: 3px 4px; height: auto; padding: 10px 0; border-bottom: 1px solid var(--line); }
+  .notebook tbody td { position: static; display: block; grid-column: 1 / -1; width: auto; max-width: none; height: auto; padding: 0; border: 0; text-align: start; }
+  .notebook tbody td::before { display: none; }
+  .notebook tbody .days { grid-area: 1 / 1 / 2 / 4; align-self: center; font-weight: 600; }
+  .notebook tbody .table-actions { grid-area: 1 / 4 / 2 / 6; margin: 0; text-align: end; }
+  .notebook tbody .result { display: flex; flex-wrap: wrap; align-items: baseline; gap: 0 8px; }
+  .notebook tbody .figure { grid-column: auto; align-self: end; font-size: 13px; }
+  .notebook tbody .figure::before { content: attr(data-label); position: static; display: block; float: none; width: auto; margin: 0; font-size: 11px; line-height: 1.2; white-space: nowrap; color: var(--faint); }
+}
 
 .catching-up { display: grid; gap: 12px; width: 300px; }
 .catching-up p { margin: 0; font-size: 16px; }

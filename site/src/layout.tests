@@ -1,6 +1,9 @@
 // Nothing on the page may hide anything else.
+import json
 import test_tabs { BoundingBox, BrowserTab, becomes_true, css, wait }
 import ./browsing { click_map, open_city, point_at }
+import ./notebook { Figures, Line }
+import ./notes { play_through }
 
 with test_tabs
 
@@ -108,5 +111,63 @@ test "in any window and at any zoom, no labels overlap, and none of the figures 
       expect are_all_apart(tab.bounding_boxes(css(".labels :is(b, span)")))
       expect tab.texts(css(".bridge b")).size == 3 and tab.texts(css(".district span")) == figures
     }
+  }
+}
+
+// One line is under way, and 29 were set aside before a reload, with the longest of words and
+// figures.
+fn open_with_a_full_notebook() -> BrowserTab {
+  much: List<Text> = [
+    "12 roads drawn (including West Bridge, the shortcut)",
+    "2 roads widened (West Bridge, East Bridge)",
+    "1 road narrowed",
+    "31 roads erased",
+  ]
+  lines = List.filled_by(29, k => Line {
+    first_day: 1 + k * 14,
+    last_day: 1 + k * 14 + k % 2,
+    net_change: if k % 3 == 1 { much } else { ["1 road erased (the shortcut)"] },
+    standing: :judged("That made things worse"),
+    mornings: 12,
+    figures: Figures {
+      day: 13 + k * 14,
+      minutes: 137.5,
+      without: 18.9,
+      later: 41_180,
+      earlier: 211,
+    },
+  })
+
+  tab = open_at(1000, 560)
+  tab.store(:session, "notebook", "\{\"set_aside\": {json.encode(lines)}}")
+  tab.reload()
+  tab.set_gpu_drawing(false)
+  tab.click("Draw it for me")
+  play_through(tab, 2)
+  tab.click("Notebook")
+  tab
+}
+
+test "in any window, thirty lines fit across the notebook, and the keyboard reaches the last" {
+  set_time_limit(16m)
+  tab = open_with_a_full_notebook()
+  for (width, height) in windows {
+    tab.resize(width, height)
+    wait(250ms)
+    (book, rows) = (tab.bounding_box(css(".notebook")), tab.bounding_box(css(".data-table")))
+    expect book.x >= 0 and book.x + book.width <= F64(width)
+    expect book.y >= 0 and book.y + book.height <= F64(height)
+    expect tab.count(css(".days")) == 30 and not tab.overflows_horizontally(css(".data-table"))
+    expect are_all_apart(
+      tab.bounding_boxes(css(".notebook tbody tr:nth-child(-n + 3) :is(p, button)"))
+    )
+    expect not overlap(rows, tab.bounding_box("Start again"))
+
+    tab.press_in(css(".data-table"), "end")
+    expect becomes_true(
+      5s,
+      () => overlap(rows, tab.bounding_box(css("tbody tr:last-child .figure:nth-child(8)"))),
+    )
+    tab.press("home")
   }
 }

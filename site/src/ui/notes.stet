@@ -46,6 +46,9 @@ pub view Notes() {
         <Icon name={icons.x}/>
       </button>
     </header>
+    <p class="muted">
+      "One morning's average commute, what it would have been with no change, and how many people were later or earlier by a minute or more."
+    </p>
     <Lines/>
     if address.is_storage_refused and not address.set_aside.is_empty() {
       <p class="warning">"This browser won't keep the set-aside lines through a reload."</p>
@@ -67,10 +70,10 @@ const columns = [
   data_table.column("change", "Net change", sortable: false, cell_class: "change", has_data: false),
   data_table.column("words.standing", "Result", sortable: false, cell_class: "result"),
   figure("words.average", "Average"),
-  figure("words.without", "With no change"),
+  figure("words.without", "No change"),
   figure("words.difference", "Difference"),
-  figure("words.later", "People later"),
-  figure("words.earlier", "People earlier"),
+  figure("words.later", "Later"),
+  figure("words.earlier", "Earlier"),
   data_table.actions_column("Go back", width: 104),
 ]
 
@@ -113,7 +116,7 @@ view Lines() {
         }
         "words.difference" => <p class="{row.words.trend.name}">{row.words.difference}</p>
         "actions" => if row.is_set_aside {
-          <p class="badge set-aside">"Set aside"</p>
+          <p class="set-aside">"Set aside"</p>
         } else {
           <button
             class="small"
