@@ -17,11 +17,12 @@ pub data Passage { car: CarId, street: StreetId, entered: Ticks, left: Ticks }
 
 // Collects a morning's times as the cars go by. For each slot it keeps a total, a count, and when
 // the cars from earlier periods had `cleared` the street. `passages` has all that it was told, and
-// exists only in proofs. A page packs lists of u32s, where it would copy lists of Sizes each frame.
+// exists only in proofs. A page packs lists of i32s. It would copy lists of Sizes each frame, and
+// lists of u32s too, now that it has a data table.
 pub type Stopwatch {
-  ticks: List<u32>,
-  cars: List<u32>,
-  cleared: List<u32>,
+  ticks: List<i32>,
+  cars: List<i32>,
+  cleared: List<i32>,
   pub readonly passages: ProofOnly<List<Passage>> = proof_only([]),
 }
   claim @ticks.size == @cars.size == @cleared.size
@@ -75,14 +76,14 @@ pub fn Stopwatch.record(edit self, car: CarId, street: StreetId, entered: Ticks,
   claim @passages == old @passages + [passage]
 
   at = slot(street, entered)
-  @ticks[at] += u32(left - entered)
+  @ticks[at] += i32(left - entered)
   @cars[at] += 1
   for later in at + 1..=slot(street, left) {
     invariant every other, time in old @cleared {
       @cleared[other] == if at < other < later { max(time, left) } else { time }
     }
 
-    @cleared[later] = max(@cleared[later], u32(left))
+    @cleared[later] = max(@cleared[later], i32(left))
   }
 
   @passages = proof_only(@passages + [passage])
