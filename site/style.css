@@ -121,7 +121,7 @@ main { position: fixed; inset: 0; display: grid; grid-template: minmax(0, 1fr) /
 
 .catching-up { display: grid; gap: 12px; width: 300px; }
 .catching-up p { margin: 0; font-size: 16px; }
-.catching-up progress { width: 100%; }
+.catching-up :is(progress, button) { width: 100%; margin: 0; }
 
 @media (max-width: 950px) {
   .toolbar { gap: 4px; }

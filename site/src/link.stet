@@ -4,9 +4,9 @@ import codec
 import crc
 import cursor { Cursor }
 import ./lesson { mornings_to_settle }
-import ./rules/inspection { could_be_made }
+import ./rules/inspection { could_be_made, is_lawful }
 import ./rules/plan { Kind, Lanes, Plan, Road }
-import ./story { Story, Works }
+import ./story { Story, Works, roads_after }
 
 pub const last_day = 1000
 pub const most_changed_roads = 2000
@@ -68,6 +68,10 @@ pub table BadLink | reason: Str {
 
 // `first` is the plan that the city starts with.
 pub fn story_in(code: Str, first: Plan) -> Story fails BadLink {
+  claim if succeeds {
+    is_lawful_every_night(result.works, first) and result.day <= 1000
+  }
+
   if code.is_empty() { return Story {} }
   story = read_story(unseal(code) else fail BadLink.damaged) catch e {
     match e {
@@ -121,8 +125,13 @@ fn is_in_order(story: Story) -> Bool {
 
 // Each night has to make just the changes that it lists, and leave roads that the tools could have.
 fn could_be_built(story: Story, first: Plan) -> Bool {
+  claim if result { is_lawful_every_night(story.works, first) }
+
   var plan = copy first
-  for works in story.works {
+  for done, works in story.works {
+    invariant plan.roads == roads_after(story.works[..done], first.roads)
+    invariant is_lawful_every_night(story.works[..done], first)
+
     before = copy plan
     works.build(edit plan)
     if not could_be_made(plan, first) or Works.between(works.day, before, plan) != works {
@@ -131,4 +140,8 @@ fn could_be_built(story: Story, first: Plan) -> Bool {
   }
 
   true
+}
+
+spec fn is_lawful_every_night(nights: [Works], first: Plan) -> Bool {
+  every count in 1..=nights.size { is_lawful(roads_after(nights[..count], first.roads), first) }
 }

@@ -36,11 +36,25 @@ pub data Line {
 pub Line is Json
 
 pub type Notebook { pub readonly lines: List<Line> = [] }
+  // Only the last line can be under way, and a line has a verdict just when it has twelve mornings.
+  claim every k, line in @lines { line.standing != :under_way or k == @lines.size - 1 }
+  claim every line in @lines {
+    line.mornings <= 12 and (line.standing is :judged(_)) == (line.mornings == 12)
+  }
+
+// No line is lost, and one that's over never changes again.
+spec fn keeps_finished_lines(before: [Line], after: [Line]) -> Bool {
+  every k, line in before {
+    k < after.size and (line.standing == :under_way or identical(after[k], line))
+  }
+}
 
 pub fn Notebook.new() -> Notebook { Notebook {} }
 
 // Call this once the survey has each new morning.
 pub fn Notebook.note_morning(edit self, survey: Survey) {
+  claim keeps_finished_lines(old @lines, @lines)
+
   if @lines.last()?.standing != :under_way { return }
   edit line = @lines[@lines.size - 1]
   line.mornings += 1
@@ -50,6 +64,8 @@ pub fn Notebook.note_morning(edit self, survey: Survey) {
 
 // Roads are changed in the night after this day. `net_change` is that of their whole run.
 pub fn Notebook.note_roadworks(edit self, day: Size, take net_change: List<Text>) {
+  claim keeps_finished_lines(old @lines, @lines)
+
   if @lines.last()?.standing == :under_way {
     edit line = @lines[@lines.size - 1]
     if line.last_day + 1 == day {

@@ -15,7 +15,11 @@ pub fn Works.between(day: Size, before: Plan, after: Plan) -> Works {
 }
 
 pub fn Works.build(self, edit plan: Plan) {
-  for road in @roads {
+  claim plan.roads == with_roads(old plan.roads, @roads)
+
+  for done, road in @roads {
+    invariant plan.roads == with_roads(old plan.roads, @roads[..done])
+
     if plan.roads.find_where(it => it.kind == road.kind and it.joins(road.from, road.to))
         is some(id) {
       plan.roads[id].lanes = road.lanes
@@ -30,4 +34,20 @@ pub data Story { works: List<Works> = [], day: Size = 1 }
 
 pub fn Story.until(self, day: Size) -> Story {
   Story { works: @works.filter(works => works.day < day), day }
+}
+
+// The roads that there are after these nights.
+pub spec fn roads_after(nights: [Works], first: [Road]) -> [Road] {
+  last = nights.last() else return first
+  with_roads(roads_after(nights[..nights.size - 1], first), last.roads)
+}
+
+spec fn with_roads(roads: [Road], changed: [Road]) -> [Road] {
+  road = changed.last() else return roads
+  before = with_roads(roads, changed[..changed.size - 1])
+  if before.find_where(it => it.kind == road.kind and it.joins(road.from, road.to)) is some(id) {
+    before.with_item_at(id, Road { ..before[id], lanes: road.lanes })
+  } else {
+    before + [road]
+  }
 }

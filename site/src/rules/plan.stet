@@ -105,6 +105,7 @@ pub fn Plan.restore(edit self, earlier: Plan) {
 // Says for each junction whether open roads lead to it.
 pub fn Plan.reachable_from(self, start: JunctionId) -> List<Bool> {
   require start < @junctions.size
+  claim result.size == @junctions.size
   claim result.get(start) == true and @is_split_by(result) and @are_joined_to(start, result)
 
   var is_reached = List.filled_by(@junctions.size, id => id == start), is_spreading = true
