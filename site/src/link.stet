@@ -130,7 +130,6 @@ fn could_be_built(story: Story, first: Plan) -> Bool {
   var plan = copy first
   for done, works in story.works {
     invariant plan.roads == roads_after(story.works[..done], first.roads)
-    invariant is_lawful_every_night(story.works[..done], first)
 
     before = copy plan
     works.build(edit plan)

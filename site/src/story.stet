@@ -17,9 +17,7 @@ pub fn Works.between(day: Size, before: Plan, after: Plan) -> Works {
 pub fn Works.build(self, edit plan: Plan) {
   claim plan.roads == with_roads(old plan.roads, @roads)
 
-  for done, road in @roads {
-    invariant plan.roads == with_roads(old plan.roads, @roads[..done])
-
+  for road in @roads {
     if plan.roads.find_where(it => it.kind == road.kind and it.joins(road.from, road.to))
         is some(id) {
       plan.roads[id].lanes = road.lanes

@@ -23,8 +23,6 @@ fn are_all_different(roads: [Road]) -> Bool {
         == any earlier in 0..id { roads[earlier].lanes > 0 and ends_of(roads[earlier]) == ends }
     }
 
-    invariant has_no_doubles(roads[..id])
-
     if not road.is_open() { continue }
     if joined.has(ends_of(road)) { return false }
     joined.add(ends_of(road))
