@@ -176,3 +176,25 @@ test "past the limit, the page says where links and reloads stop" {
   expect tab.is_visible(notice) and tab.address() == address and copy_link(tab) == address
   expect tab.is_visible("Link copied. {notice}")
 }
+
+test "the plain address starts a new city in an open tab, with or without a reload" {
+  set_time_limit(16m)
+  tab = open_link(shortcut_link(2))
+  tab.visit(each("/", "/#"))
+  tab.set_gpu_drawing(false)
+  wait_to_catch_up(tab)
+  expect tab.is_visible("Day 1") and tab.attribute("Normal", "aria-pressed") == "true"
+  expect read_notebook(tab).is_empty() and tab.address() == "/"
+}
+
+test "a browser that stores nothing still sets lines aside, and says that a reload loses them" {
+  set_time_limit(16m)
+  tab = open_link(shortcut_link(2))
+  tab.set_storage_full(true)
+  tab.click("Notebook")
+  tab.click("Start again")
+  wait_to_catch_up(tab)
+  tab.click("Notebook")
+  expect tab.is_visible("Set aside")
+  expect tab.is_visible("This browser won't keep the set-aside lines through a reload.")
+}

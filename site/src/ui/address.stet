@@ -68,7 +68,7 @@ task open_links {
 // Returns false if the link is refused.
 fn open(code: Str, is_for_a_link: Bool) -> Bool {
   story = link.story_in(code, first_plan) catch refusal {
-    toasts.show(refusal.reason, kind: :error, duration: 0s)
+    toasts.show(refusal.reason, kind: :error, duration: 15s)
     put_back()
     return false
   }
