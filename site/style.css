@@ -109,13 +109,14 @@ main { position: fixed; inset: 0; display: grid; grid-template: minmax(0, 1fr) /
   .notebook { width: 560px; padding: 12px; }
   .notebook :is(table, tbody) { display: block; min-width: 0; }
   .notebook thead { display: none; }
-  .notebook tbody tr { display: grid; grid-template-columns: 5fr 5fr 6fr 4fr 3fr; gap: 3px 4px; height: auto; padding: 10px 0; border-bottom: 1px solid var(--line); }
+  .notebook tbody tr { display: grid; grid-template-columns: 5fr 5fr 7fr 4fr 3fr; gap: 3px 4px; height: auto; padding: 10px 0; border-bottom: 1px solid var(--line); }
   .notebook tbody td { position: static; display: block; grid-column: 1 / -1; width: auto; max-width: none; height: auto; padding: 0; border: 0; text-align: start; }
   .notebook tbody td::before { display: none; }
   .notebook tbody .days { grid-area: 1 / 1 / 2 / 4; align-self: center; font-weight: 600; }
   .notebook tbody .table-actions { grid-area: 1 / 4 / 2 / 6; margin: 0; text-align: end; }
   .notebook tbody .result { display: flex; flex-wrap: wrap; align-items: baseline; gap: 0 8px; }
-  .notebook tbody .figure { grid-column: auto; align-self: end; font-size: 13px; }
+  .notebook tbody .figure { grid-column: auto; align-self: start; font-size: 13px; }
+  .notebook tbody td.figure p.same { white-space: normal; }
   .notebook tbody .figure::before { content: attr(data-label); position: static; display: block; float: none; width: auto; margin: 0; font-size: 11px; line-height: 1.2; white-space: nowrap; color: var(--faint); }
 }
 

@@ -17,7 +17,10 @@ pub fn Caption.of(survey: Survey) -> Caption? {
     details.push("Without it, {people} would still have been out at noon")
   }
 
-  details.push("{change_in_minutes(latest.minutes - survey.first_minutes)} since day 1")
+  drift = latest.minutes - survey.first_minutes
+  details.push(
+    "{change_in_minutes(drift)} {if trend_of(drift) is :same { "as" } else { "since" }} day 1"
+  )
 
   trend = trend_of(change.minutes)
   effect = if trend is :same {

@@ -26,7 +26,7 @@ test "a caption tells what the change did from what has happened since day 1, ev
   }
 
   expect caption_on(2, 10, 10.1)?.effect == "No change from what would have happened anyway"
-  expect caption_on(2, 10, 10.1)?.details.last() == "no change since day 1"
+  expect caption_on(2, 10, 10.1)?.details.last() == "About the same as day 1"
 }
 
 test "a caption says who would have been out at noon without the change" {

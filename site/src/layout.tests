@@ -132,7 +132,7 @@ fn open_with_a_full_notebook() -> BrowserTab {
     figures: Figures {
       day: 13 + k * 14,
       minutes: 137.5,
-      without: 18.9,
+      without: if k % 3 == 0 { 137.5 } else { 18.9 },
       later: 41_180,
       earlier: 211,
     },

@@ -12,10 +12,10 @@ pub fn trend_of(minutes: F64) -> Trend {
 pub fn change_in_minutes(minutes: F64) -> Text {
   match trend_of(minutes) {
     :shorter => "−{minutes.abs().to_fixed(1)} min"
-    :same => "no change"
+    :same => "About the same"
     :longer => "+{minutes.to_fixed(1)} min"
   }
 }
 
 expect [-2.26, -0.1, 0.1, 0.2].map(change_in_minutes)
-  == ["−2.3 min", "no change", "no change", "+0.2 min"]
+  == ["−2.3 min", "About the same", "About the same", "+0.2 min"]
