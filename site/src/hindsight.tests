@@ -7,6 +7,7 @@ import ./net_change
 import ./notebook { Figures, Line }
 import ./rules/city { City, Roadworks, as_seen, carry_out, finish_day, finish_morning }
 import ./rules/driver { Driver }
+import ./rules/night { Who }
 import ./rules/plan { Plan, ring }
 import ./rules/travel_times { Trip, across_the_ring, by_avenues }
 import ./survey { Census }
@@ -41,9 +42,9 @@ fn plans_of(nights: [Roadworks?]) -> List<Plan> {
 }
 
 // The town at the end of the morning after these nights.
-fn replay(plans: [Plan]) -> City {
+fn replay(plans: [Plan], choices: [Who]) -> City {
   var city = busy_town()
-  for plan in plans { finish_day(edit city, plan) }
+  for night, plan in plans { finish_day(edit city, plan, who: choices[night]) }
   finish_morning(edit city)
   city
 }
@@ -57,14 +58,22 @@ fn without_latest_change(plans: [Plan]) -> List<Plan>? {
   List.filled_by(plans.size, night => all[min(night + 1, first)])
 }
 
-type Frame { speed: Speed, milliseconds: u8 }
+// The class may change its mind about who reconsiders just before any frame.
+type Frame { speed: Speed, milliseconds: u8, choice: Who? = none }
 
-// Goes round the frames until this day's morning has been surveyed.
-fn watch(edit world: World, day: Size, frames: [Frame], plan: Plan) {
+// Goes round the frames until this day's morning has been surveyed, and says who was chosen as that
+// night fell.
+fn watch(edit world: World, day: Size, frames: [Frame], plan: Plan) -> Who {
+  var chosen = world.chosen
   loop {
     for frame in frames + [Frame { speed: :fast, milliseconds: 10 }] {
+      if frame.choice is some(who) {
+        chosen = who
+        world.choose(who)
+      }
+
       world.advance(F64(frame.milliseconds) / 1000, frame.speed, plan)
-      if world.survey.latest?.day == day { return }
+      if world.survey.latest?.day == day { return chosen }
     }
   }
 }
@@ -74,17 +83,17 @@ test "each morning is compared with what it would have been without the latest c
   frames: [Frame; 3],
 ) {
   set_time_limit(5m)
-  var world = world_of(busy_town())
+  var world = world_of(busy_town()), choices = List<Who>()
   plans = plans_of(nights)
   for past, plan in plans {
-    watch(edit world, past + 1, frames, plan)
-    real = Census.of(replay(plans[..past]))
+    choices.push(watch(edit world, past + 1, frames, plan))
+    real = Census.of(replay(plans[..past], choices))
     some(other_plans) = without_latest_change(plans[..past]) else {
       expect world.survey.comparison is none
       continue
     }
 
-    other = Census.of(replay(other_plans))
+    other = Census.of(replay(other_plans, choices))
     found = world.survey.comparison else panic("the roads have changed")
     expect found.minutes == real.minutes - other.minutes
     expect world.survey.days.last()?.minutes_without == other.minutes
@@ -114,10 +123,10 @@ test "comparing never affects the city on screen" (nights: [Roadworks?; 8], fram
   set_time_limit(5m)
   var world = world_of(busy_town()), alone = busy_town()
   for past, plan in plans_of(nights) {
-    watch(edit world, past + 1, frames, plan)
+    who = watch(edit world, past + 1, frames, plan)
     finish_morning(edit alone)
     expect world.survey.latest == Census.of(alone) and world.city.drivers == alone.drivers
-    finish_day(edit alone, plan)
+    finish_day(edit alone, plan, who: who)
   }
 }
 
@@ -205,11 +214,13 @@ fn lines_from(plans: [Plan], readings: [Reading]) -> List<Line> {
 
 test "the notebook has a line for each run of changes, with what the panel gave for its morning" (
   spells: [Spell; 4],
+  choices: [Who; 7],
 ) {
   set_time_limit(5m)
   var world = world_of(busy_town()), readings = List<Reading>()
   plans = plans_of(nights_of(spells))
   for past, plan in plans {
+    world.choose(choices[past % choices.size])
     live_a_day(edit world, plan)
     readings.push(read_panel(world))
     expect world.notebook.lines == lines_from(plans[..past + 1], readings)

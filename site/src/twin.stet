@@ -1,6 +1,7 @@
 // The city as it would be without the latest change. It starts as a copy of the one on screen, and
 // has the same luck each night, but its roads stay as they were and it learns from its own times.
 import ./rules/city { City }
+import ./rules/night { Who }
 import ./survey { Census }
 
 // `census` is of the last morning that it finished.
@@ -37,8 +38,8 @@ pub fn Twin.catch_up(edit self, ticks: Int) {
   }
 }
 
-pub fn Twin.pass_night(edit self) {
+pub fn Twin.pass_night(edit self, who: Who) {
   claim identical(@city.plan, old @city.plan)
 
-  @city.pass_night()
+  @city.pass_night(who)
 }

@@ -5,6 +5,7 @@ import ./net_change
 import ./notebook { Notebook }
 import ./rules/city { City }
 import ./rules/clock
+import ./rules/night { Who }
 import ./rules/plan { Plan }
 import ./story { Story, Works }
 import ./survey { Census, Survey }
@@ -21,15 +22,22 @@ pub table Speed | ticks_per_second: F64 | nights_per_second: F64 {
 // as much work as running both of them fast.
 const catch_up_ticks_per_second = 2 * Speed.fast.ticks_per_second
 
+// When everyone reconsiders, a night has ten times the searching. At this pace, a second of it is
+// no more work than a second of an ordinary night that's going fast.
+const busy_nights_per_second = Speed.fast.nights_per_second / 10
+
 // The page opens on a rush hour that's already under way, and so does a day that's gone back to.
 const opening_time = 35 * clock.minute
 
-// `works` has all that has been built. There's no twin until the roads first change. `owed_ticks`
-// is the part of a tick that has passed since the last whole one.
+// `chosen` is who will reconsider from the next nightfall, and `tonight` is who was chosen at the
+// last. `works` has all that has been built. There's no twin until the roads first change.
+// `owed_ticks` is the part of a tick that has passed since the last whole one.
 pub type World {
   pub readonly city: City,
   pub readonly survey: Survey,
   pub readonly notebook: Notebook = Notebook(),
+  pub readonly chosen: Who = :one_in_ten,
+  tonight: Who = :one_in_ten,
   works: List<Works> = [],
   twin: Twin? = none,
   owed_ticks: F64 = 0,
@@ -41,6 +49,8 @@ pub fn World.new() -> World {
   for _ in 0..opening_time { city.drive() }
   World { city, survey: Survey() }
 }
+
+pub fn World.choose(edit self, who: Who) { @chosen = who }
 
 // `plan` has the roads as the person wants them, which the city builds when night comes.
 pub fn World.advance(edit self, seconds: F64, speed: Speed, plan: Plan) {
@@ -55,6 +65,8 @@ pub fn World.advance(edit self, seconds: F64, speed: Speed, plan: Plan) {
     twin.catch_up((seconds * catch_up_ticks_per_second).ceil().to_int_clamped())
   } else if @city.night is none {
     @drive(seconds * speed.ticks_per_second, plan)
+  } else if @tonight is :everyone {
+    @sleep(seconds * busy_nights_per_second)
   } else {
     @sleep(seconds * speed.nights_per_second)
   }
@@ -102,14 +114,16 @@ fn World.begin_night(edit self, plan: Plan) {
     @notebook.note_roadworks(@city.day, net_change.describe(plan.changes_since(twin.city.plan)))
   }
 
+  @tonight = @chosen
   @city.begin_night(plan)
 }
 
+// The twin's night may have begun before the city's or after it, but they go by the same choice.
 fn World.sleep(edit self, nights: F64) {
   for _ in 0..(nights * F64(@city.drivers.size)).ceil().to_int_clamped() {
     if @city.night is none { return }
-    @city.pass_night()
-    if edit @twin is some(twin) { twin.pass_night() }
+    @city.pass_night(@tonight)
+    if edit @twin is some(twin) { twin.pass_night(@tonight) }
   }
 }
 

@@ -58,3 +58,14 @@ test "a twin that's out till noon is waited for, but not for long, and not durin
   expect 50 < frames_waited < 100
   expect world.survey.latest?.stranded == 0 and (world.survey.without_change?.stranded else 0) > 500
 }
+
+// The page only looks at its watch between calls, so no call may have much searching to do.
+test "a call has no more searching to do when everyone reconsiders than on a fast night" {
+  (who, speed, visited) =
+    each((Who.one_in_ten, Speed.fast, 750), (:everyone, :fast, 75), (:everyone, :slow, 75))
+  var world = small_world(1000)
+  world.choose(who)
+  live_a_day(edit world, ring())
+  world.advance(0.25, speed, ring())
+  expect world.city.night?.next == visited
+}

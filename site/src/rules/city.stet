@@ -3,7 +3,7 @@ import ./driver { Driver }
 import ./highway_code { is_one_tick, nobody_overtakes }
 import ./morning { Morning }
 import ./network { Network }
-import ./night { Night, only_improves }
+import ./night { Night, Who, only_improves }
 import ./plan { Plan }
 import ./travel_times { TravelTimes }
 
@@ -62,7 +62,7 @@ pub fn City.begin_night(edit self, take plan: Plan) {
 }
 
 // Visits one more driver, or begins the next morning if there are none left.
-pub fn City.pass_night(edit self) {
+pub fn City.pass_night(edit self, who: Who) {
   require @night is not none
   claim old @night is some(night) and only_improves(old @drivers, @drivers, night.times)
   claim if @night is some(later) {
@@ -75,7 +75,7 @@ pub fn City.pass_night(edit self) {
 
   edit night = @night else never
   if night.next < @drivers.size {
-    night.visit_next(edit @drivers)
+    night.visit_next(edit @drivers, who)
   } else {
     @switched_last_night = night.switched
     @night = none

@@ -6,10 +6,10 @@ pub fn finish_morning(edit city: City) {
   while not city.morning.is_over() { city.drive() }
 }
 
-pub fn finish_day(edit city: City, plan: Plan) {
+pub fn finish_day(edit city: City, plan: Plan, who: Who = :one_in_ten) {
   finish_morning(edit city)
   city.begin_night(plan)
-  while city.night is not none { city.pass_night() }
+  while city.night is not none { city.pass_night(who) }
 }
 
 // A thousand drivers, who leave far enough apart that they never queue.
@@ -37,6 +37,24 @@ test "each night, about a tenth of those on a slow route find the quick one" {
   }
 }
 
+test "with nobody reconsidering no driver finds the quick route, and with everyone they all do" {
+  var city = quiet_town(by_side_streets)
+  finish_day(edit city, ring(), who: :nobody)
+  expect city.switched_last_night == 0 and drivers_on(city, by_side_streets) == 1000
+  finish_day(edit city, ring(), who: :everyone)
+  expect city.switched_last_night == 1000 and drivers_on(city, by_avenues) == 1000
+}
+
+test "chance picks the same drivers, whatever was chosen on other nights" {
+  var usual = quiet_town(by_avenues), city = copy usual, plan = ring()
+  finish_day(edit usual, plan)
+  finish_day(edit city, plan, who: each(:nobody, :everyone))
+  plan.draw(0, 2)
+  finish_day(edit usual, plan)
+  finish_day(edit city, plan)
+  expect city.switched_last_night > 0 and city.drivers == usual.drivers
+}
+
 test "a new road is tried on the morning after it's drawn" {
   var city = quiet_town(by_avenues), plan = ring()
   plan.draw(0, 2)
@@ -47,7 +65,7 @@ test "a new road is tried on the morning after it's drawn" {
 test "everyone whose street is erased finds another way that night" {
   var city = quiet_town(by_avenues), plan = ring()
   plan.erase(1)
-  finish_day(edit city, plan)
+  finish_day(edit city, plan, who: each(:nobody, :one_in_ten, :everyone))
   expect city.drivers.all(driver => driver.route == by_side_streets)
   finish_morning(edit city)
   expect city.morning.at_work == 1000
@@ -84,14 +102,15 @@ pub fn carry_out(edit plan: Plan, works: Roadworks) {
 
 test "whatever is done to the roads, everyone wakes with a way to work" (
   nights: [[Roadworks; 3]; 4],
+  choices: [Who; 4],
 ) {
   var city = City(ring(), List.filled(20, Driver(across_the_ring, by_avenues))), plan = ring()
-  for night in nights {
+  for k, night in nights {
     for works in night {
       carry_out(edit plan, works) catch _ {}
     }
 
-    finish_day(edit city, plan)
+    finish_day(edit city, plan, who: choices[k])
     streets = TravelTimes.of_empty_streets(city.network)
     expect city.drivers.all(driver => streets.arrival(driver.trip, driver.route) is not none)
   }

@@ -1,13 +1,13 @@
-// One night, in which a few drivers reconsider their routes. It goes a driver at a time, so that a
-// page can spread the searching over many frames.
+// One night, in which drivers reconsider their routes. It goes a driver at a time, so that a page
+// can spread the searching over many frames.
 import random { Rng }
 import ./driver { Driver, is_quicker }
 import ./router { Router }
 import ./traffic { CarId }
 import ./travel_times { TravelTimes }
 
-// If everyone reconsidered at once, they'd all jam whichever street was empty yesterday.
-const one_driver_in = 10
+// Who reconsiders. If everyone does, they all jam whichever street was empty yesterday.
+pub type Who = nobody | one_in_ten | everyone
 
 pub type Night {
   pub readonly times: TravelTimes,
@@ -21,13 +21,19 @@ pub fn Night.new(day: Size, take times: TravelTimes) -> Night {
   Night { times, luck: random.new(day), router: Router() }
 }
 
-// The next driver reconsiders if chance picks them, or if a street on their route is being erased.
-pub fn Night.visit_next(edit self, edit drivers: [Driver]) {
+// The next driver reconsiders if they're picked, or if a street on their route is being erased.
+// Each night has its own luck, so one that uses none changes nothing for the next.
+pub fn Night.visit_next(edit self, edit drivers: [Driver], who: Who) {
   claim identical(@times, old @times)
   claim only_improves(old drivers, drivers, @times)
 
   edit driver = drivers[@next]
-  is_chosen = @luck.below(one_driver_in) == 0
+  is_chosen = match who {
+    :nobody => false
+    :one_in_ten => @luck.below(10) == 0
+    :everyone => true
+  }
+
   is_cut_off = driver.route.any(street => not @times.network.streets[street].is_open())
   if (is_chosen or is_cut_off) and @router.propose(driver.trip, @times) is some(route) {
     if driver.consider(route, @times) { @switched += 1 }
