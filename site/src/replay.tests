@@ -3,7 +3,9 @@ import ./link
 import ./map/main_roads { Crossing }
 import ./map/streets { build_shortcut, first_plan }
 import ./notebook { read, shortcut_judged, shortcut_under_way }
+import ./reconsidering { choose_on, class_that_draws_the_shortcut }
 import ./rules/city { Roadworks, as_seen, carry_out, crowded_town, journeys }
+import ./rules/night { Who }
 import ./rules/plan { Road, ring }
 import ./verdicts { Class }
 import ./world { live_a_day, world_of }
@@ -21,7 +23,7 @@ pub fn class_after(story: Story) -> Class {
 }
 
 // Some roadworks are undone before night comes, and the rest are built.
-type Evening { undone: [Roadworks; 2], built: [Roadworks?; 2], is_quiet: Bool }
+type Evening { undone: [Roadworks; 2], built: [Roadworks?; 2], is_quiet: Bool, choice: Who? }
 
 fn Evening.use_tools(self, edit plan: Plan) {
   before = copy plan
@@ -65,6 +67,7 @@ fn expect_alike(world: World, other: World) {
   expect world.survey.without_change?.commutes == other.survey.without_change?.commutes
   expect Lesson.of(world.survey) == Lesson.of(other.survey)
   expect world.notebook == other.notebook and world.story() == other.story()
+  expect world.chosen == other.chosen
 }
 
 test "a day that's gone back to is the one that was lived, and so are the days after it" (
@@ -78,6 +81,7 @@ test "a day that's gone back to is the one that was lived, and so are the days a
     while world.is_too_early() { world.tick() }
     mornings.push(world)
     evening.use_tools(edit plan)
+    if evening.choice is some(who) { world.choose(who) }
     live_a_day(edit world, plan)
   }
 
@@ -87,6 +91,7 @@ test "a day that's gone back to is the one that was lived, and so are the days a
   for k in day..mornings.size {
     expect_alike(again, mornings[k - 1])
     copy_changes(edit plan_again, mornings[k - 1].city.plan, mornings[k].city.plan)
+    if evenings[k - 1].choice is some(who) { again.choose(who) }
     live_a_day(edit again, plan_again)
     while again.city.night is not none { again.advance(0.3, :normal, plan_again) }
     while again.is_too_early() { again.tick() }
@@ -105,6 +110,18 @@ test "going back to before a line was cut short lets it go on to its verdict" {
   expect read(class.world.notebook.lines) == [shortcut_under_way]
   class.go_to(13)
   expect read(class.world.notebook.lines) == [shortcut_judged]
+}
+
+test "going back lives each night with the choice that it had, and drops later choices" {
+  set_time_limit(15m)
+  var class = class_that_draws_the_shortcut()
+  choose_on(edit class, 1, :everyone)
+  choose_on(edit class, 2, :one_in_ten)
+  choose_on(edit class, 4, :nobody)
+  class.go_to(4)
+  again = class_after(class.world.story().until(4)).world
+  expect again.survey.days.map(day => day.minutes.to_fixed(1)) == ["18.9", "32.5", "30.9"]
+  expect again.chosen is :one_in_ten
 }
 
 fn open_link(class: Class) -> Class {

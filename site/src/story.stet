@@ -1,4 +1,6 @@
-// All that it takes to live a city's days over again, since everything else follows from its roads.
+// All that it takes to live a city's days over again, since everything else follows from its roads
+// and from who reconsiders.
+import ./rules/night { Who }
 import ./rules/plan { Plan, Road }
 
 // The roads that changed in the night after a day, as they were left. They're known by their
@@ -27,11 +29,33 @@ pub fn Works.build(self, edit plan: Plan) {
   }
 }
 
-// The roadworks that lead to the morning of `day`, oldest first.
-pub data Story { works: List<Works> = [], day: Size = 1 }
+// Who reconsiders from the night after a day, in place of those who did the night before.
+pub data Choice { day: Size, who: Who }
+
+// The roadworks and choices that lead to the morning of `day`, oldest first. The last choice may be
+// for the night after that morning.
+pub data Story { works: List<Works> = [], choices: List<Choice> = [], day: Size = 1 }
 
 pub fn Story.until(self, day: Size) -> Story {
-  Story { works: @works.filter(works => works.day < day), day }
+  Story {
+    works: @works.filter(works => works.day < day),
+    choices: @choices.filter(choice => choice.day < day),
+    day,
+  }
+}
+
+// Who reconsiders in the night after a day.
+pub fn Story.who_on(self, day: Size) -> Who {
+  @choices.last_where(choice => choice.day <= day)?.who else :one_in_ten
+}
+
+// Who will reconsider in the night that's still to come.
+pub fn Story.chosen(self) -> Who { @who_on(@day) }
+
+pub fn Story.choosing(self, who: Who) -> Story {
+  var story = @until(@day)
+  if story.chosen() != who { story.choices.push(Choice { day: @day, who }) }
+  story
 }
 
 // The roads that there are after these nights.

@@ -7,7 +7,7 @@ import ./rules/city { City }
 import ./rules/clock
 import ./rules/night { Who }
 import ./rules/plan { Plan }
-import ./story { Story, Works }
+import ./story { Choice, Story, Works }
 import ./survey { Census, Survey }
 import ./twin { Twin }
 
@@ -30,7 +30,7 @@ const busy_nights_per_second = Speed.fast.nights_per_second / 10
 const opening_time = 35 * clock.minute
 
 // `chosen` is who will reconsider from the next nightfall, and `tonight` is who was chosen at the
-// last. `works` has all that has been built. There's no twin until the roads first change.
+// last. `works` and `choices` have all the nights' changes so far. There's no twin until the roads first change.
 // `owed_ticks` is the part of a tick that has passed since the last whole one.
 pub type World {
   pub readonly city: City,
@@ -39,6 +39,7 @@ pub type World {
   pub readonly chosen: Who = :one_in_ten,
   tonight: Who = :one_in_ten,
   works: List<Works> = [],
+  choices: List<Choice> = [],
   twin: Twin? = none,
   owed_ticks: F64 = 0,
 }
@@ -114,6 +115,7 @@ fn World.begin_night(edit self, plan: Plan) {
     @notebook.note_roadworks(@city.day, net_change.describe(plan.changes_since(twin.city.plan)))
   }
 
+  if @chosen != @tonight { @choices.push(Choice { day: @city.day, who: @chosen }) }
   @tonight = @chosen
   @city.begin_night(plan)
 }
@@ -134,7 +136,8 @@ pub fn World.open_roads(self) -> read Plan {
 
 // How to get to this morning, or to the next if it's night.
 pub fn World.story(self) -> Story {
-  Story { works: @works, day: if @city.night is none { @city.day } else { @city.day + 1 } }
+  day = if @city.night is none { @city.day } else { @city.day + 1 }
+  Story { works: @works, choices: @choices, day }.choosing(@chosen)
 }
 
 // The time that the picture shows, in ticks. It runs smoothly from the last tick to the next.
