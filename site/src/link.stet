@@ -1,12 +1,14 @@
-// A story as the part of an address after its "#". That has a version, the day and each night's
-// works, in base 64, and then a checksum. A night has its day, a count and that many roads.
+// A story as the part of an address after its "#". That has a version, the day, each night's works
+// and each choice, in base 64, and then a checksum. Works have their day, a count and that many
+// roads. A choice has its day, a count of no roads, and who reconsiders.
 import codec
 import crc
 import cursor { Cursor }
 import ./lesson { mornings_to_settle }
 import ./rules/inspection { could_be_made, is_lawful }
+import ./rules/night { Who }
 import ./rules/plan { Kind, Lanes, Plan, Road }
-import ./story { Story, Works, roads_after }
+import ./story { Choice, Story, Works, roads_after }
 
 pub const last_day = 1000
 pub const most_changed_roads = 2000
@@ -15,10 +17,13 @@ pub const most_changed_roads = 2000
 const version: u8 = 1
 const checksum_size = 8
 
+// A link may stop at an earlier day, but it still has the choice as it stands.
+fn stopping_at(day: Size, story: Story) -> Story { story.until(day).choosing(story.chosen()) }
+
 // The days after the last verdict aren't worth waiting for.
 fn up_to_verdict(story: Story) -> Story {
   latest = story.works.last() else return Story {}
-  Story { ..story, day: min(story.day, latest.day + mornings_to_settle + 1) }
+  stopping_at(min(story.day, latest.day + mornings_to_settle + 1), story)
 }
 
 // As much of a story as its link holds.
@@ -29,7 +34,7 @@ pub fn shared_part(story: Story) -> Story {
     if changed_roads > most_changed_roads { day = min(day, works.day) }
   }
 
-  up_to_verdict(story.until(day))
+  up_to_verdict(stopping_at(day, story))
 }
 
 pub fn is_past_the_limit(story: Story) -> Bool { shared_part(story) != up_to_verdict(story) }
@@ -51,6 +56,12 @@ fn bytes_of(story: Story) -> List<u8> {
       bytes.put_be16(u16(road.to))
       bytes.push(u8(Int(road.kind) * 16 + road.lanes))
     }
+  }
+
+  for choice in story.choices {
+    bytes.put_be16(u16(choice.day))
+    bytes.put_be16(0)
+    bytes.push(u8(Int(choice.who)))
   }
 
   bytes
@@ -80,7 +91,8 @@ pub fn story_in(code: Str, first: Plan) -> Story fails BadLink {
     }
   }
 
-  if not is_in_order(story) or story != shared_part(story) { fail BadLink.damaged }
+  if not is_in_order(story) or not are_changes(story.choices) { fail BadLink.damaged }
+  if story != shared_part(story) { fail BadLink.damaged }
   if not could_be_built(story, first) { fail BadLink.impossible }
   story
 }
@@ -99,7 +111,12 @@ fn read_story(bytes: [u8]) -> Story {
   while not input.is_at_end() {
     var works = Works { day: input.be16(), roads: [] }
     for _ in 0..input.be16() { works.roads.push(read_road(edit input)) }
-    story.works.push(works)
+    if works.roads.is_empty() {
+      who = Who.all.get(input.u8()) else fail BadLink.damaged
+      story.choices.push(Choice { day: works.day, who })
+    } else {
+      story.works.push(works)
+    }
   }
 
   story
@@ -116,11 +133,22 @@ fn read_road(edit input: Cursor) -> Road {
 fn is_in_order(story: Story) -> Bool {
   var previous = 0
   for works in story.works {
-    if works.day <= previous or works.roads.is_empty() { return false }
+    if works.day <= previous { return false }
     previous = works.day
   }
 
   previous > 0
+}
+
+// Each choice is for a later night than the last, and differs from it.
+fn are_changes(choices: [Choice]) -> Bool {
+  var previous = Choice { day: 0, who: :one_in_ten }
+  for choice in choices {
+    if choice.day <= previous.day or choice.who == previous.who { return false }
+    previous = choice
+  }
+
+  true
 }
 
 // Each night has to make just the changes that it lists, and leave roads that the tools could have.

@@ -41,6 +41,47 @@ test "a link that has been handed out goes on opening the same city" {
     == widened_on_day_14(27)
 }
 
+// The shortcut is built on day 1, and each choice counts from the night after its day.
+pub fn shortcut_with(choices: [(Size, Who)], day: Size) -> Story {
+  Story {
+    ..story_of(first_plan, [(1, with_bridges(2))], day),
+    choices: choices.map(((night, who)) => Choice { day: night, who }),
+  }
+}
+
+test "a link is as it always was if nothing was chosen, and one with choices goes on opening" {
+  expect code_for(widened_on_day_14(27)) == "AQAbAAEAAQA8AD1DAA4AAgAAAAEzAAIAAzM3be9178c"
+  expect story_in("AQAFAAEAAQA8AD1DAAEAAAIAAgAAAQAFAAAAc08bbe0f", first_plan)
+    == shortcut_with([(1, :everyone), (2, :one_in_ten), (5, :nobody)], 5)
+}
+
+test "a link that stops at an earlier day has the choices until then, and the one that stands" {
+  earlier: List<(Size, Who)> = [(3, :nobody)]
+  story = shortcut_with(earlier + [(14, :one_in_ten), (20, :everyone)], each(20, 30, 5000))
+  expect story_in(code_for(story), first_plan) == shortcut_with(earlier + [(14, :everyone)], 14)
+  expect not is_past_the_limit(story)
+
+  changed_back = shortcut_with(earlier + [(14, :everyone), (16, :nobody)], 30)
+  expect story_in(code_for(changed_back), first_plan) == shortcut_with(earlier, 14)
+  expect code_for(Story { day: 9 }.choosing(:everyone)) == ""
+}
+
+test "a link is refused if its choices are out of order, change nothing or aren't on offer" {
+  var unknown = bytes_of(shortcut_with([(1, :everyone)], 5))
+  unknown[unknown.size - 1] += 1
+  bytes = each(
+    unknown,
+    bytes_of(shortcut_with([(0, :nobody)], 5)),
+    bytes_of(shortcut_with([(6, :nobody)], 5)),
+    bytes_of(shortcut_with([(3, :nobody), (2, :everyone)], 5)),
+    bytes_of(shortcut_with([(2, :nobody), (2, :everyone)], 5)),
+    bytes_of(shortcut_with([(2, :nobody), (3, :nobody)], 5)),
+    bytes_of(shortcut_with([(2, :one_in_ten)], 5)),
+    bytes_of(Story { day: 1 }.choosing(:everyone)),
+  )
+  expect story_in(seal(bytes), first_plan) fails BadLink.damaged
+}
+
 test "a link is refused if it's cut short anywhere, added to, or has any one character wrong" {
   code = code_for(widened_on_day_14(30))
   for at in 0..code.size {
@@ -112,13 +153,25 @@ test "a link reaches day 1,000 and 2,000 changed roads, and then stops at the la
   expect is_past_the_limit(story) == (opens < day)
 }
 
+// The choice changes on every night too.
+pub fn longest_story() -> Story {
+  choices = List.filled_by(1000, k => Choice { day: k + 1, who: Who.all[k % 3] })
+  Story { ..busy_story(1000, extra: 2), choices }
+}
+
+test "choices use up none of a link's reach" {
+  set_time_limit(2m)
+  story = longest_story()
+  expect story_in(code_for(story), first_plan) == story and not is_past_the_limit(story)
+}
+
 test "if not even the first night fits, the link is the plain address" {
   story = each(busy_story(2, extra: 1999), story_of(first_plan, [(1000, with_bridges(2))], 1001))
   expect code_for(story) == "" and is_past_the_limit(story)
 }
 
 // One work is carried out on each night, unless it's one that the pointer couldn't have picked.
-fn ring_story(nights: [Roadworks]) -> Story {
+fn ring_story(nights: [Roadworks], choices: [Who]) -> Story {
   var plan = ring(), plans = List<(Size, Plan)>()
   for k, works in nights {
     if works is :widen(road) and not plan.roads[Int(road) % plan.roads.size].is_open() { continue }
@@ -126,20 +179,29 @@ fn ring_story(nights: [Roadworks]) -> Story {
     plans.push((k + 1, plan))
   }
 
-  story_of(ring(), plans, nights.size + 1)
+  var story = story_of(ring(), plans, nights.size + 1)
+  for k, who in choices {
+    if who != story.chosen() { story.choices.push(Choice { day: k + 1, who }) }
+  }
+
+  story
 }
 
-test "whatever has been built comes back from its link" (nights: [Roadworks; 12]) {
-  story = ring_story(nights)
-  expect story_in(code_for(story), ring()).works == story.works
+test "whatever has been built and chosen comes back from its link" (
+  nights: [Roadworks; 12],
+  choices: [Who; 13],
+) {
+  story = ring_story(nights, choices)
+  expect story_in(code_for(story), ring()) == if story.works.is_empty() { Story {} } else { story }
 }
 
 test "a link that's tampered with is refused, or opens just what it says, with a way to work for all" (
   nights: [Roadworks; 6],
+  choices: [Who; 4],
   at: u8,
 ) {
   set_time_limit(5m)
-  var bytes = bytes_of(ring_story(nights))
+  var bytes = bytes_of(ring_story(nights, choices))
   for value in [u8(0), 1, 2, 3, 4, 5, 0x11, 0x17, 0x40, 0x43, 0xff] {
     bytes[Int(at) % bytes.size] = value
     story = story_in(seal(bytes), ring()) catch _ { continue }
