@@ -21,7 +21,7 @@ main { position: fixed; inset: 0; display: grid; grid-template: minmax(0, 1fr) /
 .no-gpu { position: absolute; inset: 40% 1rem auto; text-align: center; }
 .toolbar { position: absolute; inset: auto 6px 12px; display: flex; flex-wrap: wrap; justify-content: center; gap: 6px 12px; pointer-events: none; }
 .toolbar .segmented { background: #141827e6; box-shadow: 0 0 0 1px var(--line); pointer-events: auto; }
-.toolbar [aria-pressed="true"] { color: #1c1305; background: var(--gold); }
+:is(.toolbar, .who) [aria-pressed="true"] { color: #1c1305; background: var(--gold); }
 
 .hint { position: absolute; inset: 12px 12px auto; width: fit-content; margin: 0 auto; padding: 3px 12px; border-radius: 14px; text-align: center; color: #c9cce0; background: #0b0e18b3; pointer-events: none; }
 
@@ -47,6 +47,10 @@ main { position: fixed; inset: 0; display: grid; grid-template: minmax(0, 1fr) /
 .panel h1 em { color: var(--gold); }
 .panel header .row { --gap: 8px; margin-top: 8px; }
 .panel h2 { display: flex; justify-content: space-between; align-items: baseline; font-size: 18px; font-weight: 400; }
+
+.who { display: flex; flex-direction: column; gap: 3px; font-size: 13px; }
+.who .segmented { display: flex; }
+.who button { flex: auto; white-space: nowrap; }
 
 .lesson { display: grid; gap: 8px; align-content: space-between; flex: none; padding: 14px; border: 1px solid #c4a6ff40; border-radius: 10px; background: #c4a6ff12; }
 .lesson h2 { color: #d9c6ff; }
@@ -133,6 +137,9 @@ main { position: fixed; inset: 0; display: grid; grid-template: minmax(0, 1fr) /
 @media (max-aspect-ratio: 1) {
   main { grid-template: minmax(0, 3fr) minmax(0, 2fr) / minmax(0, 1fr); }
   .panel header p { display: none; }
+  .who { flex-flow: row wrap; align-items: center; gap: 3px 8px; line-height: 1.2; }
+  .who > span { flex: 1 0 100px; }
+  .who .segmented { flex: auto; }
   .commute, .legend { order: 1; }
   .panel { order: 1; gap: 12px; padding: 14px 16px; border-top: 1px solid var(--line); border-right: 0; }
 }

@@ -10,6 +10,7 @@ import ./draw/scene { Scene }
 import ./replay { Replay }
 import ./ui/address
 import ./ui/catching_up { Progress }
+import ./ui/choice
 import ./ui/figures
 import ./ui/follower
 import ./ui/hint { Hint }
@@ -79,6 +80,7 @@ fn arrive_in(world: World) {
   notes.close()
   figures.start_over(world)
   tools.start_over(world.city.plan)
+  choice.choose(world.chosen)
   follower.pick(none)
 
   is_plain_address = catching_up.is_for_a_link and world.city.day == 1
@@ -88,6 +90,7 @@ fn arrive_in(world: World) {
 fn show_frame(canvas: HTMLCanvasElement, edit world: World, edit scene: Scene, seconds: F64) {
   roadworks = tools.desk.settled_plan().changes_since(world.open_roads())
   speed = playback.pace(has_roadworks: not roadworks.is_empty())
+  world.choose(choice.who)
   if not catching_up.is_under_way { advance(edit world, seconds, speed) }
 
   figures.copy_from(world)

@@ -69,6 +69,25 @@ test "in any window, the Follow card comes into view, and no part of the panel c
   }
 }
 
+test "in any window, who reconsiders shows without scrolling, and stays put as it's chosen" {
+  set_time_limit(16m)
+  tab = open_at(1000, 560)
+  tab.click("Draw it for me")
+  play_through(tab, 2)
+  for (width, height) in windows {
+    tab.resize(width, height)
+    wait(250ms)
+    (panel, control) = (tab.bounding_box(css(".panel")), tab.bounding_box(css(".who")))
+    expect panel.y <= control.y and control.y + control.height <= panel.y + panel.height
+    expect not tab.overflows_horizontally(css(".panel"))
+    expect are_all_apart(tab.bounding_boxes(css(".who :is(span, button)")))
+    for option in ["Nobody", "Everyone", "One in ten"] {
+      tab.click(option)
+      expect tab.bounding_box(css(".who")) == control
+    }
+  }
+}
+
 // East Bridge is erased, and later put back along with the shortcut. So there are three bridges to
 // name, and a figure in each neighborhood.
 fn open_with_every_label() -> BrowserTab {

@@ -9,7 +9,7 @@ import ./notes { is_paused_on, play_through, read_notebook, read_page, wait_to_c
 
 with test_tabs
 
-fn open_link(address: Str, browser: Str = "tab") -> BrowserTab {
+pub fn open_link(address: Str, browser: Str = "tab") -> BrowserTab {
   tab = open_city(address, browser)
   tab.set_gpu_drawing(false)
   wait_to_catch_up(tab)
@@ -17,13 +17,13 @@ fn open_link(address: Str, browser: Str = "tab") -> BrowserTab {
 }
 
 // Gives the address without its site.
-fn copy_link(tab: BrowserTab) -> Text {
+pub fn copy_link(tab: BrowserTab) -> Text {
   tab.click("Copy link")
   wait(250ms)
   (tab.copied() else "").strip_prefix("https://page.test") else panic("a link has its site")
 }
 
-fn reload(tab: BrowserTab) {
+pub fn reload(tab: BrowserTab) {
   tab.reload()
   tab.set_gpu_drawing(false)
   wait_to_catch_up(tab)

@@ -8,6 +8,7 @@ import ../map/streets { first_plan }
 import ../notebook { Line }
 import ../story { Story }
 import ./catching_up
+import ./choice
 import ./figures
 
 // `code` is what the address had, which tells a reload from another link.
@@ -46,9 +47,9 @@ pub fn move_to(story: Story, is_for_a_link: Bool) {
 // again.
 task follow_the_city {
   run while not figures.story.works.is_empty()
-  restart on link.code_for(figures.story)
+  restart on link.code_for(choice.story)
 
-  keep(Kept { ..@kept, code: link.code_for(figures.story) })
+  keep(Kept { ..@kept, code: link.code_for(choice.story) })
 }
 
 task open_links {

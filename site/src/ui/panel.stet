@@ -1,5 +1,6 @@
 // The panel beside the map.
 import ./chart { Commute }
+import ./choice { WhoReconsiders }
 import ./figures
 import ./follower { Follower }
 import ./notes { NotebookButton }
@@ -13,6 +14,7 @@ pub view Panel() {
       <p class="muted">"50,000 people drive to work. Each night, a few look for a quicker way."</p>
       <div class="row"><NotebookButton/><CopyLink/></div>
     </header>
+    <WhoReconsiders/>
     <LinkLimit/>
     <Teacher/>
     <Today/>

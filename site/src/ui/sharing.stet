@@ -3,6 +3,7 @@ import browser
 import icons { Icon }
 import widgets/toasts
 import ../link
+import ./choice
 import ./figures
 import ./tools
 
@@ -13,7 +14,7 @@ live limit = "Links and reloads stop at day {@last_day}, the last day that fitte
 action copy_link() {
   skip if running
 
-  code = link.code_for(figures.story)
+  code = link.code_for(choice.story)
   address = "{window.origin}/{if code.is_empty() { "" } else { "#" }}{code}"
   notice = reach()
   if await Clipboard.write(address) {
@@ -31,6 +32,10 @@ fn reach() -> Text {
   var notice: Text = if @is_past_the_limit { @limit } else { "It opens on day {@last_day}." }
   if not tools.desk.plan.changes_since(figures.built_plan).is_empty() {
     notice.add(" Changes that aren't built yet are left out.")
+  }
+
+  if link.shared_part(choice.story).chosen() != choice.who {
+    notice.add(" It's a new city, so one in ten will reconsider.")
   }
 
   notice

@@ -1,0 +1,103 @@
+// The control for who reconsiders, in the page.
+import test_tabs { BrowserTab, becomes_true, css, wait }
+import ./browsing { point_at, text }
+import ./link { code_for, shortcut_with }
+import ./links { copy_link, open_link, reload }
+import ./notes { is_paused_on, play_through, read_notebook, read_page, wait_to_catch_up }
+
+with test_tabs
+
+fn chosen(tab: BrowserTab) -> Text { text(tab, ".who [aria-pressed=true]") }
+
+// The drivers who took a new route that day, and its average.
+fn morning(tab: BrowserTab, day: Size) -> Text {
+  play_through(tab, day)
+  "{text(tab, ".today p")}: {text(tab, ".commute strong")}"
+}
+
+test "everyone can be chosen by keyboard, which isn't a change to the roads, or one to undo" {
+  set_time_limit(16m)
+  tab = open_link("/")
+  expect tab.texts(css(".who :is(span, button)"))
+    == ["Who reconsiders each night", "Nobody", "One in ten", "Everyone"]
+  expect chosen(tab) == "One in ten"
+  tab.focus("Copy link")
+  for key in ["tab", "tab", "tab", "enter"] { tab.press(key) }
+  expect chosen(tab) == "Everyone" and tab.is_disabled("Undo")
+
+  expect morning(tab, 1) == ": 18.9 min"
+  for day in 2..=3 {
+    expect morning(tab, day) == "0 drivers took a new route today: 18.9 min"
+  }
+
+  expect read_notebook(tab).is_empty() and copy_link(tab) == "/"
+  expect tab.is_visible(
+    "Link copied. It opens on day 1. It's a new city, so one in ten will reconsider."
+  )
+
+  for undo in ["Undo", "Put back the original roads"] {
+    point_at(tab, 75, 49.5)
+    tab.pointer_down()
+    point_at(tab, 85, 50.5)
+    tab.pointer_up()
+    expect tab.is_visible("Shortcut")
+    tab.click(undo)
+    expect not tab.is_visible("Shortcut") and chosen(tab) == "Everyone"
+  }
+}
+
+test "a night that has begun finishes as it began, and the choice counts from the next" {
+  set_time_limit(16m)
+  tab = open_link("/")
+  tab.click("Draw it for me")
+  play_through(tab, 1)
+  expect text(tab, ".today time") == "Night"
+  tab.click("Everyone")
+  expect copy_link(tab) == "/#{code_for(shortcut_with([(2, :everyone)], 2))}"
+  expect morning(tab, 2) == "2,933 drivers took a new route today: 18.6 min"
+
+  // These are the rest of the 29,156 who'd have gone at once.
+  expect morning(tab, 3) == "26,223 drivers took a new route today: 32.5 min"
+}
+
+test "a link and a reload have each night's choice, and the one that no night has had yet" {
+  set_time_limit(16m)
+  tab = open_link("/")
+  tab.click("Everyone")
+  tab.click("Draw it for me")
+  expect morning(tab, 1) == ": 18.9 min"
+  tab.click("One in ten")
+  expect morning(tab, 2) == "29,156 drivers took a new route today: 32.5 min"
+  tab.click("Nobody")
+  lines = read_notebook(tab)
+
+  other = open_link(copy_link(tab), browser: "other")
+  expect is_paused_on(other, 3) and chosen(other) == "Nobody" and read_notebook(other) == lines
+  page = read_page(other)
+  other.close()
+
+  reload(tab)
+  expect read_page(tab) == page and chosen(tab) == "Nobody"
+  expect morning(tab, 3).ends_with(": 30.9 min") and morning(tab, 4).starts_with("0 drivers")
+}
+
+test "going back has the choice of the night before, unless it's canceled" {
+  set_time_limit(16m)
+  tab = open_link("/#{code_for(shortcut_with([(2, :nobody)], 3))}")
+  tab.click("Put back the original roads")
+  tab.click("Everyone")
+  play_through(tab, 3)
+  tab.click("Notebook")
+  tab.click("Go back to day 3")
+  tab.click("Cancel")
+  expect chosen(tab) == "Everyone"
+
+  tab.click("Go back to day 3")
+  wait_to_catch_up(tab)
+  expect chosen(tab) == "Nobody" and text(tab, ".today p") == "0 drivers took a new route today"
+
+  tab.click("Notebook")
+  tab.click("Start again")
+  wait_to_catch_up(tab)
+  expect chosen(tab) == "One in ten" and tab.address() == "/"
+}

@@ -1,0 +1,29 @@
+// The control for who reconsiders each night.
+import ../rules/night { Who }
+import ./figures
+
+pub var who = Who.one_in_ten
+
+// The story that a link is made from, which has the choice as soon as it's made.
+pub live story = figures.story.choosing(@who)
+
+pub fn choose(chosen: Who) { @who = chosen }
+
+table label(option: Who) -> Str {
+  :nobody     => "Nobody"
+  :one_in_ten => "One in ten"
+  :everyone   => "Everyone"
+}
+
+pub view WhoReconsiders() {
+  <div class="who">
+    <span id="who-title">"Who reconsiders each night"</span>
+    <div class="segmented" role="group" aria-labelledby="who-title">
+      for option in Who.all {
+        <button class="small" aria-pressed={option == @who} on.click={choose(option)}>
+          {label(option)}
+        </button>
+      }
+    </div>
+  </div>
+}
