@@ -101,3 +101,23 @@ test "going back has the choice of the night before, unless it's canceled" {
   wait_to_catch_up(tab)
   expect chosen(tab) == "One in ten" and tab.address() == "/"
 }
+
+test "the words under the title and on the card follow the choice, and the headline doesn't" {
+  set_time_limit(16m)
+  tab = open_link("/")
+  tab.click("Nobody")
+  tab.click("Draw it for me")
+  play_through(tab, 2)
+  expect text(tab, ".panel header p") == "50,000 people drive to work. Nobody looks for a quicker way."
+  expect text(tab, ".lesson :is(h2, p)").starts_with("The shortcut is open But nobody is looking")
+  expect tab.texts(css(".commute p")).last() == "About the same as day 1"
+  expect read_notebook(tab)[0].ends_with("18.9 min | 18.9 min | About the same | 0 | 0 | Go back")
+
+  tab.click("Everyone")
+  expect text(tab, ".panel header p").ends_with("Each night, they all look for a quicker way.")
+  expect text(tab, ".lesson :is(h2, p)").starts_with("The shortcut is open Everyone looks")
+
+  tab.click("One in ten")
+  expect text(tab, ".panel header p").ends_with("Each night, a few look for a quicker way.")
+  expect text(tab, ".lesson p").ends_with("Each night, more of them will hear about it.")
+}

@@ -102,3 +102,15 @@ test "the verdict comes on the twelfth morning after the last change, and stays"
   nights = List.filled_by(earlier.size + mornings, k => earlier.get(k) else (k == earlier.size))
   expect lesson_after_nights(nights) == if mornings < 12 { :adjusting } else { :no_difference }
 }
+
+test "the card never speaks of drivers who reconsider in a way that wasn't chosen" {
+  for lesson in Lesson.all {
+    for who in Who.all {
+      words = explanation(lesson, who).lower_ascii()
+      expect who is :one_in_ten or not (words.contains("in ten") or words.contains("will hear"))
+      expect who is :everyone or not words.contains("everyone reconsiders")
+      expect who is :nobody or not words.contains("nobody")
+      expect who is not :nobody or not words.contains("need time")
+    }
+  }
+}

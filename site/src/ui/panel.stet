@@ -1,4 +1,5 @@
 // The panel beside the map.
+import ../rules/night { Who }
 import ./chart { Commute }
 import ./choice { WhoReconsiders }
 import ./figures
@@ -7,11 +8,17 @@ import ./notes { NotebookButton }
 import ./sharing { CopyLink, LinkLimit }
 import ./teacher { Teacher }
 
+table nightly_habit(who: Who) -> Str {
+  :nobody => "Nobody looks for a quicker way."
+  :one_in_ten => "Each night, a few look for a quicker way."
+  :everyone => "Each night, they all look for a quicker way."
+}
+
 pub view Panel() {
   <aside class="panel">
     <header>
       <h1>"One Road " <em>"Too Many"</em></h1>
-      <p class="muted">"50,000 people drive to work. Each night, a few look for a quicker way."</p>
+      <p class="muted">"50,000 people drive to work. {nightly_habit(choice.who)}"</p>
       <div class="row"><NotebookButton/><CopyLink/></div>
     </header>
     <WhoReconsiders/>

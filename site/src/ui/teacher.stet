@@ -1,5 +1,6 @@
 // The lesson's card, with a button for the next thing to try.
 import ../lesson { Lesson, Suggestion, explanation }
+import ./choice
 import ./figures
 import ./playback
 import ./tools
@@ -19,7 +20,7 @@ task slow_down_for_the_verdict {
 pub view Teacher() {
   <section class="lesson" aria-live="polite">
     <h2>{@current.headline}</h2>
-    <p>{explanation(@current)}</p>
+    <p>{explanation(@current, choice.who)}</p>
     if @current.suggestion is some(suggestion) { <NextStep suggestion={suggestion}/> }
   </section>
 }
