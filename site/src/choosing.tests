@@ -108,7 +108,8 @@ test "the words under the title and on the card follow the choice, and the headl
   tab.click("Nobody")
   tab.click("Draw it for me")
   play_through(tab, 2)
-  expect text(tab, ".panel header p") == "50,000 people drive to work. Nobody looks for a quicker way."
+  expect text(tab, ".panel header p")
+    == "50,000 people drive to work. Nobody looks for a quicker way."
   expect text(tab, ".lesson :is(h2, p)").starts_with("The shortcut is open But nobody is looking")
   expect tab.texts(css(".commute p")).last() == "About the same as day 1"
   expect read_notebook(tab)[0].ends_with("18.9 min | 18.9 min | About the same | 0 | 0 | Go back")

@@ -30,8 +30,8 @@ const busy_nights_per_second = Speed.fast.nights_per_second / 10
 const opening_time = 35 * clock.minute
 
 // `chosen` is who will reconsider from the next nightfall, and `tonight` is who was chosen at the
-// last. `works` and `choices` have all the nights' changes so far. There's no twin until the roads first change.
-// `owed_ticks` is the part of a tick that has passed since the last whole one.
+// last. `works` and `choices` have all the nights' changes so far. There's no twin until the roads
+// first change. `owed_ticks` is the part of a tick that has passed since the last whole one.
 pub type World {
   pub readonly city: City,
   pub readonly survey: Survey,
@@ -51,7 +51,11 @@ pub fn World.new() -> World {
   World { city, survey: Survey() }
 }
 
-pub fn World.choose(edit self, who: Who) { @chosen = who }
+pub fn World.choose(edit self, who: Who) {
+  claim identical(self, World { ..old self, chosen: who })
+
+  @chosen = who
+}
 
 // `plan` has the roads as the person wants them, which the city builds when night comes.
 pub fn World.advance(edit self, seconds: F64, speed: Speed, plan: Plan) {
@@ -60,6 +64,12 @@ pub fn World.advance(edit self, seconds: F64, speed: Speed, plan: Plan) {
   } else {
     identical(@city.plan, old @city.plan)
   }
+
+  // The choice is taken as night falls, and each driver of either city goes by it until morning.
+  claim @chosen == old @chosen
+  claim @tonight
+    == if old @city.night is none and @city.night is not none { @chosen } else { old @tonight }
+  claim before City.pass_night(who: who) { who == old @tonight }
 
   if speed is :paused { return }
   if @is_waiting_for_twin() and edit @twin is some(twin) {

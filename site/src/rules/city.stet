@@ -3,7 +3,7 @@ import ./driver { Driver }
 import ./highway_code { is_one_tick, nobody_overtakes }
 import ./morning { Morning }
 import ./network { Network }
-import ./night { Night, Who, only_improves }
+import ./night { Night, Who, keeps_open_routes, only_improves }
 import ./plan { Plan }
 import ./travel_times { TravelTimes }
 
@@ -65,6 +65,10 @@ pub fn City.begin_night(edit self, take plan: Plan) {
 pub fn City.pass_night(edit self, who: Who) {
   require @night is not none
   claim old @night is some(night) and only_improves(old @drivers, @drivers, night.times)
+  claim if who is :nobody {
+    old @night is some(night) and keeps_open_routes(old @drivers, @drivers, night.times)
+  }
+
   claim if @night is some(later) {
     old @night is some(night) and identical(later.times, night.times)
   }

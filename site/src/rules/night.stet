@@ -4,7 +4,7 @@ import random { Rng }
 import ./driver { Driver, is_quicker }
 import ./router { Router }
 import ./traffic { CarId }
-import ./travel_times { TravelTimes }
+import ./travel_times { TravelTimes, leads_to_work }
 
 // Who reconsiders. If everyone does, they all jam whichever street was empty yesterday.
 pub type Who = nobody | one_in_ten | everyone
@@ -26,6 +26,8 @@ pub fn Night.new(day: Size, take times: TravelTimes) -> Night {
 pub fn Night.visit_next(edit self, edit drivers: [Driver], who: Who) {
   claim identical(@times, old @times)
   claim only_improves(old drivers, drivers, @times)
+  claim if who is :nobody { keeps_open_routes(old drivers, drivers, @times) }
+  claim if who is :everyone { Router.propose(trip: (old drivers)[old @next].trip) called }
 
   edit driver = drivers[@next]
   is_chosen = match who {
@@ -48,5 +50,13 @@ pub spec fn only_improves(before: [Driver], after: [Driver], times: TravelTimes)
     after[car].trip == before[car].trip
       and (after[car].route == before[car].route
         or is_quicker(after[car].route, before[car], times))
+  }
+}
+
+// Everyone whose route still leads to work has the same one.
+pub spec fn keeps_open_routes(before: [Driver], after: [Driver], times: TravelTimes) -> Bool {
+  after.size == before.size and every car in 0..before.size {
+    after[car].route == before[car].route
+      or not leads_to_work(before[car].route, before[car].trip, times.network)
   }
 }

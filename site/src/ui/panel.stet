@@ -9,9 +9,9 @@ import ./sharing { CopyLink, LinkLimit }
 import ./teacher { Teacher }
 
 table nightly_habit(who: Who) -> Str {
-  :nobody => "Nobody looks for a quicker way."
+  :nobody     => "Nobody looks for a quicker way."
   :one_in_ten => "Each night, a few look for a quicker way."
-  :everyone => "Each night, they all look for a quicker way."
+  :everyone   => "Each night, they all look for a quicker way."
 }
 
 pub view Panel() {
