@@ -5,7 +5,7 @@ import ./net_change
 import ./notebook { Notebook }
 import ./rules/city { City }
 import ./rules/clock
-import ./rules/night { Who }
+import ./rules/night { Night, Who }
 import ./rules/plan { Plan }
 import ./story { Choice, Story, Works }
 import ./survey { Census, Survey }
@@ -69,7 +69,7 @@ pub fn World.advance(edit self, seconds: F64, speed: Speed, plan: Plan) {
   claim @chosen == old @chosen
   claim @tonight
     == if old @city.night is none and @city.night is not none { @chosen } else { old @tonight }
-  claim before City.pass_night(who: who) { who == old @tonight }
+  claim before Night.visit_next(who: who) { who == old @tonight }
 
   if speed is :paused { return }
   if @is_waiting_for_twin() and edit @twin is some(twin) {
