@@ -4,6 +4,11 @@ import ./rules/plan { Road, ring }
 
 fn at(x: F32, y: F32) -> Pointer { Pointer { at: vec2(x, y), reach: 1 } }
 
+// A mouse in a window of 1366 by 768, where a unit of the map is 6.375 pixels.
+pub fn at_pixel(x: F32, y: F32) -> Pointer {
+  Pointer { at: vec2(80, 50) + vec2(x - 838, y - 384) / 6.375, reach: 12 / 6.375 }
+}
+
 fn stroke(edit editor: Editor, tool: Tool, path: [Pointer]) {
   editor.pick_up(tool)
   editor.press(path[0])

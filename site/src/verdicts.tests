@@ -1,10 +1,12 @@
 // What a class would try, on the whole city. A change "on day 13" is built after that morning.
 import shading { vec2 }
 import ./caption { Caption }
-import ./editor { Pointer }
+import ./editor { Pointer, at_pixel }
 import ./lesson { Lesson }
 import ./map/main_roads { Crossing }
 import ./map/streets { build_shortcut, first_plan, road_at }
+import ./rules/network { road_of }
+import ./rules/night { Who }
 import ./rules/plan { Plan, RoadId }
 import ./world { World, live_a_day }
 
@@ -73,6 +75,35 @@ test "a side street isn't blamed for what the shortcut goes on doing" {
 
   bars = class.world.survey.days.map(day => day.trend)
   expect bars[5..13].all(bar => bar is :longer) and bars[13..].all(bar => bar is :same)
+}
+
+test "erasing a street that nobody drives makes nobody later or earlier" {
+  set_time_limit(15m)
+  (who, pointer, day) = each(
+    (Who.everyone, at_pixel(498, 600), 14),
+    (Who.one_in_ten, at_pixel(880, 556), 14),
+    (Who.one_in_ten, at_pixel(370, 336), 4),
+  )
+  var class = Class { world: World(), plan: first_plan }
+  class.world.choose(who)
+  build_shortcut(edit class.plan)
+  class.go_to(day - 1)
+
+  var unchanged = copy class
+  road = pointer.road_in(class.plan) else panic("there's a street there")
+  class.plan.erase(road)
+  for morning in day..=day + 12 {
+    unchanged.go_to(morning)
+    drivers = unchanged.world.city.drivers
+    expect drivers.all(driver => driver.route.all(street => road_of(street) != road))
+    class.go_to(morning)
+    expect class.world.survey.latest?.minutes == unchanged.world.survey.latest?.minutes
+  }
+
+  line = class.world.notebook.lines[1]
+  expect class.read_on(day + 12)[0] == "Hardly any difference"
+  expect line.standing == :judged("Hardly any difference")
+  expect line.figures?.later == 0 and line.figures?.earlier == 0
 }
 
 test "erasing the shortcut in its good mornings is credited with the bad ones that it averts" {
