@@ -252,9 +252,9 @@ test "the chart has labeled lines for day 1, and for the average without the lat
     and (line.x + line.width - bars[4].x - bars[4].width).abs() < 1
 
   // The line ends at the figure in the caption, on the bars' scale.
-  expect tab.texts(css(".commute p"))[1] == "32.1 min against 53.2 without the latest change"
+  expect tab.texts(css(".commute p"))[1] == "32.1 min against 52.9 without the latest change"
   level = labels[1].y + labels[1].height / 2
-  expect ((bars[0].y + bars[0].height - level) / bars[0].height - 53.2 / 18.9).abs() < 0.05
+  expect ((bars[0].y + bars[0].height - level) / bars[0].height - 52.9 / 18.9).abs() < 0.05
   expect line.y - 1 < level < line.y + line.height + 1
 }
 

@@ -102,7 +102,7 @@ fn open_with_every_label() -> BrowserTab {
   tab.pointer_down()
   point_at(tab, 85, 50)
   tab.pointer_up()
-  expect becomes_true(15s, () => tab.count(css(".commute rect")) == 5)
+  expect becomes_true(15s, () => tab.count(css(".commute rect")) == 6)
   tab.click("Pause")
   tab
 }

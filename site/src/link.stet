@@ -14,7 +14,7 @@ pub const last_day = 1000
 pub const most_changed_roads = 2000
 
 // Change this if the map or the traffic changes, since an old link would then open another city.
-const version: u8 = 1
+const version: u8 = 2
 const checksum_size = 8
 
 // A link may stop at an earlier day, but it still has the choice as it stands.
@@ -74,6 +74,7 @@ fn seal(bytes: [u8]) -> Text {
 
 pub table BadLink | reason: Str {
   damaged         | "That link is damaged, so it wasn't opened. Check that all of it was copied."
+  outdated        | "That link is from an earlier version of this page, so it wasn't opened. It would now give a different city."
   impossible      | "That link has roads that the tools couldn't have made, so it wasn't opened."
 }
 
@@ -106,7 +107,9 @@ fn unseal(code: Str) -> List<u8>? {
 
 fn read_story(bytes: [u8]) -> Story {
   var input = cursor.new(bytes)
-  if input.u8() != version { fail BadLink.damaged }
+  written_by = input.u8()
+  if 1 <= written_by < version { fail BadLink.outdated }
+  if written_by != version { fail BadLink.damaged }
   var story = Story { day: input.be16() }
   while not input.is_at_end() {
     var works = Works { day: input.be16(), roads: [] }

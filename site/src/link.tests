@@ -37,8 +37,23 @@ test "with nothing built, a link is the plain address" {
 }
 
 test "a link that has been handed out goes on opening the same city" {
-  expect story_in("AQAbAAEAAQA8AD1DAA4AAgAAAAEzAAIAAzM3be9178c", first_plan)
+  expect story_in("AgAbAAEAAQA8AD1DAA4AAgAAAAEzAAIAAzMc9befa74", first_plan)
     == widened_on_day_14(27)
+}
+
+// The same roadworks, from when drivers chose their routes in another way.
+pub const outdated_code = "AQAbAAEAAQA8AD1DAA4AAgAAAAEzAAIAAzM3be9178c"
+
+test "a link from an earlier version is refused as that, unless it's damaged too" {
+  code = each(outdated_code, "AQAFAAEAAQA8AD1DAAEAAAIAAgAAAQAFAAAAc08bbe0f")
+  expect story_in(code, first_plan) fails BadLink.outdated
+  expect story_in(code[..code.size - 3], first_plan) fails BadLink.damaged
+}
+
+test "a link isn't called outdated if no earlier version could have written it" {
+  var bytes = bytes_of(widened_on_day_14(27))
+  bytes[0] = each(0, version + 1)
+  expect story_in(seal(bytes), first_plan) fails BadLink.damaged
 }
 
 // The shortcut is built on day 1, and each choice counts from the night after its day.
@@ -50,8 +65,8 @@ pub fn shortcut_with(choices: [(Size, Who)], day: Size) -> Story {
 }
 
 test "a link is as it always was if nothing was chosen, and one with choices goes on opening" {
-  expect code_for(widened_on_day_14(27)) == "AQAbAAEAAQA8AD1DAA4AAgAAAAEzAAIAAzM3be9178c"
-  expect story_in("AQAFAAEAAQA8AD1DAAEAAAIAAgAAAQAFAAAAc08bbe0f", first_plan)
+  expect code_for(widened_on_day_14(27)) == "AgAbAAEAAQA8AD1DAA4AAgAAAAEzAAIAAzMc9befa74"
+  expect story_in("AgAFAAEAAQA8AD1DAAEAAAIAAgAAAQAFAAAA731f93cc", first_plan)
     == shortcut_with([(1, :everyone), (2, :one_in_ten), (5, :nobody)], 5)
 }
 

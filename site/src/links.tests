@@ -2,7 +2,8 @@
 import test_tabs { BrowserTab, css, wait }
 import ./browsing { click_map, open_city, point_at, text }
 import ./link {
-  BadLink, busy_story, code_for, impossible_codes, story_of, widened_on_day_14, with_bridges,
+  BadLink, busy_story, code_for, impossible_codes, outdated_code, story_of, widened_on_day_14,
+  with_bridges,
 }
 import ./map/streets { first_plan }
 import ./notes { is_paused_on, play_through, read_notebook, read_page, wait_to_catch_up }
@@ -33,9 +34,9 @@ fn shortcut_link(day: Size) -> Text {
   "/#{code_for(story_of(first_plan, [(1, with_bridges(2))], day))}"
 }
 
-const shortcut_line = "Day 1 | 1 road drawn (the shortcut) | One road too many | 12 mornings, figures for day 13 | 23.9 min | 18.9 min | +5.0 min | 32,908 | 5,438 | Go back"
-const widened_line = "Day 14 | 2 roads widened (West Bridge, East Bridge) | That helped | 12 mornings, figures for day 26 | 16.2 min | 26.1 min | −9.9 min | 1 | 39,321 | Go back"
-const erased_line = "Day 14 | 1 road erased (the shortcut) | Less road, less delay | 12 mornings, figures for day 26 | 19.1 min | 26.1 min | −7.0 min | 5,110 | 34,734 | Set aside"
+const shortcut_line = "Day 1 | 1 road drawn (the shortcut) | One road too many | 12 mornings, figures for day 13 | 23.5 min | 18.9 min | +4.6 min | 32,996 | 5,408 | Go back"
+const widened_line = "Day 14 | 2 roads widened (West Bridge, East Bridge) | That helped | 12 mornings, figures for day 26 | 16.2 min | 26.0 min | −9.8 min | 0 | 39,367 | Go back"
+const erased_line = "Day 14 | 1 road erased (the shortcut) | Less road, less delay | 12 mornings, figures for day 26 | 19.2 min | 26.0 min | −6.8 min | 5,181 | 34,672 | Set aside"
 
 fn expect_morning_27(tab: BrowserTab) {
   expect is_paused_on(tab, 27)
@@ -43,7 +44,7 @@ fn expect_morning_27(tab: BrowserTab) {
   expect tab.texts(css(".commute p"))[..3] == [
     "−9.8 min, compared with no change",
     "16.2 min against 26.0 without the latest change",
-    "1 person is later for it, 39,368 earlier",
+    "0 people are later for it, 39,423 earlier",
   ]
 }
 
@@ -163,6 +164,21 @@ test "a bad link is refused with a message, and the city stays as it was" {
     expect read_page(tab) == page and read_notebook(tab) == lines
     expect tab.address() == shortcut_link(2)
   }
+}
+
+test "a link or a reload from an earlier version is refused as that, and leaves a new city" {
+  set_time_limit(16m)
+  tab = open_link("/")
+  is_the_tabs_own = each(false, true)
+  if is_the_tabs_own {
+    tab.store(:session, "notebook", `{"code":"` + outdated_code + `","set_aside":[]}`)
+  }
+
+  tab.visit("/?#{outdated_code}")  // The "?" makes the page load afresh.
+  tab.set_gpu_drawing(false)
+  wait(250ms)
+  expect tab.is_visible(BadLink.outdated.reason) and tab.is_visible("Day 1")
+  expect tab.address() == "/"
 }
 
 test "past the limit, the page says where links and reloads stop" {

@@ -15,7 +15,7 @@ pub fn read(lines: [Line]) -> List<Text> {
 }
 
 pub const shortcut_under_way = "Day 1: 1 road drawn (the shortcut). Under way, 1 morning, figures for day 2: 18.6 min against 18.9 min, −0.3 min, 0 later and 2,756 earlier"
-pub const shortcut_judged = "Day 1: 1 road drawn (the shortcut). One road too many, 12 mornings, figures for day 13: 23.9 min against 18.9 min, +5.0 min, 32,908 later and 5,438 earlier"
+pub const shortcut_judged = "Day 1: 1 road drawn (the shortcut). One road too many, 12 mornings, figures for day 13: 23.5 min against 18.9 min, +4.6 min, 32,996 later and 5,408 earlier"
 
 test "a line is under way until its twelfth morning, and then keeps that morning's figures" {
   set_time_limit(15m)
@@ -24,7 +24,7 @@ test "a line is under way until its twelfth morning, and then keeps that morning
   expect read(class.world.notebook.lines) == [shortcut_under_way]
   class.go_to(13)
   expect read(class.world.notebook.lines) == [shortcut_judged]
-  expect class.read_on(45)[2].starts_with("26.2 min")
+  expect class.read_on(45)[2].starts_with("26.1 min")
   expect read(class.world.notebook.lines) == [shortcut_judged]
 }
 
@@ -34,8 +34,8 @@ test "a line is cut short if another experiment is built first" {
   class.erase_shortcut(3)
   class.go_to(15)
   expect read(class.world.notebook.lines) == [
-    "Day 1: 1 road drawn (the shortcut). Cut short, 2 mornings, figures for day 3: 18.3 min against 18.9 min, −0.6 min, 0 later and 5,286 earlier",
-    "Day 3: 1 road erased (the shortcut). Less road, less delay, 12 mornings, figures for day 15: 18.9 min against 24.7 min, −5.8 min, 5,613 later and 33,194 earlier",
+    "Day 1: 1 road drawn (the shortcut). Cut short, 2 mornings, figures for day 3: 18.3 min against 18.9 min, −0.6 min, 0 later and 5,293 earlier",
+    "Day 3: 1 road erased (the shortcut). Less road, less delay, 12 mornings, figures for day 15: 18.9 min against 24.4 min, −5.6 min, 5,243 later and 33,828 earlier",
   ]
 }
 

@@ -24,8 +24,8 @@ test "the bridge between the quays helps at first, then makes most people later 
   var world = World(), plan = copy first_plan
   build_shortcut(edit plan)
   built = try_out(edit world, plan, 12)
-  expect built[1].minutes < -0.3
-  expect built[11].minutes > 4 and built[11].later > 25_000
+  expect built[0].minutes < 0 and built[1].minutes < -0.3
+  expect built[11].minutes > 4 and built[11].later > 30_000
 
   plan.erase(plan.roads.size - 1)
   erased = try_out(edit world, plan, 10)
@@ -43,7 +43,7 @@ test "with both old bridges widened, the same shortcut does help" {
 // Otherwise the lesson would blame a change to the roads for what would have happened anyway.
 test "left alone, everyone keeps exactly the same commute" {
   set_time_limit(10m)
-  var city = City(first_plan, people.commuters()), router = Router()
+  var city = City(first_plan, people.commuters())
   finish_morning(edit city)
   first = Census.of(city)
   for _ in 0..12 {
@@ -55,7 +55,7 @@ test "left alone, everyone keeps exactly the same commute" {
   // That lasts for ever, whomever chance picks, because not one of them would switch.
   city.begin_night(first_plan)
   night = city.night else panic("night has begun")
-  var drivers = copy city.drivers
+  var drivers = copy city.drivers, router = Router(night.times)
   for edit driver in drivers {
     route = router.propose(driver.trip, night.times) else panic("the first plan is connected")
     expect not driver.consider(route, night.times)
@@ -75,11 +75,13 @@ test "the shortcut's figures are README.md's, whether it's built at once or afte
     Lesson.of(world.survey)
   })
 
-  // The average starts at 19 minutes, is shorter for three mornings, and is 24 on the twelfth.
+  // The average starts at 19 minutes, is shorter for three or four mornings, and is 24 on the
+  // twelfth.
   minutes = world.survey.days[days_before..].map(day => day.minutes)
   trends = minutes[1..].map(today => trend_of(today - minutes[0]))
   expect minutes[0].round() == 19 and minutes[12].round() == 24
-  expect trends[..4] == [:shorter, :shorter, :shorter, :same]
+  expect trends[..4]
+    == [:shorter, :shorter, :shorter, if days_before == 0 { :shorter } else { :same }]
   expect trends[4..].all(trend => trend is :longer)
   expect lessons[..4].all(lesson => lesson is :early_gains)
   expect lessons[4..11].all(lesson => lesson is :filling_up) and lessons[11] is :paradox

@@ -45,11 +45,11 @@ test "if everyone reconsiders, the shortcut is jammed at once, and the commute s
   var class = class_that_draws_the_shortcut()
   choose_on(edit class, 1, :everyone)
   expect line_on(edit class, 2)
-    == "Under way, 1 morning, figures for day 2: 32.5 min against 18.9 min, +13.6 min, 35,252 later and 5,848 earlier"
+    == "Under way, 1 morning, figures for day 2: 32.5 min against 18.9 min, +13.6 min, 35,397 later and 5,782 earlier"
   expect class.world.city.switched_last_night == 29_156
-  expect [3, 4, 5].map(morning => average_on(edit class, morning)) == ["50.8", "39.4", "26.0"]
+  expect [3, 4, 5].map(morning => average_on(edit class, morning)) == ["50.3", "40.3", "24.7"]
   expect line_on(edit class, 13)
-    == "One road too many, 12 mornings, figures for day 13: 42.4 min against 18.9 min, +23.5 min, 33,606 later and 5,873 earlier"
+    == "One road too many, 12 mornings, figures for day 13: 37.5 min against 18.9 min, +18.7 min, 33,716 later and 5,983 earlier"
 }
 
 test "if nobody reconsiders, no car ever uses the shortcut" {
@@ -76,7 +76,7 @@ test "if drivers stop reconsidering in the shortcut's good mornings, it goes on 
   }
 
   expect line_on(edit class, 13)
-    == "That helped, 12 mornings, figures for day 13: 18.3 min against 18.9 min, −0.6 min, 0 later and 5,286 earlier"
+    == "That helped, 12 mornings, figures for day 13: 18.3 min against 18.9 min, −0.6 min, 0 later and 5,293 earlier"
 }
 
 test "a choice adds no line, cuts none short, and doesn't restart the twelve mornings" {
@@ -84,8 +84,8 @@ test "a choice adds no line, cuts none short, and doesn't restart the twelve mor
   var class = class_that_draws_the_shortcut()
   choose_on(edit class, 4, :everyone)
   expect line_on(edit class, 5)
-    == "Under way, 4 mornings, figures for day 5: 31.3 min against 18.9 min, +12.5 min, 34,510 later and 6,194 earlier"
-  expect class.world.city.switched_last_night == 20_995
+    == "Under way, 4 mornings, figures for day 5: 32.4 min against 18.9 min, +13.5 min, 35,335 later and 5,803 earlier"
+  expect class.world.city.switched_last_night == 21_212
 }
 
 test "one night when everyone reconsiders still shows in the verdict" {
@@ -95,5 +95,5 @@ test "one night when everyone reconsiders still shows in the verdict" {
   choose_on(edit class, 2, :one_in_ten)
   expect [2, 3].map(morning => average_on(edit class, morning)) == ["32.5", "30.9"]
   expect line_on(edit class, 13)
-    == "One road too many, 12 mornings, figures for day 13: 26.7 min against 18.9 min, +7.8 min, 35,273 later and 5,235 earlier"
+    == "One road too many, 12 mornings, figures for day 13: 26.8 min against 18.9 min, +7.9 min, 35,177 later and 5,184 earlier"
 }

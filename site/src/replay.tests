@@ -138,7 +138,7 @@ test "a run of changes can be carried on after its link is opened" {
   class.plan.restore(first_plan)
   class.go_to(14)
   expect read(class.world.notebook.lines) == [
-    "Days 1 to 2: No net change. Back as it was, 12 mornings, figures for day 14: 19.8 min against 18.9 min, +0.9 min, 7,535 later and 0 earlier",
+    "Days 1 to 2: No net change. Back as it was, 12 mornings, figures for day 14: 19.8 min against 18.9 min, +0.9 min, 7,540 later and 0 earlier",
   ]
 }
 
@@ -151,6 +151,6 @@ test "a link opens if its old bridges could only be erased once the shortcut was
   opened = open_link(class).world
   expect opened.city.day == 14 and opened.notebook == class.world.notebook
   expect read(opened.notebook.lines) == [
-    "Day 1: 1 road drawn (the shortcut), 2 roads erased (West Bridge, East Bridge). That made things worse, 12 mornings, figures for day 13: 37.5 min against 18.9 min, +18.6 min, 41,180 later and 211 earlier",
+    "Day 1: 1 road drawn (the shortcut), 2 roads erased (West Bridge, East Bridge). That made things worse, 12 mornings, figures for day 13: 37.5 min against 18.9 min, +18.6 min, 41,183 later and 207 earlier",
   ]
 }

@@ -45,8 +45,8 @@ type Session { editor: Editor, world: World, settled: List<List<Road>> }
 
 // Forty drivers cross the city from all over it.
 fn Session.new() -> Session {
-  var router = Router()
   times = TravelTimes.of_empty_streets(Network.of(first_plan))
+  var router = Router(times)
   count = first_plan.junctions.size
   drivers = List.filled_by(40, car => {
     home = car * count / 40

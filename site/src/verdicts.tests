@@ -52,10 +52,10 @@ test "a side street isn't blamed for what the shortcut goes on doing" {
   class.widen_side_street(13)
   expect class.read_on(13) == [
     "One road too many",
-    "+5.0 min, compared with no change",
-    "23.9 min against 18.9 without the latest change",
-    "32,908 people are later for it, 5,438 earlier",
-    "+5.0 min since day 1",
+    "+4.6 min, compared with no change",
+    "23.5 min against 18.9 without the latest change",
+    "32,996 people are later for it, 5,408 earlier",
+    "+4.6 min since day 1",
   ]
 
   for day in 14..=25 {
@@ -68,7 +68,7 @@ test "a side street isn't blamed for what the shortcut goes on doing" {
   expect class.read_on(25) == [
     "Hardly any difference",
     "No change from what would have happened anyway",
-    "26.1 min against 26.1 without the latest change",
+    "26.0 min against 26.0 without the latest change",
     "0 people are later for it, 0 earlier",
     "+7.2 min since day 1",
   ]
@@ -81,8 +81,8 @@ test "erasing a street that nobody drives makes nobody later or earlier" {
   set_time_limit(15m)
   (who, pointer, day) = each(
     (Who.everyone, at_pixel(498, 600), 14),
-    (Who.one_in_ten, at_pixel(880, 556), 14),
-    (Who.one_in_ten, at_pixel(370, 336), 4),
+    (Who.one_in_ten, at_pixel(866, 554), 14),
+    (Who.one_in_ten, at_pixel(380, 293), 4),
   )
   var class = Class { world: World(), plan: first_plan }
   class.world.choose(who)
@@ -110,12 +110,12 @@ test "erasing the shortcut in its good mornings is credited with the bad ones th
   set_time_limit(15m)
   var class = Class.with_shortcut()
   class.erase_shortcut(3)
-  expect class.read_on(4)[2] == "18.9 min against 18.4 without the latest change"
+  expect class.read_on(4)[2] == "18.9 min against 18.1 without the latest change"
   expect class.read_on(15)[..4] == [
     "Less road, less delay",
-    "−5.8 min, compared with no change",
-    "18.9 min against 24.7 without the latest change",
-    "5,613 people are later for it, 33,194 earlier",
+    "−5.6 min, compared with no change",
+    "18.9 min against 24.4 without the latest change",
+    "5,243 people are later for it, 33,828 earlier",
   ]
 }
 
@@ -125,12 +125,14 @@ test "erasing the shortcut after its verdict is judged by where the commute was 
   class.erase_shortcut(14)
   expect class.read_on(26)[..4] == [
     "Less road, less delay",
-    "−7.0 min, compared with no change",
-    "19.1 min against 26.1 without the latest change",
-    "5,110 people are later for it, 34,734 earlier",
+    "−6.8 min, compared with no change",
+    "19.2 min against 26.0 without the latest change",
+    "5,181 people are later for it, 34,672 earlier",
   ]
 
-  expect class.world.survey.days[14..].all(day => day.trend is :shorter)
+  // Its drivers all have to find another way at once, which takes two mornings to even out.
+  bars = class.world.survey.days.map(day => day.trend)
+  expect bars[14..16].all(bar => bar is :longer) and bars[16..].all(bar => bar is :shorter)
 }
 
 test "a side street isn't credited with what erasing the shortcut goes on doing" {
@@ -141,7 +143,7 @@ test "a side street isn't credited with what erasing the shortcut goes on doing"
   expect class.read_on(28)[..3] == [
     "Hardly any difference",
     "No change from what would have happened anyway",
-    "19.1 min against 19.1 without the latest change",
+    "19.2 min against 19.2 without the latest change",
   ]
 }
 
@@ -152,9 +154,9 @@ test "widening both old bridges helps nearly everyone whom the shortcut delays" 
   for bridge in [Crossing.west_bridge, :east_bridge] { class.plan.widen(class.road(bridge)) }
   expect class.read_on(26)[..4] == [
     "That helped",
-    "−9.9 min, compared with no change",
-    "16.2 min against 26.1 without the latest change",
-    "1 person is later for it, 39,321 earlier",
+    "−9.8 min, compared with no change",
+    "16.2 min against 26.0 without the latest change",
+    "0 people are later for it, 39,367 earlier",
   ]
 }
 
@@ -165,8 +167,8 @@ test "a side street that's widened the night after the shortcut is judged with i
   expect class.read_on(13)[0] == "Drivers are adjusting"
   expect class.read_on(14)[..3] == [
     "More road, more delay",
-    "+5.4 min, compared with no change",
-    "24.2 min against 18.9 without the latest change",
+    "+5.1 min, compared with no change",
+    "24.0 min against 18.9 without the latest change",
   ]
 }
 

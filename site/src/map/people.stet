@@ -13,8 +13,8 @@ pub const district_of_junction: List<District> = first_plan.junctions.map(distri
 
 // Each begins with the route that would be quickest if nobody else were driving.
 pub fn commuters() -> List<Driver> {
-  var rng = random.new(1), router = Router()
   empty_streets = TravelTimes.of_empty_streets(Network.of(first_plan))
+  var rng = random.new(1), router = Router(empty_streets)
   homes = addresses(edit rng, district => district.homes)
   var jobs = addresses(edit rng, district => district.jobs)
   rng.shuffle(edit jobs)

@@ -144,8 +144,8 @@ test "two plans differ only if they look different, however they came about" (
 
 // Drivers go from every junction of the ring to every other, and jam most of its streets.
 pub fn crowded_town() -> City {
-  var router = Router()
   times = TravelTimes.of_empty_streets(Network.of(ring()))
+  var router = Router(times)
   drivers = List.filled_by(400, car => {
     trip = Trip { home: car % 5, job: (car + 1 + car / 5 % 4) % 5, leaves: car / 200 }
     Driver(trip, router.propose(trip, times) else panic("the ring is connected"))

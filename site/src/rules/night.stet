@@ -18,7 +18,7 @@ pub type Night {
 }
 
 pub fn Night.new(day: Size, take times: TravelTimes) -> Night {
-  Night { times, luck: random.new(day), router: Router() }
+  Night { router: Router(times), times, luck: random.new(day) }
 }
 
 // The next driver reconsiders if they're picked, or if a street on their route is being erased.
@@ -37,8 +37,11 @@ pub fn Night.visit_next(edit self, edit drivers: [Driver], who: Who) {
   }
 
   is_cut_off = driver.route.any(street => not @times.network.streets[street].is_open())
-  if (is_chosen or is_cut_off) and @router.propose(driver.trip, @times) is some(route) {
-    if driver.consider(route, @times) { @switched += 1 }
+  if is_chosen or is_cut_off {
+    usual = @times.arrival(driver.trip, driver.route)
+    if @router.propose(driver.trip, @times, to_beat: usual) is some(route) {
+      if driver.consider(route, @times) { @switched += 1 }
+    }
   }
 
   @next += 1

@@ -26,7 +26,7 @@ fn grid() -> Plan {
 // Someone goes from each junction to each other, by a route that's quickest on empty streets.
 fn grid_drivers(edit rng: Rng) -> List<Driver> {
   times = TravelTimes.of_empty_streets(Network.of(grid()))
-  var router = Router()
+  var router = Router(times)
   List.filled_by(16 * 15, k => {
     trip = Trip { home: k % 16, job: (k + 1 + k / 16) % 16, leaves: rng.below(180) }
     Driver(trip, router.propose(trip, times) else panic("the grid is connected"))

@@ -1,27 +1,45 @@
 // Finds a quick way to work, by an A* search. It only proposes routes, and each driver decides.
+//
+// A street that isn't in the proposal has no say in it, or erasing one that nobody drives would set
+// the city on another course. So the search goes by an outlook, in which it's never better to reach
+// a junction later, and a tie is settled by the two streets alone, whichever was tried first.
 import ./clock { Ticks }
 import ./network { Network }
 import ./plan { JunctionId }
 import ./traffic { StreetId }
-import ./travel_times { TravelTimes, Trip }
+import ./travel_times { Outlook, TravelTimes, Trip }
 
 const unreached = 1_000_000_000
 
 // `to_job` has the time from each junction to a job when the streets are empty. Traffic can only
-// add to that, which makes it a safe guide for the search. A router suits only one network.
-pub type Router { to_job: Map<JunctionId, List<Ticks>> }
+// add to that, which makes it a safe guide for the search. A router suits only the times that it
+// was made for.
+pub type Router { outlook: Outlook, to_job: Map<JunctionId, List<Ticks>> }
 
-pub fn Router.new() -> Router { Router { to_job: Map() } }
+pub fn Router.new(times: TravelTimes) -> Router {
+  Router { outlook: Outlook.of(times), to_job: Map() }
+}
 
 // A junction to search on from. `best_case` is the soonest that a route through it could arrive.
 type Lead { junction: JunctionId, reached: Ticks, best_case: Ticks }
 
-fn is_more_promising(a: Lead, b: Lead) -> Bool { a.best_case < b.best_case }
+// In this order, all the streets that tie for a junction are tried before it's searched on from.
+fn is_more_promising(a: Lead, b: Lead) -> Bool {
+  a.best_case < b.best_case or (a.best_case == b.best_case and a.reached < b.reached)
+}
 
 // When each junction was reached, and by which street.
 type Search { reached: List<Ticks>, came_by: List<StreetId> }
 
-pub fn Router.propose(edit self, trip: Trip, times: TravelTimes) -> List<StreetId>? {
+// It's none unless the best route arrives before `to_beat` by the outlook, which is never too
+// hopeful. So a driver who has that time to beat takes any proposal, and one that they'd turn down
+// can't stand in the way of another.
+pub fn Router.propose(
+  edit self,
+  trip: Trip,
+  times: TravelTimes,
+  to_beat: Ticks? = none,
+) -> List<StreetId>? {
   if not @to_job.has(trip.job) { @to_job[trip.job] = empty_times_to(trip.job, times.network) }
   remaining = @to_job[trip.job]
   found = search(
@@ -29,10 +47,10 @@ pub fn Router.propose(edit self, trip: Trip, times: TravelTimes) -> List<StreetI
     trip.home,
     trip.leaves,
     trip.job,
-    (street, entered) => times.along(street, entered),
+    (street, entered) => @outlook.along(street, entered, times),
     junction => remaining[junction],
   )
-  if found.reached[trip.job] == unreached { return none }
+  if found.reached[trip.job] >= (to_beat else unreached) { return none }
 
   var route = List<StreetId>(), at = trip.job
   while at != trip.home {
@@ -46,6 +64,13 @@ pub fn Router.propose(edit self, trip: Trip, times: TravelTimes) -> List<StreetI
 // An empty road takes as long in one direction as in the other, so this searches from the job.
 fn empty_times_to(job: JunctionId, network: Network) -> List<Ticks> {
   search(network, job, 0, none, (street, _) => network.streets[street].ticks, _ => 0).reached
+}
+
+// Any fixed order keeps other streets out of it. With this one, nobody in the first city switches.
+fn wins_tie(street: StreetId, other: StreetId, network: Network) -> Bool {
+  (ticks, other_ticks) = (network.streets[street].ticks, network.streets[other].ticks)
+  if ticks != other_ticks { return ticks > other_ticks }
+  network.precedence(street) < network.precedence(other)
 }
 
 fn search(
@@ -71,6 +96,8 @@ fn search(
         (reached[junction], came_by[junction]) = (arrival, street)
         best_case = arrival + time_remaining(junction)
         leads.push(Lead { junction, reached: arrival, best_case }, is_more_promising)
+      } else if arrival == reached[junction] and wins_tie(street, came_by[junction], network) {
+        came_by[junction] = street
       }
     }
   }

@@ -137,6 +137,29 @@ pub spec fn TravelTimes.route_time(self, legs: Int, route: [StreetId], leaves: T
   so_far + @street_time(route[legs - 1], leaves + so_far)
 }
 
+// Where a street's average drops from one period to the next, `along` lets a car off it sooner for
+// having entered it later. An outlook holds such a car back. For each slot, `not_before` has the
+// latest that entering in an earlier period would have got anyone off the street.
+pub type Outlook { not_before: List<i32> }
+
+pub fn Outlook.of(times: TravelTimes) -> Outlook {
+  var not_before: List<i32> = List.filled(times.network.streets.size * period_count, 0)
+  for street in 0..times.network.streets.size {
+    var latest = 0
+    for start in period..clock.noon by period {
+      latest = max(latest, start - 1 + times.along(street, start - 1))
+      not_before[slot(street, start)] = i32(latest)
+    }
+  }
+
+  Outlook { not_before }
+}
+
+// `times` are those that the outlook was made from.
+pub fn Outlook.along(self, street: StreetId, entered: Ticks, times: TravelTimes) -> Ticks {
+  max(times.along(street, entered), @not_before[slot(street, entered)] - entered)
+}
+
 pub data Trip { home: JunctionId, job: JunctionId, leaves: Ticks }
 
 // When a route would have got someone to work. It's none unless the route leads from the home to

@@ -38,3 +38,20 @@ test "a route never arrives if it stops short, has a gap or takes an erased stre
   expect times.arrival(across_the_ring, [0, 99]) is none
   expect times.arrival(across_the_ring, by_side_streets) is none
 }
+
+test "by an outlook, a car gets off a street when the last would that entered it no later" (
+  cars: [(u8, u8); 6],
+) {
+  var times = with_slow_avenue(20), latest = 0
+  from = each(0, clock.noon - 255)
+  for car, (start, delay) in cars {
+    entered = from + start
+    times.stopwatch.record(car, 2, entered, entered + 20 + delay)
+  }
+
+  outlook = Outlook.of(times)
+  for entered in 0..clock.noon + 300 {
+    latest = max(latest, entered + times.along(2, entered))
+    expect entered + outlook.along(2, entered, times) == latest
+  }
+}

@@ -57,7 +57,10 @@ task open_links {
   code = router.fragment()
   if code != @kept.code and code.is_empty() { keep(Kept {}) }
   is_other_link = code != @kept.code and open(code, is_for_a_link: true)
-  if not is_other_link and not @kept.code.is_empty() { _ = open(@kept.code, is_for_a_link: false) }
+  if not is_other_link and not @kept.code.is_empty() {
+    // The tab's own link is refused if the page has a new version, and then the city is a new one.
+    if not open(@kept.code, is_for_a_link: false) { keep(Kept { ..@kept, code: "" }) }
+  }
 
   // Unlike a change of address, this also comes when the city's own link is pasted.
   loop {
