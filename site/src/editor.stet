@@ -85,11 +85,13 @@ fn Editor.touch(edit self, road: RoadId) fails Refusal {
   if @tool is :erase { @plan.erase(road) }
 }
 
-pub fn Editor.lift(edit self, pointer: Pointer) fails Refusal {
+// A tap ends where it began, even if it slipped.
+pub fn Editor.lift(edit self, pointer: Pointer, is_tap: Bool = false) fails Refusal {
   if @stroke?.pointer_id != pointer.id { return }
   from = @drawing_from()
   stroke = @stroke.take() else never
-  if from is some(start) and pointer.junction_in(@plan) is some(end) { @plan.draw(start, end) }
+  to = if is_tap { from } else { pointer.junction_in(@plan) }
+  if from is some(start) and to is some(end) { @plan.draw(start, end) }
   @remember(stroke.before)
 }
 

@@ -32,15 +32,19 @@ pub fn press(event: PointerEvent) {
 
 // A drag that isn't changing the roads moves the map, as with two fingers or another mouse button.
 pub fn move(event: PointerEvent) {
-  if @fingers.move(event) is some(motion) and not @desk.is_busy() { viewport.follow(motion) }
+  // There's no motion while a press may still be a tap.
+  if @fingers.move(event) is some(motion) {
+    if not @desk.is_busy() { viewport.follow(motion) }
+    @desk.drag(pointer_of(event)) catch refusal { explain(refusal) }
+  }
+
   @pointer = pointer_of(event)
-  @desk.drag(pointer_of(event)) catch refusal { explain(refusal) }
 }
 
 pub fn lift(event: PointerEvent) {
   is_tap = @fingers.lift(event)
   if is_tap and @desk.tool is :follow { follower.pick(pointer_of(event).junction_in(@desk.plan)) }
-  @desk.lift(pointer_of(event)) catch refusal { explain(refusal) }
+  @desk.lift(pointer_of(event), is_tap) catch refusal { explain(refusal) }
 }
 
 pub fn lose(event: PointerEvent) {
