@@ -109,6 +109,30 @@ test "a road that's widened or erased is marked, and looks that way once the wor
   expect parapet.r > 100 and water.b > water.r + 15
 }
 
+test "the hint and the tools take a bridge that's drawn over West Bridge" {
+  set_time_limit(16m)
+  tab = open_city()
+  tab.set_gpu_drawing(false)
+  tab.resize(1366, 768)
+  wait(250ms)
+  point_at(tab, 51, 50)
+  tab.pointer_down()
+  point_at(tab, 68, 50)
+  tab.pointer_up()
+  tab.click("Fast")
+  expect becomes_true(15s, () => tab.is_visible("Day 4"))
+  tab.click("Pause")
+
+  tab.click("Widen")
+  point_at(tab, 56, 50)
+  expect text(tab, ".hint").starts_with("3 lanes each way")
+  click_map(tab, 56, 50)
+  expect text(tab, ".hint").starts_with("4 lanes each way")
+  tab.click("Erase")
+  click_map(tab, 56, 50)
+  expect text(tab, ".hint").starts_with("2 lanes each way") and tab.is_visible("West Bridge")
+}
+
 test "the last bridge can't be erased, until the other is put back" {
   set_time_limit(8m)
   refusal = "That road has to stay: it's the only way to part of the city."

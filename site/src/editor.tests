@@ -1,5 +1,5 @@
 import shading { vec2 }
-import ./map/streets { first_plan }
+import ./map/streets { first_plan, road_at }
 import ./rules/plan { Road, ring }
 
 fn at(x: F32, y: F32) -> Pointer { Pointer { at: vec2(x, y), reach: 1 } }
@@ -159,4 +159,38 @@ test "a stroke ends the same, whatever another pointer does without pressing" (
   disturbed.drag(at(10, 10))
   disturbed.lift(at(10, 10))
   expect disturbed.plan == alone.plan and alone.plan != ring()
+}
+
+pub fn after(plan: Plan, tool: Tool, path: [Pointer]) -> Plan {
+  var editor = Editor(plan)
+  stroke(edit editor, tool, path)
+  editor.plan
+}
+
+// The drawn road runs from West Bridge's west end to the foot of the Highmoor parkway.
+fn with_bridge_on_top() -> Plan {
+  after(first_plan, :draw, [at_pixel(653, 384), at_pixel(762, 384)])
+}
+
+pub fn with_long_road() -> Plan {
+  after(first_plan, :draw, [at_pixel(528, 555), at_pixel(1136, 561)])
+}
+
+test "a click or a drag on a drawn road changes it, and nothing that it flies over" {
+  (plan, path) = each(
+    (with_bridge_on_top(), [at_pixel(685, 384), at_pixel(685, 384)]),
+    (with_bridge_on_top(), [at_pixel(656, 384), at_pixel(759, 384)]),
+    (with_long_road(), [at_pixel(560, 557), at_pixel(1100, 563)]),
+  )
+  (tool, lanes_left) = each((Tool.erase, 0), (Tool.widen, 4))
+  var expected = copy plan
+  expected.roads[first_plan.roads.size].lanes = lanes_left
+  expect after(plan, tool, path).changes_since(plan) == expected.changes_since(plan)
+}
+
+test "with nothing drawn, a drag over West Bridge widens it and the avenue beyond" {
+  plan = after(first_plan, :widen, [at_pixel(660, 384), at_pixel(755, 384)])
+  expect plan.changes_since(first_plan).map(change => plan.ends(change.road).1.x.round())
+    == [61, 64, 68]
+  expect road_at(:west_bridge, plan).map(id => plan.roads[id].lanes) == 3
 }

@@ -1,10 +1,11 @@
 // The lines that a class would see, on the whole city.
+import ./editor { after, at_pixel, with_long_road }
 import ./rules/city { City }
 import ./rules/driver { Driver }
 import ./rules/plan { ring }
 import ./rules/travel_times { across_the_ring, by_avenues }
 import ./verdicts { Class }
-import ./world { live_a_day, world_of }
+import ./world { World, live_a_day, world_of }
 
 pub fn read(lines: [Line]) -> List<Text> {
   lines.map(line => {
@@ -37,6 +38,17 @@ test "a line is cut short if another experiment is built first" {
     "Day 1: 1 road drawn (the shortcut). Cut short, 2 mornings, figures for day 3: 18.3 min against 18.9 min, −0.6 min, 0 later and 5,293 earlier",
     "Day 3: 1 road erased (the shortcut). Less road, less delay, 12 mornings, figures for day 15: 18.9 min against 24.4 min, −5.6 min, 5,243 later and 33,828 earlier",
   ]
+}
+
+test "a long road that's drawn, and erased by a drag the next day, is no net change" {
+  set_time_limit(15m)
+  var class = Class { world: World(), plan: with_long_road() }
+  class.go_to(1)
+  class.plan = after(class.plan, :erase, [at_pixel(560, 557), at_pixel(1100, 563)])
+  class.go_to(14)
+  expect class.world.notebook.lines.map(
+    line => (line.net_change.join(", "), line.wording().standing)
+  ) == [("No net change", "Back as it was")]
 }
 
 test "a line is under way even in gridlock, and keeps that as its headline on the twelfth morning" {
