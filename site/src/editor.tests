@@ -1,4 +1,6 @@
-import shading { vec2 }
+import random { Rng }
+import shading { direction, vec2 }
+import ./draw/roads { half_width, surfaces }
 import ./map/streets { first_plan, road_at }
 import ./rules/plan { Road, ring }
 
@@ -193,4 +195,99 @@ test "with nothing drawn, a drag over West Bridge widens it and the avenue beyon
   expect plan.changes_since(first_plan).map(change => plan.ends(change.road).1.x.round())
     == [61, 64, 68]
   expect road_at(:west_bridge, plan).map(id => plan.roads[id].lanes) == 3
+}
+
+// The reach of a mouse when zoomed in, of one when zoomed out, and of a finger on a phone.
+fn any_reach(edit rng: Rng) -> F32 { [F32(1.5), 1.9, 8][rng.below(3)] }
+
+fn between(edit rng: Rng, low: F32, high: F32) -> F32 { low + (high - low) * F32(rng.float()) }
+
+// Roads of any width are drawn across the city, and one over West Bridge.
+fn with_flyovers(edit rng: Rng) -> Plan {
+  var plan = with_bridge_on_top()
+  for _ in 0..4 {
+    plan.draw(rng.below(plan.junctions.size), rng.below(plan.junctions.size)) catch _ { continue }
+    plan.roads[plan.roads.size - 1].lanes = 3 + rng.below(3)
+  }
+
+  plan
+}
+
+fn somewhere_on(edit rng: Rng, road: Road, plan: Plan) -> Vec2 {
+  (start, end) = plan.ends(road)
+  start.mix(end, between(edit rng, 0, 1))
+    + direction(between(edit rng, 0, 6.3)) * between(edit rng, 0, half_width(road.lanes))
+}
+
+test "a click on a drawn road takes the one that the picture has on top there" (seed: u16) {
+  set_time_limit(2m)
+  var rng = random.new(seed)
+  plan = with_flyovers(edit rng)
+  strokes = surfaces(plan)
+  curbs = strokes[..strokes.size / 2]
+  for road in plan.roads[first_plan.roads.size..] {
+    for _ in 0..10 {
+      pointer = Pointer { at: somewhere_on(edit rng, road, plan), reach: any_reach(edit rng) }
+      top = curbs.last_where(it => distance_to_segment(pointer.at, it.start, it.end) <= it.radius)
+      expect pointer.road_in(plan).map(id => plan.ends(plan.roads[id]))
+        == top.map(it => (it.start, it.end))
+    }
+  }
+}
+
+test "a drag that wanders about on the road that it pressed changes that road alone" (seed: u16) {
+  set_time_limit(2m)
+  var rng = random.new(seed)
+  plan = with_flyovers(edit rng)
+  for road in plan.roads[first_plan.roads.size..] + [plan.roads[rng.below(plan.roads.size)]] {
+    reach = any_reach(edit rng)
+    press = Pointer { at: somewhere_on(edit rng, road, plan), reach }
+    pressed = plan.roads[press.road_in(plan) else panic("it's on a road")]
+    path = List.filled_by(3, _ => Pointer { at: somewhere_on(edit rng, pressed, plan), reach })
+    expect after(plan, :widen, [press] + path).changes_since(plan).map(it => plan.ends(it.road))
+      == [plan.ends(pressed)]
+  }
+}
+
+test "no stroke changes a road that's hidden, or one that it neither pressed nor came near" (
+  seed: u16,
+) {
+  set_time_limit(2m)
+  var rng = random.new(seed)
+  plan = with_bridge_on_top()
+  for _ in 0..10 {
+    reach = any_reach(edit rng)
+    [from, to] = List.filled_by(2, _ => {
+      Pointer { at: vec2(between(edit rng, 40, 72), between(edit rng, 44, 56)), reach }
+    }) else never
+
+    widened = after(plan, :widen, [from, to])
+    expect widened.roads[0] == plan.roads[0]  // That's West Bridge.
+
+    for id, road in plan.roads {
+      if widened.roads[id] == road or from.road_in(plan) == id { continue }
+      (start, end) = plan.ends(road)
+      points = List.filled_by(101, k => from.at.mix(to.at, F32(k) / 100))
+
+      // Any farther, and the pointer is nearer to the next street of a grid than to this one.
+      expect points.any(point => distance_to_segment(point, start, end) < 3.2)
+    }
+  }
+}
+
+test "a drag from one road onto the next changes both, and no other at their junction" (id: u16) {
+  set_time_limit(2m)
+  (first, reach) = (first_plan.roads[Int(id) % first_plan.roads.size], each(F32(1.5), 8))
+  for second in first_plan.roads.filter(
+    road => road != first and [road.from, road.to].has(first.to)
+  ) {
+    (start, corner) = first_plan.ends(first)
+    end = first_plan.junctions[if second.from == first.to { second.to } else { second.from }]
+    points = List.filled_by(10, k => start.mix(corner, 0.5 + F32(k) / 20))
+      + List.filled_by(10, k => corner.mix(end, F32(k) / 10))
+    widened = after(first_plan, :widen, points.map(point => Pointer { at: point, reach }))
+    changed =
+      widened.changes_since(first_plan).map(it => Road { ..it.road, lanes: it.lanes_before })
+    expect changed == [first, second] or changed == [second, first]
+  }
 }
