@@ -2,12 +2,27 @@
 import graphics { Fragment }
 import shading { Quad, Rgb, Rgba, Vec2, rgb, smoothstep }
 import ../map/geometry { distance_to_segment }
-import ../rules/plan { Kind, Lanes, Plan }
+import ../rules/plan { Kind, Lanes, Plan, Road, RoadId }
 
 // A line with round ends.
 pub data Stroke { start: Vec2, end: Vec2, radius: F32, color: Rgb }
 
 pub fn half_width(lanes: Lanes) -> F32 { 0.02 + 0.25 * F32(lanes) }
+
+fn half_width_with_curb(road: Road) -> F32 {
+  parapet: F32 = if road.kind is :old_bridge | :new_road { 0.2 } else { 0.07 }
+  half_width(road.lanes) + parapet
+}
+
+pub fn covers(road: Road, point: Vec2, plan: Plan) -> Bool {
+  (start, end) = plan.ends(road)
+  road.is_open() and distance_to_segment(point, start, end) <= half_width_with_curb(road)
+}
+
+// The drawn road that's on top at a point. `surfaces` paints them last, in the plan's order.
+pub fn flyover_at(point: Vec2, plan: Plan) -> RoadId? {
+  plan.roads.find_last_where(road => road.kind is :new_road and covers(road, point, plan))
+}
 
 const asphalt = rgb(0.012, 0.013, 0.022)
 
@@ -23,10 +38,8 @@ pub fn surfaces(plan: Plan) -> List<Stroke> {
   var curbs = List<Stroke>(), lanes = List<Stroke>()
   for road in plan.roads.filter(road => road.is_open()).sorted_by(road => Int(road.kind)) {
     (start, end) = plan.ends(road)
-    radius = half_width(road.lanes)
-    parapet: F32 = if road.kind is :old_bridge | :new_road { 0.2 } else { 0.07 }
-    curbs.push(Stroke { start, end, radius: radius + parapet, color: curb(road.kind) })
-    lanes.push(Stroke { start, end, radius, color: asphalt })
+    curbs.push(Stroke { start, end, radius: half_width_with_curb(road), color: curb(road.kind) })
+    lanes.push(Stroke { start, end, radius: half_width(road.lanes), color: asphalt })
   }
 
   curbs + lanes

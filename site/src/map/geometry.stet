@@ -29,6 +29,12 @@ pub fn distance_to_segment(point: Vec2, start: Vec2, end: Vec2) -> F32 {
   (point - start - span * along).length()
 }
 
+// How far a point is along the line through a segment, which is 0 at its start and 1 at its end.
+pub fn fraction_along(point: Vec2, start: Vec2, end: Vec2) -> F32 {
+  (point - start).dot(end - start) / max((end - start).length_squared(), 1e-9)
+}
+
+expect fraction_along(vec2(3, 4), vec2(1, 0), vec2(2, 0)) == 2
 expect distance_to_segment(vec2(1, 3), vec2(0, 0), vec2(2, 0)) == 3
 expect distance_to_segment(vec2(5, 4), vec2(0, 0), vec2(2, 0)) == 5
 expect distance_to_segment(vec2(3, 4), vec2(0, 0), vec2(0, 0)) == 5
