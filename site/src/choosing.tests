@@ -122,3 +122,22 @@ test "the words under the title and on the card follow the choice, and the headl
   expect text(tab, ".panel header p").ends_with("Each night, a few look for a quicker way.")
   expect text(tab, ".lesson p").ends_with("Each night, more of them will hear about it.")
 }
+
+// The shortcut has been judged with Nobody, and it's morning 14.
+fn after_a_verdict_with_nobody() -> BrowserTab {
+  open_link("/#{code_for(shortcut_with([(1, :nobody)], 14))}")
+}
+
+test "a class that takes up the card's question can hurry on to a new verdict" {
+  set_time_limit(30m)
+  tab = after_a_verdict_with_nobody()
+  expect text(tab, ".lesson p").ends_with("What if some drivers did?")
+  tab.click("One in ten")
+  play_through(tab, 15)
+  expect text(tab, ".lesson h2") == "The shortcut is open"
+
+  tab.click("Hurry on to the verdict")
+  expect becomes_true(120s, () => tab.attribute("Normal", "aria-pressed") == "true")
+  expect text(tab, ".commute h2 small") == "on day 26"
+  expect text(tab, ".lesson h2") == "One road too many"
+}

@@ -1,4 +1,5 @@
 // Who reconsiders, in the whole city. The shortcut is drawn during morning 1.
+import ./lesson { Lesson }
 import ./map/streets { build_shortcut, first_plan }
 import ./notebook { read, shortcut_judged }
 import ./rules/night { Who }
@@ -96,4 +97,34 @@ test "one night when everyone reconsiders still shows in the verdict" {
   expect [2, 3].map(morning => average_on(edit class, morning)) == ["32.5", "30.9"]
   expect line_on(edit class, 13)
     == "One road too many, 12 mornings, figures for day 13: 26.8 min against 18.9 min, +7.9 min, 35,177 later and 5,184 earlier"
+}
+
+fn card_on(edit class: Class, morning: Size) -> Lesson {
+  class.go_to(morning)
+  Lesson.of(class.world.survey)
+}
+
+test "if drivers only start to reconsider after the verdict, the card waits for another" {
+  set_time_limit(15m)
+  var class = class_that_draws_the_shortcut()
+  choose_on(edit class, 1, :nobody)
+  class.go_to(13)
+  class.world.choose(:one_in_ten)
+  expect card_on(edit class, 14) is :no_difference
+  for morning in 15..=25 {
+    card = card_on(edit class, morning)
+    expect card == :early_gains or card == :filling_up
+  }
+
+  expect card_on(edit class, 26) is :paradox
+  expect line_on(edit class, 26)
+    .starts_with("Hardly any difference, 12 mornings, figures for day 13")
+}
+
+test "if drivers stop reconsidering after the verdict, the card keeps it" {
+  set_time_limit(15m)
+  var class = class_that_draws_the_shortcut()
+  class.go_to(13)
+  class.world.choose(:nobody)
+  for morning in 13..=16 { expect card_on(edit class, morning) is :paradox }
 }
