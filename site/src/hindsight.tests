@@ -226,3 +226,34 @@ test "the notebook has a line for each run of changes, with what the panel gave 
     expect world.notebook.lines == lines_from(plans[..past + 1], readings)
   }
 }
+
+// A night on which the roads may change, or who reconsiders, or both, and then some quiet ones.
+type Turn { works: Roadworks?, who: Who, quiet: u8 }
+
+test "the card gives a verdict just when drivers have had twelve mornings to settle" (
+  turns: [Turn; 4],
+) {
+  set_time_limit(5m)
+  var nights: List<Roadworks?> = [some(:draw(0, 2))], choices: List<Who> = [:nobody]
+  for turn in turns {
+    quiet = [0, 9, 10, 11, 12][turn.quiet % 5]
+    nights.extend(List.filled(quiet, none) + [turn.works])
+    choices.extend(List.filled(quiet, choices[choices.size - 1]) + [turn.who])
+  }
+
+  plans = plans_of(nights + List.filled(13, none))
+  var world = world_of(busy_town()), built_on = 0, unsettled_on = 0
+  for past, plan in plans {
+    (day, who, who_before) = (past + 1, choices.get(past) else world.chosen, copy world.chosen)
+    is_change = as_seen(plan) != as_seen(world.city.plan)
+    world.choose(who)
+    live_a_day(edit world, plan)
+    card = Lesson.of(world.survey)
+    if card is not :invitation | :back_as_it_was {
+      expect (card.suggestion == :skip_ahead) == (day < unsettled_on + 12)
+    }
+
+    if is_change { (built_on, unsettled_on) = (day, day) }
+    if who != who_before and who != :nobody and day >= built_on + 12 { unsettled_on = day }
+  }
+}
