@@ -103,6 +103,21 @@ test "the verdict comes on the twelfth morning after the last change, and stays"
   expect lesson_after_nights(nights) == if mornings < 12 { :adjusting } else { :no_difference }
 }
 
+test "gridlock and roads that are back as they were come before the wait for a new choice" {
+  (stranded, plan, card) = each(
+    (0, with_shortcut(), Lesson.early_gains),
+    (1, with_shortcut(), Lesson.gridlock),
+    (0, first_plan, Lesson.back_as_it_was),
+  )
+  var survey = Survey()
+  for day in 1..=2 {
+    without = Census { ..first_census(first_plan), day }
+    survey.add(Census { ..without, plan, stranded }, without, who: Who.all[day])
+  }
+
+  expect Lesson.of(survey) == card
+}
+
 test "the card never speaks of drivers who reconsider in a way that wasn't chosen" {
   for lesson in Lesson.all {
     for who in Who.all {

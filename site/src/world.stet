@@ -116,7 +116,7 @@ pub fn World.tick(edit self) {
 fn World.begin_night(edit self, plan: Plan) {
   proved require if @twin is some(twin) { twin.census?.day == @city.day }
 
-  @survey.add(Census.of(@city), @twin?.census)
+  @survey.add(Census.of(@city), @twin?.census, who: @tonight)
   @notebook.note_morning(@survey)
   if not plan.changes_since(@city.plan).is_empty() {
     if not @survey.is_in_a_run_of_changes() { @twin = Twin.of(@city) }
