@@ -141,3 +141,22 @@ test "a class that takes up the card's question can hurry on to a new verdict" {
   expect text(tab, ".commute h2 small") == "on day 26"
   expect text(tab, ".lesson h2") == "One road too many"
 }
+
+// The chart, the figures, the card and the notebook.
+fn findings(tab: BrowserTab) -> List<Text> {
+  tab.texts(css(".commute, .lesson"))
+    + tab.bounding_boxes(css(".commute rect")).map(bar => bar.height.to_fixed(1))
+    + read_notebook(tab)
+}
+
+test "a link and a reload have the mornings since a choice that came after the verdict" {
+  set_time_limit(30m)
+  tab = after_a_verdict_with_nobody()
+  tab.click("Everyone")
+  play_through(tab, 17)
+  lived = findings(tab)
+  expect copy_link(tab) == tab.address() and tab.is_visible("Link copied. It opens on day 18.")
+
+  reload(tab)
+  expect is_paused_on(tab, 18) and findings(tab) == lived
+}

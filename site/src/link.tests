@@ -81,6 +81,16 @@ test "a link that stops at an earlier day has the choices until then, and the on
   expect code_for(Story { day: 9 }.choosing(:everyone)) == ""
 }
 
+test "a link has the twelve mornings after a choice, once a night has had it" {
+  choices: List<(Size, Who)> = [(1, :nobody), (14, :everyone)]
+  (copied, opens) = each((14, 14), (15, 15), (18, 18), (27, 27), (28, 27), (31, 27))
+  expect story_in(code_for(shortcut_with(choices, copied)), first_plan)
+    == shortcut_with(choices, opens)
+  expect story_in(code_for(shortcut_with([], 30)), first_plan) == shortcut_with([], 14)
+  expect story_in(code_for(shortcut_with([(30, :everyone)], 30)), first_plan)
+    == shortcut_with([(14, :everyone)], 14)
+}
+
 test "a link is refused if its choices are out of order, change nothing or aren't on offer" {
   var unknown = bytes_of(shortcut_with([(1, :everyone)], 5))
   unknown[unknown.size - 1] += 1
