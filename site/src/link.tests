@@ -220,6 +220,38 @@ test "whatever has been built and chosen comes back from its link" (
   expect story_in(code_for(story), ring()) == if story.works.is_empty() { Story {} } else { story }
 }
 
+// So many days on, a night may change the roads, or who reconsiders, or both.
+type Event { days: u8, widens: Bool, who: Who }
+
+test "a link has every morning up to the twelfth since a night last changed anything" (
+  events: [Event; 4],
+  days_after: u8,
+  chosen: Who,
+) {
+  var story = Story {}, plan = ring(), last_change = 0
+  for event in events {
+    story = Story { ..story, day: story.day + event.days % 20 }
+    if event.widens or event.who != story.chosen() { last_change = story.day }
+    story = story.choosing(event.who)
+    if event.widens {
+      before = copy plan
+      plan.widen(0)
+      story.works.push(Works.between(story.day, before, plan))
+    }
+
+    story.day += 1
+  }
+
+  story = Story { ..story, day: story.day + days_after % 20 }.choosing(chosen)
+  opened = story_in(code_for(story), ring())
+  if story.works.is_empty() {
+    expect opened == Story {}
+  } else {
+    expect opened.day == min(story.day, last_change + 13) and opened.chosen() == chosen
+    expect opened.until(opened.day) == story.until(opened.day)
+  }
+}
+
 test "a link that's tampered with is refused, or opens just what it says, with a way to work for all" (
   nights: [Roadworks; 6],
   choices: [Who; 4],
