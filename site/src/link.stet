@@ -20,10 +20,12 @@ const checksum_size = 8
 // A link may stop at an earlier day, but it still has the choice as it stands.
 fn stopping_at(day: Size, story: Story) -> Story { story.until(day).choosing(story.chosen()) }
 
-// The days after the last verdict aren't worth waiting for.
+// Once drivers have settled, the days aren't worth waiting for. A choice only unsettles them when a
+// night has had it.
 fn up_to_verdict(story: Story) -> Story {
-  latest = story.works.last() else return Story {}
-  stopping_at(min(story.day, latest.day + mornings_to_settle + 1), story)
+  works = story.works.last() else return Story {}
+  last_change = max(works.day, story.until(story.day).choices.last()?.day else 0)
+  stopping_at(min(story.day, last_change + mornings_to_settle + 1), story)
 }
 
 // As much of a story as its link holds.

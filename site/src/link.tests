@@ -72,12 +72,14 @@ test "a link is as it always was if nothing was chosen, and one with choices goe
 
 test "a link that stops at an earlier day has the choices until then, and the one that stands" {
   earlier: List<(Size, Who)> = [(3, :nobody)]
-  story = shortcut_with(earlier + [(14, :one_in_ten), (20, :everyone)], each(20, 30, 5000))
-  expect story_in(code_for(story), first_plan) == shortcut_with(earlier + [(14, :everyone)], 14)
+  day = each(20, 30, 5000)
+  story = shortcut_with(earlier + [(day, :everyone)], day)
+  expect story_in(code_for(story), first_plan) == shortcut_with(earlier + [(16, :everyone)], 16)
   expect not is_past_the_limit(story)
 
-  changed_back = shortcut_with(earlier + [(14, :everyone), (16, :nobody)], 30)
-  expect story_in(code_for(changed_back), first_plan) == shortcut_with(earlier, 14)
+  changed_back = earlier + [(14, :everyone), (16, :nobody)]
+  expect story_in(code_for(shortcut_with(changed_back, 30)), first_plan)
+    == shortcut_with(changed_back, 29)
   expect code_for(Story { day: 9 }.choosing(:everyone)) == ""
 }
 
@@ -188,6 +190,13 @@ test "choices use up none of a link's reach" {
   set_time_limit(2m)
   story = longest_story()
   expect story_in(code_for(story), first_plan) == story and not is_past_the_limit(story)
+}
+
+test "a choice doesn't take a link past day 1,000" {
+  (night, opens) = each((995, 1000), (1000, 14))
+  story = shortcut_with([(night, :everyone)], 1005)
+  expect story_in(code_for(story), first_plan) == story.until(opens).choosing(:everyone)
+  expect is_past_the_limit(story)
 }
 
 test "if not even the first night fits, the link is the plain address" {
