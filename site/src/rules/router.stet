@@ -47,10 +47,11 @@ pub fn Router.propose(
     trip.home,
     trip.leaves,
     trip.job,
+    to_beat else unreached,
     (street, entered) => @outlook.along(street, entered, times),
     junction => remaining[junction],
   )
-  if found.reached[trip.job] >= (to_beat else unreached) { return none }
+  if found.reached[trip.job] == unreached { return none }
 
   var route = List<StreetId>(), at = trip.job
   while at != trip.home {
@@ -63,7 +64,15 @@ pub fn Router.propose(
 
 // An empty road takes as long in one direction as in the other, so this searches from the job.
 fn empty_times_to(job: JunctionId, network: Network) -> List<Ticks> {
-  search(network, job, 0, none, (street, _) => network.streets[street].ticks, _ => 0).reached
+  search(
+    network,
+    job,
+    0,
+    none,
+    unreached,
+    (street, _) => network.streets[street].ticks,
+    _ => 0,
+  ).reached
 }
 
 // Any fixed order keeps other streets out of it. With this one, nobody in the first city switches.
@@ -78,6 +87,7 @@ fn search(
   start: JunctionId,
   leaves: Ticks,
   goal: JunctionId?,
+  to_beat: Ticks,
   time_along: fn(StreetId, Ticks) -> Ticks,
   time_remaining: fn(JunctionId) -> Ticks,
 ) -> Search {
@@ -93,8 +103,9 @@ fn search(
       junction = network.streets[street].to
       arrival = lead.reached + time_along(street, lead.reached)
       if arrival < reached[junction] {
-        (reached[junction], came_by[junction]) = (arrival, street)
         best_case = arrival + time_remaining(junction)
+        if best_case >= to_beat { continue }
+        (reached[junction], came_by[junction]) = (arrival, street)
         leads.push(Lead { junction, reached: arrival, best_case }, is_more_promising)
       } else if arrival == reached[junction] and wins_tie(street, came_by[junction], network) {
         came_by[junction] = street
