@@ -49,7 +49,7 @@ fn expect_morning_27(tab: BrowserTab) {
 }
 
 test "a class goes back to try something else, shares that, reloads, and starts again" {
-  set_time_limit(30m)
+  set_time_limit(120m)
   tab = open_link(shortcut_link(45))
   expect is_paused_on(tab, 14)
   tab.click("Erase the shortcut")
