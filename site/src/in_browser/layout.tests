@@ -1,9 +1,9 @@
 // Nothing on the page may hide anything else.
 import json
 import test_tabs { BoundingBox, BrowserTab, becomes_true, css, wait }
-import ./browsing { click_map, open_city, point_at }
-import ./notebook { Figures, Line }
-import ./notes { play_through }
+import ./steps { click_map, open_city, point_at }
+import ../notebook { Figures, Line }
+import ./notebook as notes { play_through }
 
 with test_tabs
 

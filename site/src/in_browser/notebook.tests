@@ -1,6 +1,6 @@
 // The notebook, as the page shows it.
 import test_tabs { BrowserTab, becomes_true, css, wait }
-import ./browsing { click_map, color_at, open_city, skip, text }
+import ./steps { click_map, color_at, open_city, skip, text }
 
 with test_tabs
 

@@ -1,9 +1,9 @@
 // A finger's taps on a phone, where a few pixels are a whole block.
 import shading { direction }
 import test_tabs { BrowserTab, css, wait }
-import ./browsing { on_canvas, open_city }
-import ./map/streets { first_plan }
-import ./notes { play_through, read_notebook }
+import ./steps { on_canvas, open_city }
+import ../map/streets { first_plan }
+import ./notebook { play_through, read_notebook }
 
 with test_tabs
 

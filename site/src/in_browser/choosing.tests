@@ -1,9 +1,9 @@
 // The control for who reconsiders, in the page.
 import test_tabs { BrowserTab, becomes_true, css, wait }
-import ./browsing { point_at, text }
-import ./link { code_for, shortcut_with }
+import ./steps { point_at, text }
+import ../link { code_for, shortcut_with }
 import ./links { copy_link, open_link, reload }
-import ./notes { is_paused_on, play_through, read_notebook, read_page, wait_to_catch_up }
+import ./notebook { is_paused_on, play_through, read_notebook, read_page, wait_to_catch_up }
 
 with test_tabs
 

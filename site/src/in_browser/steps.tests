@@ -1,7 +1,7 @@
 // Steps for the page's tests, in the map's units.
 import shading { Vec2, vec2 }
 import test_tabs { BrowserTab, TestColor, css, open_blank_tab, wait }
-import ./draw/camera
+import ../draw/camera
 
 // The software GPU is slow, so the window is small and frames are few.
 pub fn open_city(address: Str = "/", browser: Str = "tab") -> BrowserTab {

@@ -1,12 +1,12 @@
 // Links and reloads, in the page.
 import test_tabs { BrowserTab, css, wait }
-import ./browsing { click_map, open_city, point_at, text }
-import ./link {
+import ./steps { click_map, open_city, point_at, text }
+import ../link {
   BadLink, busy_story, code_for, impossible_codes, outdated_code, story_of, widened_on_day_14,
   with_bridges,
 }
-import ./map/streets { first_plan }
-import ./notes { is_paused_on, play_through, read_notebook, read_page, wait_to_catch_up }
+import ../map/streets { first_plan }
+import ./notebook { is_paused_on, play_through, read_notebook, read_page, wait_to_catch_up }
 
 with test_tabs
 

@@ -1,9 +1,7 @@
 import shading { vec2 }
 import test_tabs { BrowserTab, TestColor, becomes_true, css, open_tab, wait }
-import ./browsing {
-  brightest_near, click_map, color_at, on_canvas, open_city, point_at, skip, text,
-}
-import ./draw/buildings
+import ./steps { brightest_near, click_map, color_at, on_canvas, open_city, point_at, skip, text }
+import ../draw/buildings
 
 with test_tabs
 
