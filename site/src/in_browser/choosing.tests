@@ -1,9 +1,10 @@
 // The control for who reconsiders, in the page.
 import test_tabs { BrowserTab, becomes_true, css, wait }
-import ./steps { point_at, text }
+import ./steps {
+  copy_link, drag_map, is_paused_on, open_undrawn, play_through, read_notebook, read_page, reload,
+  start_again, text, wait_to_catch_up,
+}
 import ../link { code_for, shortcut_with }
-import ./links { copy_link, open_link, reload }
-import ./notebook { is_paused_on, play_through, read_notebook, read_page, wait_to_catch_up }
 
 with test_tabs
 
@@ -17,7 +18,7 @@ fn morning(tab: BrowserTab, day: Size) -> Text {
 
 test "everyone can be chosen by keyboard, which isn't a change to the roads, or one to undo" {
   set_time_limit(16m)
-  tab = open_link("/")
+  tab = open_undrawn()
   expect tab.texts(css(".who :is(span, button)"))
     == ["Who reconsiders each night", "Nobody", "One in ten", "Everyone"]
   expect chosen(tab) == "One in ten"
@@ -36,10 +37,7 @@ test "everyone can be chosen by keyboard, which isn't a change to the roads, or 
   )
 
   for undo in ["Undo", "Put back the original roads"] {
-    point_at(tab, 75, 49.5)
-    tab.pointer_down()
-    point_at(tab, 85, 50.5)
-    tab.pointer_up()
+    drag_map(tab, (75, 49.5), (85, 50.5))
     expect tab.is_visible("Shortcut")
     tab.click(undo)
     expect not tab.is_visible("Shortcut") and chosen(tab) == "Everyone"
@@ -48,7 +46,7 @@ test "everyone can be chosen by keyboard, which isn't a change to the roads, or 
 
 test "a night that has begun finishes as it began, and the choice counts from the next" {
   set_time_limit(16m)
-  tab = open_link("/")
+  tab = open_undrawn()
   tab.click("Draw it for me")
   play_through(tab, 1)
   expect text(tab, ".today time") == "Night"
@@ -62,7 +60,7 @@ test "a night that has begun finishes as it began, and the choice counts from th
 
 test "a link and a reload have each night's choice, and the one that no night has had yet" {
   set_time_limit(16m)
-  tab = open_link("/")
+  tab = open_undrawn()
   tab.click("Everyone")
   tab.click("Draw it for me")
   expect morning(tab, 1) == ": 18.9 min"
@@ -71,7 +69,7 @@ test "a link and a reload have each night's choice, and the one that no night ha
   tab.click("Nobody")
   lines = read_notebook(tab)
 
-  other = open_link(copy_link(tab), browser: "other")
+  other = open_undrawn(copy_link(tab), browser: "other")
   expect is_paused_on(other, 3) and chosen(other) == "Nobody" and read_notebook(other) == lines
   page = read_page(other)
   other.close()
@@ -83,7 +81,7 @@ test "a link and a reload have each night's choice, and the one that no night ha
 
 test "going back has the choice of the night before, unless it's canceled" {
   set_time_limit(16m)
-  tab = open_link("/#{code_for(shortcut_with([(2, :nobody)], 3))}")
+  tab = open_undrawn("/#{code_for(shortcut_with([(2, :nobody)], 3))}")
   tab.click("Put back the original roads")
   tab.click("Everyone")
   play_through(tab, 3)
@@ -96,15 +94,13 @@ test "going back has the choice of the night before, unless it's canceled" {
   wait_to_catch_up(tab)
   expect chosen(tab) == "Nobody" and text(tab, ".today p") == "0 drivers took a new route today"
 
-  tab.click("Notebook")
-  tab.click("Start again")
-  wait_to_catch_up(tab)
+  start_again(tab)
   expect chosen(tab) == "One in ten" and tab.address() == "/"
 }
 
 test "the words under the title and on the card follow the choice, and the headline doesn't" {
   set_time_limit(16m)
-  tab = open_link("/")
+  tab = open_undrawn()
   tab.click("Nobody")
   tab.click("Draw it for me")
   play_through(tab, 2)
@@ -125,7 +121,7 @@ test "the words under the title and on the card follow the choice, and the headl
 
 // The shortcut has been judged with Nobody, and it's morning 14.
 fn after_a_verdict_with_nobody() -> BrowserTab {
-  open_link("/#{code_for(shortcut_with([(1, :nobody)], 14))}")
+  open_undrawn("/#{code_for(shortcut_with([(1, :nobody)], 14))}")
 }
 
 test "a class that takes up the card's question can hurry on to a new verdict" {

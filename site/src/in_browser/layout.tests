@@ -1,9 +1,8 @@
 // Nothing on the page may hide anything else.
 import json
 import test_tabs { BoundingBox, BrowserTab, becomes_true, css, wait }
-import ./steps { click_map, open_city, point_at }
+import ./steps { click_map, drag_map, follow_someone, laptop, open_undrawn, phone, play_through }
 import ../notebook { Figures, Line }
-import ./notebook as notes { play_through }
 
 with test_tabs
 
@@ -11,24 +10,10 @@ fn overlap(a: BoundingBox, b: BoundingBox) -> Bool {
   a.x < b.x + b.width and b.x < a.x + a.width and a.y < b.y + b.height and b.y < a.y + a.height
 }
 
-fn open_at(width: Int, height: Int) -> BrowserTab {
-  tab = open_city()
-  tab.set_gpu_drawing(false)
-  tab.resize(width, height)
-  wait(250ms)
-  tab
-}
-
-fn follow_someone(tab: BrowserTab) {
-  tab.click("Follow")
-  click_map(tab, 8, 26)
-  wait(500ms)
-}
-
 test "the Follow card covers neither the legend nor the day's figures" {
   set_time_limit(8m)
-  (width, height, other) = each((1366, 768, ".legend"), (390, 800, ".today"))
-  tab = open_at(width, height)
+  (window, other) = each((laptop, ".legend"), (phone, ".today"))
+  tab = open_undrawn(window: window)
   tab.click("Draw it for me")
   wait(3s)
   tab.click("Fast")
@@ -49,7 +34,7 @@ fn are_all_apart(boxes: [BoundingBox]) -> Bool {
 
 test "in any window, the Follow card comes into view, and no part of the panel covers another" {
   set_time_limit(16m)
-  tab = open_at(1000, 560)
+  tab = open_undrawn()
   tab.click("Draw it for me")
   tab.click("Fast")
   wait(4s)
@@ -71,7 +56,7 @@ test "in any window, the Follow card comes into view, and no part of the panel c
 
 test "in any window, who reconsiders shows without scrolling, and stays put as it's chosen" {
   set_time_limit(16m)
-  tab = open_at(1000, 560)
+  tab = open_undrawn()
   tab.click("Draw it for me")
   play_through(tab, 2)
   for (width, height) in windows {
@@ -91,17 +76,14 @@ test "in any window, who reconsiders shows without scrolling, and stays put as i
 // East Bridge is erased, and later put back along with the shortcut. So there are three bridges to
 // name, and a figure in each neighborhood.
 fn open_with_every_label() -> BrowserTab {
-  tab = open_at(1000, 560)
+  tab = open_undrawn()
   tab.click("Erase")
   click_map(tab, 104, 50)
   tab.click("Fast")
   expect becomes_true(15s, () => tab.is_visible("Day 3"))
   tab.click("Undo")
   tab.click("Draw")
-  point_at(tab, 75.5, 50)
-  tab.pointer_down()
-  point_at(tab, 85, 50)
-  tab.pointer_up()
+  drag_map(tab, (75.5, 50), (85, 50))
   expect becomes_true(15s, () => tab.count(css(".commute rect")) == 6)
   tab.click("Pause")
   tab
@@ -157,7 +139,7 @@ fn open_with_a_full_notebook() -> BrowserTab {
     },
   })
 
-  tab = open_at(1000, 560)
+  tab = open_undrawn()
   tab.store(:session, "notebook", "\{\"set_aside\": {json.encode(lines)}}")
   tab.reload()
   tab.set_gpu_drawing(false)

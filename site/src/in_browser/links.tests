@@ -1,34 +1,16 @@
 // Links and reloads, in the page.
 import test_tabs { BrowserTab, css, wait }
-import ./steps { click_map, open_city, point_at, text }
+import ./steps {
+  click_map, copy_link, drag_map, is_paused_on, open_undrawn, play_through, read_notebook,
+  read_page, reload, start_again, text, wait_to_catch_up,
+}
 import ../link {
   BadLink, busy_story, code_for, impossible_codes, outdated_code, story_of, widened_on_day_14,
   with_bridges,
 }
 import ../map/streets { first_plan }
-import ./notebook { is_paused_on, play_through, read_notebook, read_page, wait_to_catch_up }
 
 with test_tabs
-
-pub fn open_link(address: Str, browser: Str = "tab") -> BrowserTab {
-  tab = open_city(address, browser)
-  tab.set_gpu_drawing(false)
-  wait_to_catch_up(tab)
-  tab
-}
-
-// Gives the address without its site.
-pub fn copy_link(tab: BrowserTab) -> Text {
-  tab.click("Copy link")
-  wait(250ms)
-  (tab.copied() else "").strip_prefix("https://page.test") else panic("a link has its site")
-}
-
-pub fn reload(tab: BrowserTab) {
-  tab.reload()
-  tab.set_gpu_drawing(false)
-  wait_to_catch_up(tab)
-}
 
 fn shortcut_link(day: Size) -> Text {
   "/#{code_for(story_of(first_plan, [(1, with_bridges(2))], day))}"
@@ -50,7 +32,7 @@ fn expect_morning_27(tab: BrowserTab) {
 
 test "a class goes back to try something else, shares that, reloads, and starts again" {
   set_time_limit(120m)
-  tab = open_link(shortcut_link(45))
+  tab = open_undrawn(shortcut_link(45))
   expect is_paused_on(tab, 14)
   tab.click("Erase the shortcut")
   play_through(tab, 26)
@@ -68,10 +50,7 @@ test "a class goes back to try something else, shares that, reloads, and starts 
   wait(2s)
   tab.click("Pause")
   tab.click("Draw")
-  point_at(tab, 68, 73)
-  tab.pointer_down()
-  point_at(tab, 63, 92)
-  tab.pointer_up()
+  drag_map(tab, (68, 73), (63, 92))
   address = copy_link(tab)
   expect tab.is_visible("Day 30") and address == "/#{code_for(widened_on_day_14(27))}"
   expect tab.is_visible(
@@ -87,7 +66,7 @@ test "a class goes back to try something else, shares that, reloads, and starts 
   expect read_page(tab) == page and tab.address() == address
   expect read_notebook(tab) == [shortcut_line, widened_line, erased_line]
 
-  other = open_link(address, browser: "other")
+  other = open_undrawn(address, browser: "other")
   expect read_notebook(other) == [shortcut_line, widened_line]
   expect_morning_27(other)
   other.close()
@@ -96,9 +75,7 @@ test "a class goes back to try something else, shares that, reloads, and starts 
   expect read_notebook(tab) == [shortcut_line, widened_line, erased_line]
   expect_morning_27(tab)
 
-  tab.click("Notebook")
-  tab.click("Start again")
-  wait_to_catch_up(tab)
+  start_again(tab)
   expect is_paused_on(tab, 1) and tab.count(css(".commute rect")) == 0 and tab.address() == "/"
   expect tab.texts(css(".bridge b")) == ["West Bridge", "East Bridge"]
   expect read_notebook(tab)
@@ -107,7 +84,7 @@ test "a class goes back to try something else, shares that, reloads, and starts 
 
 test "a link that's copied at night has that night's roads, and playing adds no steps to Back" {
   set_time_limit(16m)
-  tab = open_link("/")
+  tab = open_undrawn()
   tab.click("Draw it for me")
   expect copy_link(tab) == "/"
   play_through(tab, 1)
@@ -124,10 +101,8 @@ test "a link that's copied at night has that night's roads, and playing adds no 
 
 test "a reload keeps the set-aside lines, even if it's canceled first, and a link doesn't" {
   set_time_limit(16m)
-  tab = open_link(shortcut_link(2))
-  tab.click("Notebook")
-  tab.click("Start again")
-  wait_to_catch_up(tab)
+  tab = open_undrawn(shortcut_link(2))
+  start_again(tab)
   reload(tab)
   expect tab.attribute("Normal", "aria-pressed") == "true" and read_notebook(tab).size == 1
 
@@ -150,7 +125,7 @@ test "a bad link is refused with a message, and the city stays as it was" {
   set_time_limit(16m)
   whole = code_for(widened_on_day_14(30))
   cut_short = "/#{whole[..whole.size - 3]}"
-  tab = open_link(cut_short)
+  tab = open_undrawn(cut_short)
   expect tab.is_visible(BadLink.damaged.reason) and tab.is_visible("Day 1") and tab.address() == "/"
 
   tab.click("Draw it for me")
@@ -168,7 +143,7 @@ test "a bad link is refused with a message, and the city stays as it was" {
 
 test "a link or a reload from an earlier version is refused as that, and leaves a new city" {
   set_time_limit(16m)
-  tab = open_link("/")
+  tab = open_undrawn()
   is_the_tabs_own = each(false, true)
   if is_the_tabs_own {
     tab.store(:session, "notebook", `{"code":"` + outdated_code + `","set_aside":[]}`)
@@ -185,7 +160,7 @@ test "past the limit, the page says where links and reloads stop" {
   set_time_limit(16m)
   notice = "Links and reloads stop at day 2, the last day that fitted."
   address = "/#{code_for(busy_story(2, extra: 1998))}"
-  tab = open_link(address)
+  tab = open_undrawn(address)
   expect is_paused_on(tab, 2) and not tab.is_visible(notice)
   tab.click("Put back the original roads")
   play_through(tab, 2)
@@ -195,7 +170,7 @@ test "past the limit, the page says where links and reloads stop" {
 
 test "the plain address starts a new city in an open tab, with or without a reload" {
   set_time_limit(16m)
-  tab = open_link(shortcut_link(2))
+  tab = open_undrawn(shortcut_link(2))
   tab.visit(each("/", "/#"))
   tab.set_gpu_drawing(false)
   wait_to_catch_up(tab)
@@ -205,11 +180,9 @@ test "the plain address starts a new city in an open tab, with or without a relo
 
 test "a browser that stores nothing still sets lines aside, and says that a reload loses them" {
   set_time_limit(16m)
-  tab = open_link(shortcut_link(2))
+  tab = open_undrawn(shortcut_link(2))
   tab.set_storage_full(true)
-  tab.click("Notebook")
-  tab.click("Start again")
-  wait_to_catch_up(tab)
+  start_again(tab)
   tab.click("Notebook")
   expect tab.is_visible("Set aside")
   expect tab.is_visible("This browser won't keep the set-aside lines through a reload.")

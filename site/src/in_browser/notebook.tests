@@ -1,31 +1,15 @@
 // The notebook, as the page shows it.
 import test_tabs { BrowserTab, becomes_true, css, wait }
-import ./steps { click_map, color_at, open_city, skip, text }
+import ./steps {
+  click_map, color_at, is_paused_on, open_city, open_undrawn, play_through, read_notebook,
+  read_page, skip, start_again, text, wait_to_catch_up,
+}
 
 with test_tabs
 
-// Goes fast until this day's morning is over, and pauses in the night after it.
-pub fn play_through(tab: BrowserTab, day: Size) {
-  tab.click("Fast")
-  expect becomes_true(120s, () => text(tab, ".commute h2 small") == "on day {day}")
-  tab.click("Pause")
-}
-
-// Opens the notebook, reads each line, and closes it again.
-pub fn read_notebook(tab: BrowserTab) -> List<Text> {
-  tab.click("Notebook")
-  lines = List.filled_by(
-    tab.count(css(".notebook .days")),
-    k => tab.texts(css(".notebook tbody tr:nth-child({k + 1}) :is(p, button)")).join(" | "),
-  )
-  tab.press("escape")
-  lines
-}
-
 test "the notebook follows the mornings, and the panel says which day its average is for" {
   set_time_limit(16m)
-  tab = open_city()
-  tab.set_gpu_drawing(false)
+  tab = open_undrawn()
   tab.click("Draw it for me")
   tab.click("Notebook")
   expect tab.is_visible(
@@ -45,23 +29,9 @@ test "the notebook follows the mornings, and the panel says which day its averag
   expect text(tab, ".commute h2 > *") == "Average commute on day 2 18.6 min"
 }
 
-pub fn wait_to_catch_up(tab: BrowserTab) {
-  expect becomes_true(60s, () => tab.count(css(".catching-up")) == 0)
-  wait(250ms)
-}
-
-// All that the panel and the map's labels say.
-pub fn read_page(tab: BrowserTab) -> List<Text> { tab.texts(css(".panel, .labels")) }
-
-pub fn is_paused_on(tab: BrowserTab, day: Size) -> Bool {
-  text(tab, ".today h2 > *") == "Day {day} 6:35"
-    and tab.attribute("Pause", "aria-pressed") == "true"
-}
-
 // The shortcut is built on day 1 and erased on day 3, and it's the night after morning 4.
-pub fn try_two_things() -> BrowserTab {
-  tab = open_city()
-  tab.set_gpu_drawing(false)
+fn try_two_things() -> BrowserTab {
+  tab = open_undrawn()
   tab.click("Draw it for me")
   play_through(tab, 2)
   tab.click("Erase")
@@ -125,9 +95,7 @@ test "starting again brings back the first morning's picture and panel" {
   skip(tab, 3s)
   warm = color_at(tab, 40, 20.4)
 
-  tab.click("Notebook")
-  tab.click("Start again")
-  wait_to_catch_up(tab)
+  start_again(tab)
   expect is_paused_on(tab, 1) and text(tab, ".lesson h2") == "The missing bridge"
   expect tab.is_visible("Timing the first morning")
     and tab.count(css(".commute p, .labels span")) == 0

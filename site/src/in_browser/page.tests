@@ -1,6 +1,9 @@
 import shading { vec2 }
 import test_tabs { BrowserTab, TestColor, becomes_true, css, open_tab, wait }
-import ./steps { brightest_near, click_map, color_at, on_canvas, open_city, point_at, skip, text }
+import ./steps {
+  brightest_near, click_map, color_at, drag_map, laptop, on_canvas, open_city, open_undrawn,
+  point_at, skip, text,
+}
 import ../draw/buildings
 
 with test_tabs
@@ -78,10 +81,7 @@ test "a new bridge's deck hides the water, even before any cars have crossed it"
   set_time_limit(16m)
   tab = open_city()
   water = color_at(tab, 66.4, 78.5)
-  point_at(tab, 68, 73)
-  tab.pointer_down()
-  point_at(tab, 63, 92)
-  tab.pointer_up()
+  drag_map(tab, (68, 73), (63, 92))
   tab.set_gpu_drawing(false)
   expect becomes_true(5s, () => tab.is_visible("Day 2"))
   tab.click("Pause")
@@ -109,14 +109,8 @@ test "a road that's widened or erased is marked, and looks that way once the wor
 
 test "the hint and the tools take a bridge that's drawn over West Bridge" {
   set_time_limit(16m)
-  tab = open_city()
-  tab.set_gpu_drawing(false)
-  tab.resize(1366, 768)
-  wait(250ms)
-  point_at(tab, 51, 50)
-  tab.pointer_down()
-  point_at(tab, 68, 50)
-  tab.pointer_up()
+  tab = open_undrawn(window: laptop)
+  drag_map(tab, (51, 50), (68, 50))
   tab.click("Fast")
   expect becomes_true(15s, () => tab.is_visible("Day 4"))
   tab.click("Pause")
@@ -134,8 +128,7 @@ test "the hint and the tools take a bridge that's drawn over West Bridge" {
 test "the last bridge can't be erased, until the other is put back" {
   set_time_limit(8m)
   refusal = "That road has to stay: it's the only way to part of the city."
-  tab = open_city()
-  tab.set_gpu_drawing(false)
+  tab = open_undrawn()
   tab.click("Pause")
   tab.click("Erase")
   click_map(tab, 56, 50)
@@ -148,8 +141,7 @@ test "the last bridge can't be erased, until the other is put back" {
 
 test "a stroke isn't built while it's held, even overnight, but only once it's lifted" {
   set_time_limit(8m)
-  tab = open_city()
-  tab.set_gpu_drawing(false)
+  tab = open_undrawn()
   tab.click("Erase")
   tab.click("Fast")
   point_at(tab, 56, 50)
@@ -211,8 +203,7 @@ test "the houses go dark and the offices light up as people get to work" {
 
 test "the panel and the map's labels report what a lost bridge did" {
   set_time_limit(16m)
-  tab = open_city()
-  tab.set_gpu_drawing(false)
+  tab = open_undrawn()
   expect tab.is_visible("Timing the first morning")
   expect tab.texts(css(".bridge b")) == ["West Bridge", "East Bridge"]
   tab.click("Erase")
@@ -238,8 +229,7 @@ test "the panel and the map's labels report what a lost bridge did" {
 
 // West Bridge is erased on day 1, and put back on day 3.
 fn lose_and_regain_a_bridge() -> BrowserTab {
-  tab = open_city()
-  tab.set_gpu_drawing(false)
+  tab = open_undrawn()
   tab.click("Erase")
   click_map(tab, 56, 50)
   tab.click("Fast")
@@ -320,8 +310,7 @@ test "a pinch zooms in, and doesn't use the tool that its first finger landed wi
 
 test "a mouse that moves while a finger is erasing doesn't erase anything" {
   set_time_limit(8m)
-  tab = open_city()
-  tab.set_gpu_drawing(false)
+  tab = open_undrawn()
   tab.click("Erase")
   west = on_canvas(tab, vec2(45, 50))
   tab.finger_down(css("canvas"), west.0, west.1)

@@ -1,26 +1,10 @@
 // A finger's taps on a phone, where a few pixels are a whole block.
 import shading { direction }
 import test_tabs { BrowserTab, css, wait }
-import ./steps { on_canvas, open_city }
+import ./steps { on_canvas, open_undrawn, phone, play_through, read_notebook, touch }
 import ../map/streets { first_plan }
-import ./notebook { play_through, read_notebook }
 
 with test_tabs
-
-fn open_on_a_phone() -> BrowserTab {
-  tab = open_city()
-  tab.set_gpu_drawing(false)
-  tab.resize(390, 800)
-  tab.click("Pause")
-  wait(250ms)
-  tab
-}
-
-fn touch(tab: BrowserTab, at: (F64, F64), slip: (F64, F64)) {
-  tab.finger_down(css("canvas"), at.0, at.1)
-  tab.finger_move(css("canvas"), at.0 + slip.0, at.1 + slip.1)
-  tab.finger_up()
-}
 
 // What the notebook says was changed on day 1.
 fn built(tab: BrowserTab) -> Text {
@@ -32,7 +16,8 @@ fn built(tab: BrowserTab) -> Text {
 test "a tap on West Bridge that slips by four pixels changes only that" {
   set_time_limit(16m)
   (tool, work) = each(("Erase", "erased"), ("Widen", "widened"))
-  tab = open_on_a_phone()
+  tab = open_undrawn(window: phone)
+  tab.click("Pause")
   tab.click(tool)
   touch(tab, (142, 240), (0, each(-4.0, 4.0)))
   expect built(tab) == "1 road {work} (West Bridge)"
@@ -50,7 +35,8 @@ fn is_a_tap_for_follow(tab: BrowserTab, at: (F64, F64), slip: (F64, F64)) -> Boo
 // Each touch is on another road, and slips a little farther than the last, in another direction.
 test "whatever Follow takes for a tap widens just one road, and draws none" {
   set_time_limit(16m)
-  tab = open_on_a_phone()
+  tab = open_undrawn(window: phone)
+  tab.click("Pause")
   var taps = 0
   for k in 0..30 {
     (start, end) = first_plan.ends(first_plan.roads[10 + 27 * k])
