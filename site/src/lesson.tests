@@ -1,17 +1,7 @@
 import ./map/streets { build_shortcut }
-import ./survey { Census }
+import ./survey { Census, census_of }
 
-fn first_census(plan: Plan) -> Census {
-  Census {
-    day: 1,
-    plan,
-    commutes: [],
-    minutes: 20,
-    minutes_by_district: [],
-    cars_by_road: [],
-    stranded: 0,
-  }
-}
+fn first_census(plan: Plan) -> Census { Census { ..census_of(1, [], 20, []), plan } }
 
 // The commute would have stayed at 20 minutes on the plan that came before.
 fn lesson_after(

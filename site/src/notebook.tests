@@ -1,11 +1,11 @@
 // The lines that a class would see, on the whole city.
+import ./class { Class }
 import ./editor { after, at_pixel, with_long_road }
 import ./rules/city { City }
 import ./rules/driver { Driver }
 import ./rules/plan { ring }
 import ./rules/travel_times { across_the_ring, by_avenues }
-import ./verdicts { Class }
-import ./world { World, live_a_day, world_of }
+import ./world { live_a_day, world_of }
 
 pub fn read(lines: [Line]) -> List<Text> {
   lines.map(line => {
@@ -20,7 +20,8 @@ pub const shortcut_judged = "Day 1: 1 road drawn (the shortcut). One road too ma
 
 test "a line is under way until its twelfth morning, and then keeps that morning's figures" {
   set_time_limit(15m)
-  var class = Class.with_shortcut()
+  var class = Class()
+  class.draw_shortcut()
   class.go_to(2)
   expect read(class.world.notebook.lines) == [shortcut_under_way]
   class.go_to(13)
@@ -31,7 +32,8 @@ test "a line is under way until its twelfth morning, and then keeps that morning
 
 test "a line is cut short if another experiment is built first" {
   set_time_limit(15m)
-  var class = Class.with_shortcut()
+  var class = Class()
+  class.draw_shortcut()
   class.erase_shortcut(3)
   class.go_to(15)
   expect read(class.world.notebook.lines) == [
@@ -42,7 +44,8 @@ test "a line is cut short if another experiment is built first" {
 
 test "a long road that's drawn, and erased by a drag the next day, is no net change" {
   set_time_limit(15m)
-  var class = Class { world: World(), plan: with_long_road() }
+  var class = Class()
+  class.plan = with_long_road()
   class.go_to(1)
   class.plan = after(class.plan, :erase, [at_pixel(560, 557), at_pixel(1100, 563)])
   class.go_to(14)

@@ -1,130 +1,103 @@
 // Who reconsiders, in the whole city. The shortcut is drawn during morning 1.
-import ./lesson { Lesson }
-import ./map/streets { build_shortcut, first_plan }
+import ./class { Class }
 import ./notebook { read, shortcut_judged }
-import ./rules/night { Who }
-import ./verdicts { Class }
-import ./world { World }
-
-pub fn class_that_draws_the_shortcut() -> Class {
-  var plan = copy first_plan
-  build_shortcut(edit plan)
-  Class { world: World(), plan }
-}
-
-pub fn choose_on(edit class: Class, morning: Size, who: Who) {
-  if morning > 1 { class.go_to(morning - 1) }
-  while class.world.city.day < morning { class.world.advance(0.1, :fast, class.plan) }
-  class.world.choose(who)
-}
-
-fn average_on(edit class: Class, morning: Size) -> Text {
-  class.go_to(morning)
-  (class.world.survey.latest?.minutes else panic("it's been surveyed")).to_fixed(1)
-}
-
-// The notebook has just the shortcut's line, and this is what follows its change.
-fn line_on(edit class: Class, morning: Size) -> Text {
-  class.go_to(morning)
-  [line] = read(class.world.notebook.lines) else panic("there should be one line")
-  line.strip_prefix("Day 1: 1 road drawn (the shortcut). ")
-    else panic("it should be the shortcut's")
-}
 
 test "a choice that's taken back before nightfall changes nothing" {
   set_time_limit(15m)
-  var class = class_that_draws_the_shortcut()
-  choose_on(edit class, 4, :everyone)
+  var class = Class()
+  class.draw_shortcut()
+  class.choose_on(4, :everyone)
   class.world.advance(0.1, :fast, class.plan)
-  choose_on(edit class, 4, :one_in_ten)
+  class.choose_on(4, :one_in_ten)
   class.go_to(13)
   expect read(class.world.notebook.lines) == [shortcut_judged]
 }
 
 test "if everyone reconsiders, the shortcut is jammed at once, and the commute swings about" {
   set_time_limit(15m)
-  var class = class_that_draws_the_shortcut()
-  choose_on(edit class, 1, :everyone)
-  expect line_on(edit class, 2)
+  var class = Class()
+  class.draw_shortcut()
+  class.choose_on(1, :everyone)
+  expect class.line_on(2)
     == "Under way, 1 morning, figures for day 2: 32.5 min against 18.9 min, +13.6 min, 35,397 later and 5,782 earlier"
   expect class.world.city.switched_last_night == 29_156
-  expect [3, 4, 5].map(morning => average_on(edit class, morning)) == ["50.3", "40.3", "24.7"]
-  expect line_on(edit class, 13)
+  expect [3, 4, 5].map(morning => class.average_on(morning)) == ["50.3", "40.3", "24.7"]
+  expect class.line_on(13)
     == "One road too many, 12 mornings, figures for day 13: 37.5 min against 18.9 min, +18.7 min, 33,716 later and 5,983 earlier"
 }
 
 test "if nobody reconsiders, no car ever uses the shortcut" {
   set_time_limit(15m)
-  var class = class_that_draws_the_shortcut()
-  choose_on(edit class, 1, :nobody)
+  var class = Class()
+  class.draw_shortcut()
+  class.choose_on(1, :nobody)
   for morning in 2..=13 {
     class.go_to(morning)
     expect class.world.survey.latest?.cars_by_road.get(class.road(:quays)) == 0
   }
 
-  expect line_on(edit class, 13)
+  expect class.line_on(13)
     == "Hardly any difference, 12 mornings, figures for day 13: 18.9 min against 18.9 min, About the same, 0 later and 0 earlier"
   expect class.read_on(13).last() == "About the same as day 1"
 }
 
 test "if drivers stop reconsidering in the shortcut's good mornings, it goes on helping" {
   set_time_limit(15m)
-  var class = class_that_draws_the_shortcut()
-  choose_on(edit class, 3, :nobody)
+  var class = Class()
+  class.draw_shortcut()
+  class.choose_on(3, :nobody)
   for morning in 3..=13 {
-    expect average_on(edit class, morning) == "18.3"
+    expect class.average_on(morning) == "18.3"
     expect (class.world.city.switched_last_night == 0) == (morning >= 4)
   }
 
-  expect line_on(edit class, 13)
+  expect class.line_on(13)
     == "That helped, 12 mornings, figures for day 13: 18.3 min against 18.9 min, −0.6 min, 0 later and 5,293 earlier"
 }
 
 test "a choice adds no line, cuts none short, and doesn't restart the twelve mornings" {
   set_time_limit(15m)
-  var class = class_that_draws_the_shortcut()
-  choose_on(edit class, 4, :everyone)
-  expect line_on(edit class, 5)
+  var class = Class()
+  class.draw_shortcut()
+  class.choose_on(4, :everyone)
+  expect class.line_on(5)
     == "Under way, 4 mornings, figures for day 5: 32.4 min against 18.9 min, +13.5 min, 35,335 later and 5,803 earlier"
   expect class.world.city.switched_last_night == 21_212
 }
 
 test "one night when everyone reconsiders still shows in the verdict" {
   set_time_limit(15m)
-  var class = class_that_draws_the_shortcut()
-  choose_on(edit class, 1, :everyone)
-  choose_on(edit class, 2, :one_in_ten)
-  expect [2, 3].map(morning => average_on(edit class, morning)) == ["32.5", "30.9"]
-  expect line_on(edit class, 13)
+  var class = Class()
+  class.draw_shortcut()
+  class.choose_on(1, :everyone)
+  class.choose_on(2, :one_in_ten)
+  expect [2, 3].map(morning => class.average_on(morning)) == ["32.5", "30.9"]
+  expect class.line_on(13)
     == "One road too many, 12 mornings, figures for day 13: 26.8 min against 18.9 min, +7.9 min, 35,177 later and 5,184 earlier"
-}
-
-fn card_on(edit class: Class, morning: Size) -> Lesson {
-  class.go_to(morning)
-  Lesson.of(class.world.survey)
 }
 
 test "if drivers only start to reconsider after the verdict, the card waits for another" {
   set_time_limit(15m)
-  var class = class_that_draws_the_shortcut()
-  choose_on(edit class, 1, :nobody)
+  var class = Class()
+  class.draw_shortcut()
+  class.choose_on(1, :nobody)
   class.go_to(13)
   class.world.choose(:one_in_ten)
-  expect card_on(edit class, 14) is :no_difference
+  expect class.card_on(14) is :no_difference
   for morning in 15..=25 {
-    card = card_on(edit class, morning)
+    card = class.card_on(morning)
     expect card == :early_gains or card == :filling_up
   }
 
-  expect card_on(edit class, 26) is :paradox
-  expect line_on(edit class, 26)
-    .starts_with("Hardly any difference, 12 mornings, figures for day 13")
+  expect class.card_on(26) is :paradox
+  expect class.line_on(26).starts_with("Hardly any difference, 12 mornings, figures for day 13")
 }
 
 test "if drivers stop reconsidering after the verdict, the card keeps it" {
   set_time_limit(15m)
-  var class = class_that_draws_the_shortcut()
+  var class = Class()
+  class.draw_shortcut()
   class.go_to(13)
   class.world.choose(:nobody)
-  for morning in 13..=16 { expect card_on(edit class, morning) is :paradox }
+  for morning in 13..=16 { expect class.card_on(morning) is :paradox }
 }

@@ -1,25 +1,17 @@
+import ./class { Class }
 import ./lesson { Lesson }
-import ./link
 import ./map/main_roads { Crossing }
-import ./map/streets { build_shortcut, first_plan }
+import ./map/streets { first_plan }
 import ./notebook { read, shortcut_judged, shortcut_under_way }
-import ./reconsidering { choose_on, class_that_draws_the_shortcut }
 import ./rules/city { Roadworks, as_seen, carry_out, crowded_town, journeys }
 import ./rules/night { Who }
 import ./rules/plan { Road, ring }
-import ./verdicts { Class }
 import ./world { live_a_day, world_of }
 
 pub fn relive(take start: World, story: Story) -> World {
   var replay = Replay(start, story)
   while not replay.is_over() { replay.step() }
   replay.into_world()
-}
-
-// The class carries on from the city that the story leads to.
-pub fn class_after(story: Story) -> Class {
-  world = relive(World(), story)
-  Class { plan: world.city.plan, world }
 }
 
 // Some roadworks are undone before night comes, and the rest are built.
@@ -102,10 +94,11 @@ test "a day that's gone back to is the one that was lived, and so are the days a
 
 test "going back to before a line was cut short lets it go on to its verdict" {
   set_time_limit(15m)
-  var class = Class.with_shortcut()
+  var class = Class()
+  class.draw_shortcut()
   class.erase_shortcut(3)
   class.go_to(5)
-  class = class_after(class.world.story().until(3))
+  class = class.gone_back_to(3)
   expect class.world.city.day == 3 and class.world.survey.days.size == 2
   expect read(class.world.notebook.lines) == [shortcut_under_way]
   class.go_to(13)
@@ -114,27 +107,24 @@ test "going back to before a line was cut short lets it go on to its verdict" {
 
 test "going back lives each night with the choice that it had, and drops later choices" {
   set_time_limit(15m)
-  var class = class_that_draws_the_shortcut()
-  choose_on(edit class, 1, :everyone)
-  choose_on(edit class, 2, :one_in_ten)
-  choose_on(edit class, 4, :nobody)
+  var class = Class()
+  class.draw_shortcut()
+  class.choose_on(1, :everyone)
+  class.choose_on(2, :one_in_ten)
+  class.choose_on(4, :nobody)
   class.go_to(4)
-  again = class_after(class.world.story().until(4)).world
+  again = class.gone_back_to(4).world
   expect again.survey.days.map(day => day.minutes.to_fixed(1)) == ["18.9", "32.5", "30.9"]
   expect again.chosen is :one_in_ten
 }
 
-fn open_link(class: Class) -> Class {
-  class_after(link.story_in(link.code_for(class.world.story()), first_plan))
-}
-
 test "a run of changes can be carried on after its link is opened" {
   set_time_limit(15m)
-  var class = Class { world: World(), plan: first_plan }
+  var class = Class()
   class.plan.erase(class.road(:west_bridge))
   class.go_to(1)
   while class.world.city.morning.now < 900 { class.world.advance(0.1, :fast, class.plan) }
-  class = open_link(class)
+  class = class.reopened_by_link()
   class.plan.restore(first_plan)
   class.go_to(14)
   expect read(class.world.notebook.lines) == [
@@ -144,11 +134,11 @@ test "a run of changes can be carried on after its link is opened" {
 
 test "a link opens if its old bridges could only be erased once the shortcut was drawn" {
   set_time_limit(15m)
-  var class = Class { world: World(), plan: first_plan }
-  build_shortcut(edit class.plan)
+  var class = Class()
+  class.draw_shortcut()
   for bridge in [Crossing.west_bridge, :east_bridge] { class.plan.erase(class.road(bridge)) }
   class.go_to(13)
-  opened = open_link(class).world
+  opened = class.reopened_by_link().world
   expect opened.city.day == 14 and opened.notebook == class.world.notebook
   expect read(opened.notebook.lines) == [
     "Day 1: 1 road drawn (the shortcut), 2 roads erased (West Bridge, East Bridge). That made things worse, 12 mornings, figures for day 13: 37.5 min against 18.9 min, +18.6 min, 41,183 later and 207 earlier",

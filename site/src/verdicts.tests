@@ -1,54 +1,15 @@
-// What a class would try, on the whole city. A change "on day 13" is built after that morning.
-import shading { vec2 }
-import ./caption { Caption }
-import ./editor { Pointer, at_pixel }
-import ./lesson { Lesson }
+// What a class would try, on the whole city.
+import ./class { Class }
+import ./editor { at_pixel }
 import ./map/main_roads { Crossing }
-import ./map/streets { build_shortcut, first_plan, road_at }
+import ./map/streets { first_plan }
 import ./rules/network { road_of }
 import ./rules/night { Who }
-import ./rules/plan { Plan, RoadId }
-import ./world { World, live_a_day }
-
-pub data Class { world: World, plan: Plan }
-
-pub fn Class.with_shortcut() -> Class {
-  var class = Class { world: World(), plan: first_plan }
-  build_shortcut(edit class.plan)
-  class.go_to(1)
-  class
-}
-
-// Whatever has been done to the plan is built in the night after the next morning.
-pub fn Class.go_to(edit self, day: Size) {
-  while @world.survey.latest?.day != day { live_a_day(edit @world, @plan) }
-}
-
-pub fn Class.road(self, crossing: Crossing) -> RoadId {
-  road_at(crossing, @plan) else panic("it has to be open")
-}
-
-fn Class.widen_side_street(edit self, on_day: Size) {
-  @go_to(on_day - 1)
-  pointer = Pointer { at: vec2(150, 38), reach: 5 }
-  @plan.widen(pointer.road_in(@plan) else panic("Eastcliff has roads"))
-}
-
-pub fn Class.erase_shortcut(edit self, on_day: Size) {
-  @go_to(on_day - 1)
-  @plan.erase(@road(:quays))
-}
-
-// The card's headline and the caption's lines, once that day's morning is over.
-pub fn Class.read_on(edit self, day: Size) -> List<Text> {
-  @go_to(day)
-  caption = Caption.of(@world.survey) else panic("the roads have changed")
-  [Lesson.of(@world.survey).headline, caption.effect] + caption.details
-}
 
 test "a side street isn't blamed for what the shortcut goes on doing" {
   set_time_limit(15m)
-  var class = Class.with_shortcut()
+  var class = Class()
+  class.draw_shortcut()
   class.widen_side_street(13)
   expect class.read_on(13) == [
     "One road too many",
@@ -84,9 +45,9 @@ test "erasing a street that nobody drives makes nobody later or earlier" {
     (Who.one_in_ten, at_pixel(866, 554), 14),
     (Who.one_in_ten, at_pixel(380, 293), 4),
   )
-  var class = Class { world: World(), plan: first_plan }
-  class.world.choose(who)
-  build_shortcut(edit class.plan)
+  var class = Class()
+  class.choose_on(1, who)
+  class.draw_shortcut()
   class.go_to(day - 1)
 
   var unchanged = copy class
@@ -108,7 +69,8 @@ test "erasing a street that nobody drives makes nobody later or earlier" {
 
 test "erasing the shortcut in its good mornings is credited with the bad ones that it averts" {
   set_time_limit(15m)
-  var class = Class.with_shortcut()
+  var class = Class()
+  class.draw_shortcut()
   class.erase_shortcut(3)
   expect class.read_on(4)[2] == "18.9 min against 18.1 without the latest change"
   expect class.read_on(15)[..4] == [
@@ -121,7 +83,8 @@ test "erasing the shortcut in its good mornings is credited with the bad ones th
 
 test "erasing the shortcut after its verdict is judged by where the commute was heading" {
   set_time_limit(15m)
-  var class = Class.with_shortcut()
+  var class = Class()
+  class.draw_shortcut()
   class.erase_shortcut(14)
   expect class.read_on(26)[..4] == [
     "Less road, less delay",
@@ -137,7 +100,8 @@ test "erasing the shortcut after its verdict is judged by where the commute was 
 
 test "a side street isn't credited with what erasing the shortcut goes on doing" {
   set_time_limit(15m)
-  var class = Class.with_shortcut()
+  var class = Class()
+  class.draw_shortcut()
   class.erase_shortcut(14)
   class.widen_side_street(16)
   expect class.read_on(28)[..3] == [
@@ -149,7 +113,8 @@ test "a side street isn't credited with what erasing the shortcut goes on doing"
 
 test "widening both old bridges helps nearly everyone whom the shortcut delays" {
   set_time_limit(15m)
-  var class = Class.with_shortcut()
+  var class = Class()
+  class.draw_shortcut()
   class.go_to(13)
   for bridge in [Crossing.west_bridge, :east_bridge] { class.plan.widen(class.road(bridge)) }
   expect class.read_on(26)[..4] == [
@@ -162,7 +127,8 @@ test "widening both old bridges helps nearly everyone whom the shortcut delays" 
 
 test "a side street that's widened the night after the shortcut is judged with it" {
   set_time_limit(15m)
-  var class = Class.with_shortcut()
+  var class = Class()
+  class.draw_shortcut()
   class.widen_side_street(2)
   expect class.read_on(13)[0] == "Drivers are adjusting"
   expect class.read_on(14)[..3] == [
@@ -174,7 +140,7 @@ test "a side street that's widened the night after the shortcut is judged with i
 
 test "a bridge that's erased and put back the next night gets no verdict" {
   set_time_limit(15m)
-  var class = Class { world: World(), plan: first_plan }
+  var class = Class()
   class.plan.erase(class.road(:west_bridge))
   class.go_to(1)
   class.plan.restore(first_plan)

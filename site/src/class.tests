@@ -1,0 +1,84 @@
+// The steps that a class takes in the whole city, without a browser. A change "on day 13" is built
+// in the night after that morning, which is also the first to have a choice on that day.
+import shading { vec2 }
+import ./caption { Caption }
+import ./editor { Pointer }
+import ./lesson { Lesson }
+import ./link
+import ./map/main_roads { Crossing }
+import ./map/streets { build_shortcut, first_plan, road_at }
+import ./notebook { read }
+import ./replay { relive }
+import ./rules/night { Who }
+import ./rules/plan { Plan, RoadId }
+import ./story { Story }
+import ./world { World, live_a_day }
+
+pub data Class { world: World, plan: Plan }
+
+pub fn Class.new() -> Class { Class { world: World(), plan: first_plan } }
+
+// Whatever has been done to the plan is built in the night after the next morning.
+pub fn Class.go_to(edit self, day: Size) {
+  while @world.survey.latest?.day != day { live_a_day(edit @world, @plan) }
+}
+
+pub fn Class.road(self, crossing: Crossing) -> RoadId {
+  road_at(crossing, @plan) else panic("it has to be open")
+}
+
+pub fn Class.draw_shortcut(edit self) { build_shortcut(edit @plan) }
+
+pub fn Class.erase_shortcut(edit self, on_day: Size) {
+  @go_to(on_day - 1)
+  @plan.erase(@road(:quays))
+}
+
+pub fn Class.widen_side_street(edit self, on_day: Size) {
+  @go_to(on_day - 1)
+  pointer = Pointer { at: vec2(150, 38), reach: 5 }
+  @plan.widen(pointer.road_in(@plan) else panic("Eastcliff has roads"))
+}
+
+pub fn Class.choose_on(edit self, day: Size, who: Who) {
+  if day > 1 { @go_to(day - 1) }
+  while @world.city.day < day { @world.advance(0.1, :fast, @plan) }
+  @world.choose(who)
+}
+
+pub fn Class.gone_back_to(self, day: Size) -> Class { class_after(@world.story().until(day)) }
+
+pub fn Class.reopened_by_link(self) -> Class {
+  class_after(link.story_in(link.code_for(@world.story()), first_plan))
+}
+
+// The class carries on from the city that the story leads to.
+fn class_after(story: Story) -> Class {
+  world = relive(World(), story)
+  Class { plan: world.city.plan, world }
+}
+
+// The card's headline and the caption's lines, once that day's morning is over.
+pub fn Class.read_on(edit self, day: Size) -> List<Text> {
+  @go_to(day)
+  caption = Caption.of(@world.survey) else panic("the roads have changed")
+  [Lesson.of(@world.survey).headline, caption.effect] + caption.details
+}
+
+pub fn Class.card_on(edit self, day: Size) -> Lesson {
+  @go_to(day)
+  Lesson.of(@world.survey)
+}
+
+pub fn Class.average_on(edit self, day: Size) -> Text {
+  @go_to(day)
+  (@world.survey.latest?.minutes else panic("it's been surveyed")).to_fixed(1)
+}
+
+// The notebook has just the shortcut's line, and this is what follows its change.
+pub fn Class.line_on(edit self, day: Size) -> Text {
+  @go_to(day)
+  [line] = read(@world.notebook.lines) else panic("there should be one line")
+  line.strip_prefix("Day 1: 1 road drawn (the shortcut). ")
+    else panic("it should be the shortcut's")
+}
