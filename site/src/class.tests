@@ -48,6 +48,8 @@ pub fn Class.choose_on(edit self, day: Size, who: Who) {
 
 pub fn Class.gone_back_to(self, day: Size) -> Class { class_after(@world.story().until(day)) }
 
+pub fn Class.day_of_link(self) -> Size { link.shared_part(@world.story()).day }
+
 pub fn Class.reopened_by_link(self) -> Class {
   class_after(link.story_in(link.code_for(@world.story()), first_plan))
 }

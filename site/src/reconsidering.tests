@@ -1,5 +1,6 @@
 // Who reconsiders, in the whole city. The shortcut is drawn during morning 1.
 import ./class { Class }
+import ./map/main_roads { Crossing }
 import ./notebook { read, shortcut_judged }
 
 test "a choice that's taken back before nightfall changes nothing" {
@@ -100,4 +101,60 @@ test "if drivers stop reconsidering after the verdict, the card keeps it" {
   class.go_to(13)
   class.world.choose(:nobody)
   for morning in 13..=16 { expect class.card_on(morning) is :paradox }
+}
+
+test "the notebook, the card and a link each count twelve mornings from a different night" {
+  set_time_limit(15m)
+  var class = Class()
+  class.draw_shortcut()
+  class.choose_on(1, :nobody)
+  class.choose_on(14, :one_in_ten)
+  class.choose_on(16, :nobody)
+  for morning in 16..=25 {
+    expect class.card_on(morning).headline == "The shortcut is open"
+  }
+
+  panel = class.read_on(26)
+  expect panel[0] == "That helped"
+  expect panel[2..4] == [
+    "18.3 min against 18.9 without the latest change",
+    "0 people are later for it, 5,198 earlier",
+  ]
+
+  expect class.line_on(30).starts_with("Hardly any difference, 12 mornings, figures for day 13")
+  expect class.day_of_link() == 29
+}
+
+test "a choice before the verdict makes a link reach further, but doesn't put the verdict off" {
+  set_time_limit(15m)
+  var class = Class()
+  class.draw_shortcut()
+  class.choose_on(8, :nobody)
+  expect class.card_on(12).headline == "The old bridges are filling up"
+  expect class.card_on(13).headline == "One road too many"
+  expect class.read_on(13)[2..4] == [
+    "21.3 min against 18.9 without the latest change",
+    "29,718 people are later for it, 5,605 earlier",
+  ]
+
+  class.go_to(25)
+  expect class.day_of_link() == 21
+}
+
+test "roads that change while the card is waiting on a choice get their own twelve mornings" {
+  set_time_limit(15m)
+  var class = Class()
+  class.draw_shortcut()
+  class.choose_on(1, :nobody)
+  class.choose_on(14, :one_in_ten)
+  class.go_to(15)
+  for bridge in [Crossing.west_bridge, :east_bridge] { class.plan.widen(class.road(bridge)) }
+  for morning in 17..=27 {
+    expect class.card_on(morning).headline == "Drivers are adjusting"
+  }
+
+  expect class.card_on(28).headline == "That helped"
+  line = class.world.notebook.lines[1].wording()
+  expect [line.average, line.without, line.later, line.earlier]
+    == ["16.5 min", "24.5 min", "0", "38,134"]
 }

@@ -1,8 +1,8 @@
 // Links and reloads, in the page.
 import test_tabs { BrowserTab, css, wait }
 import ./steps {
-  click_map, copy_link, drag_map, is_paused_on, open_undrawn, play_through, read_notebook,
-  read_page, reload, start_again, text, wait_to_catch_up,
+  click_map, copy_link, drag_map, expect_the_paradox, is_paused_on, laptop, open_undrawn,
+  play_through, read_notebook, read_page, reload, start_again, text, wait_to_catch_up,
 }
 import ../link {
   BadLink, busy_story, code_for, impossible_codes, outdated_code, story_of, widened_on_day_14,
@@ -186,4 +186,49 @@ test "a browser that stores nothing still sets lines aside, and says that a relo
   tab.click("Notebook")
   expect tab.is_visible("Set aside")
   expect tab.is_visible("This browser won't keep the set-aside lines through a reload.")
+}
+
+// The shortcut's line is set aside, West Bridge is erased, and it's the night after morning 2.
+fn with_a_line_set_aside() -> BrowserTab {
+  tab = open_undrawn("/#AgACAAEAAQA8AD1Dab2d447b", window: laptop)
+  start_again(tab)
+  tab.click("Erase")
+  click_map(tab, 56, 50)
+  play_through(tab, 2)
+  tab
+}
+
+test "a damaged link that's loaded afresh is refused, and the tab's own city comes back" {
+  set_time_limit(16m)
+  tab = with_a_line_set_aside()
+  lines = read_notebook(tab)
+  expect lines.map(line => line.ends_with("Set aside")) == [false, true]
+
+  tab.visit("/?#AgACAAEAAQA8AD1Dab2d4")
+  tab.set_gpu_drawing(false)
+  wait_to_catch_up(tab)
+  expect tab.is_visible(BadLink.damaged.reason) and is_paused_on(tab, 3)
+  expect read_notebook(tab) == lines and tab.address() == "/#AgADAAEAAQAAAAEw44ed3125"
+}
+
+test "a link that's pasted while another is catching up takes its place" {
+  set_time_limit(16m)
+  tab = with_a_line_set_aside()
+  tab.visit("/#AgAOAAEAAQA8AD1Db111a4f5")
+  wait(250ms)
+  expect text(tab, ".catching-up p").ends_with(" of 14")
+
+  tab.visit("/#AgADAAEAAQA8AD1D44ef2f45")
+  wait_to_catch_up(tab)
+  expect is_paused_on(tab, 3) and tab.address() == "/#AgADAAEAAQA8AD1D44ef2f45"
+  expect read_notebook(tab) == [
+    "Day 1 | 1 road drawn (the shortcut) | Under way | 1 morning, figures for day 2 | 18.6 min | 18.9 min | −0.3 min | 0 | 2,756 | Go back",
+  ]
+}
+
+test "a link to the shortcut's verdict opens with its figures in the panel and on the map" {
+  set_time_limit(30m)
+  tab = open_undrawn("/#AgAOAAEAAQA8AD1Db111a4f5", window: laptop)
+  expect is_paused_on(tab, 14)
+  expect_the_paradox(tab)
 }

@@ -2,7 +2,7 @@ import shading { vec2 }
 import test_tabs { BrowserTab, TestColor, becomes_true, css, open_tab, wait }
 import ./steps {
   brightest_near, click_map, color_at, drag_map, laptop, on_canvas, open_city, open_undrawn,
-  point_at, skip, text,
+  play_through, point_at, skip, text,
 }
 import ../draw/buildings
 
@@ -137,6 +137,29 @@ test "the last bridge can't be erased, until the other is put back" {
   expect not tab.is_visible(refusal)
   click_map(tab, 56, 50)
   expect tab.is_visible(refusal)
+}
+
+test "the hint counts a road's cars, Draw says why it refuses, and Escape takes back a stroke" {
+  set_time_limit(8m)
+  tab = open_undrawn(window: laptop)
+  play_through(tab, 1)
+  tab.click("Widen")
+  point_at(tab, 56, 50)
+  expect text(tab, ".hint") == "2 lanes each way, 19,890 cars last morning"
+
+  tab.click("Draw")
+  drag_map(tab, (51, 50), (61, 50))
+  expect tab.is_visible("A road already joins those two junctions.")
+  click_map(tab, 51, 50)
+  expect tab.is_visible("Drag from one junction to another to draw a road.")
+
+  tab.click("Erase")
+  point_at(tab, 56, 50)
+  tab.pointer_down()
+  expect not tab.is_visible("West Bridge")
+  tab.press("escape")
+  tab.pointer_up()
+  expect tab.is_visible("West Bridge") and tab.is_disabled("Undo")
 }
 
 test "a stroke isn't built while it's held, even overnight, but only once it's lifted" {
@@ -289,6 +312,22 @@ test "the lesson's buttons lead from the missing bridge to the paradox" {
 
   tab.click("Erase the shortcut")
   expect not tab.is_visible("Shortcut")
+}
+
+test "P brings back the speed from before the pause, and choosing a speed stops the hurrying" {
+  set_time_limit(8m)
+  tab = open_undrawn(window: laptop)
+  tab.click("Slow")
+  for button in ["Pause", "Slow"] {
+    tab.press("p")
+    expect tab.attribute(button, "aria-pressed") == "true"
+  }
+
+  tab.click("Draw it for me")
+  tab.click("Hurry on to the verdict")
+  expect tab.is_disabled("Hurry on to the verdict")
+  tab.click("Slow")
+  expect tab.is_enabled("Hurry on to the verdict")
 }
 
 test "a pinch zooms in, and doesn't use the tool that its first finger landed with" {

@@ -141,3 +141,17 @@ pub fn read_notebook(tab: BrowserTab) -> List<Text> {
   tab.press("escape")
   lines
 }
+
+// What the page says of morning 13, if the shortcut was built on day 1.
+pub fn expect_the_paradox(tab: BrowserTab) {
+  expect text(tab, ".lesson h2") == "One road too many"
+  expect tab.texts(css(".commute p"))[1..3] == [
+    "23.5 min against 18.9 without the latest change",
+    "32,996 people are later for it, 5,408 earlier",
+  ]
+
+  districts = text(tab, ".district > *")
+  expect districts.contains("Larkhill +7.0 min") and districts.contains("Heron Point −2.9 min")
+  expect text(tab, ".bridge > *")
+    == "West Bridge 28,501 cars Shortcut 17,873 cars East Bridge 28,897 cars"
+}
