@@ -8,6 +8,7 @@ import ./draw/marks
 import ./draw/roads { Stroke }
 import ./draw/scene { Scene }
 import ./replay { Replay }
+import ./story { Bookmark }
 import ./ui/address
 import ./ui/catching_up { Progress }
 import ./ui/choice
@@ -57,9 +58,9 @@ task play {
     // A hidden tab gets no frames, so the gap is limited.
     seconds = min(now - replace(edit last_frame, now), 250) / 1000
     if replace(edit @gpu_was_lost, false) { scene = none }
-    if catching_up.go_on(edit replay, start, seconds) is some(arrived) {
+    if catching_up.go_on(edit replay, start, seconds) is some((arrived, goal)) {
       world = arrived
-      arrive_in(world)
+      arrive_in(world, goal)
       if edit scene is some(picture) { picture.start_over() }
     }
 
@@ -75,12 +76,12 @@ task play {
 }
 
 // Nothing is left over from the city that this one replaces, apart from any set-aside lines.
-fn arrive_in(world: World) {
-  address.move_to(world.story(), catching_up.is_for_a_link)
+fn arrive_in(world: World, goal: Bookmark) {
+  address.move_to(goal, catching_up.is_for_a_link)
   notes.close()
   figures.start_over(world)
   tools.start_over(world.city.plan)
-  choice.choose(world.chosen)
+  choice.choose(goal.chosen)
   follower.pick(none)
 
   is_plain_address = catching_up.is_for_a_link and world.city.day == 1
@@ -90,7 +91,6 @@ fn arrive_in(world: World) {
 fn show_frame(canvas: HTMLCanvasElement, edit world: World, edit scene: Scene, seconds: F64) {
   roadworks = tools.desk.settled_plan().changes_since(world.open_roads())
   speed = playback.pace(has_roadworks: not roadworks.is_empty())
-  world.choose(choice.who)
   if not catching_up.is_under_way { advance(edit world, seconds, speed) }
 
   figures.copy_from(world)
@@ -112,7 +112,7 @@ fn marks_on(world: World, seconds: F32) -> List<Stroke> {
 fn advance(edit world: World, seconds: F64, speed: Speed) {
   deadline = Clock.monotonic() + 12ms
   for _ in 0..slices_per_frame {
-    world.advance(seconds / slices_per_frame, speed, tools.desk.settled_plan())
+    world.advance(seconds / slices_per_frame, speed, tools.desk.settled_plan(), choice.who)
     if Clock.monotonic() > deadline { return }
   }
 }

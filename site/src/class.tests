@@ -11,17 +11,20 @@ import ./notebook { read }
 import ./replay { relive }
 import ./rules/night { Who }
 import ./rules/plan { Plan, RoadId }
-import ./story { Story }
+import ./story { Bookmark, who_at_first }
 import ./world { World, live_a_day }
 
-pub data Class { world: World, plan: Plan }
+// `plan` and `chosen` are what the page's controls would hold.
+pub data Class { world: World, plan: Plan, chosen: Who = who_at_first }
 
 pub fn Class.new() -> Class { Class { world: World(), plan: first_plan } }
 
 // Whatever has been done to the plan is built in the night after the next morning.
 pub fn Class.go_to(edit self, day: Size) {
-  while @world.survey.latest?.day != day { live_a_day(edit @world, @plan) }
+  while @world.survey.latest?.day != day { live_a_day(edit @world, @plan, @chosen) }
 }
+
+pub fn Class.wait_a_moment(edit self) { @world.advance(0.1, :fast, @plan, @chosen) }
 
 pub fn Class.road(self, crossing: Crossing) -> RoadId {
   road_at(crossing, @plan) else panic("it has to be open")
@@ -42,22 +45,23 @@ pub fn Class.widen_side_street(edit self, on_day: Size) {
 
 pub fn Class.choose_on(edit self, day: Size, who: Who) {
   if day > 1 { @go_to(day - 1) }
-  while @world.city.day < day { @world.advance(0.1, :fast, @plan) }
-  @world.choose(who)
+  while @world.city.day < day { @wait_a_moment() }
+  @chosen = who
 }
 
-pub fn Class.gone_back_to(self, day: Size) -> Class { class_after(@world.story().until(day)) }
+pub fn Class.gone_back_to(self, day: Size) -> Class { class_after(@world.story.back_to(day)) }
 
-pub fn Class.day_of_link(self) -> Size { link.shared_part(@world.story()).day }
+pub fn Class.day_of_link(self) -> Size { link.shared_part(@world.story).day }
 
 pub fn Class.reopened_by_link(self) -> Class {
-  class_after(link.story_in(link.code_for(@world.story()), first_plan))
+  code = link.code_for(Bookmark { story: @world.story, chosen: @chosen })
+  class_after(link.bookmark_in(code, first_plan))
 }
 
-// The class carries on from the city that the story leads to.
-fn class_after(story: Story) -> Class {
-  world = relive(World(), story)
-  Class { plan: world.city.plan, world }
+// The class carries on from the city that the bookmark leads to.
+fn class_after(bookmark: Bookmark) -> Class {
+  world = relive(World(), bookmark.story)
+  Class { plan: world.city.plan, world, chosen: bookmark.chosen }
 }
 
 // The card's headline and the caption's lines, once that day's morning is over.

@@ -13,8 +13,8 @@ test "a diary sets what a driver hoped to save beside what happened" {
 
   // The new road takes 18 ticks, and the avenues 40.
   plan.draw(0, 2)
-  while world.city.day <= 60 { world.advance(1, :fast, plan) }
-  world.advance(0.5, :slow, plan)
+  while world.city.day <= 60 { world.advance(1, :fast, plan, :one_in_ten) }
+  world.advance(0.5, :slow, plan, :one_in_ten)
   expect Diary.of(0, world).entries == [
     "On the way since 6:00.",
     "Took 1.2 min on day 60.",

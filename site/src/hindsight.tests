@@ -61,19 +61,14 @@ fn without_latest_change(plans: [Plan]) -> List<Plan>? {
 // The class may change its mind about who reconsiders just before any frame.
 type Frame { speed: Speed, milliseconds: u8, choice: Who? = none }
 
-// Goes round the frames until this day's morning has been surveyed, and says who was chosen as that
-// night fell.
-fn watch(edit world: World, day: Size, frames: [Frame], plan: Plan) -> Who {
-  var chosen = world.chosen
+// Goes round the frames until this day's morning has been surveyed, which leaves `chosen` as it was
+// when that night fell.
+fn watch(edit world: World, day: Size, frames: [Frame], plan: Plan, edit chosen: Who) {
   loop {
     for frame in frames + [Frame { speed: :fast, milliseconds: 10 }] {
-      if frame.choice is some(who) {
-        chosen = who
-        world.choose(who)
-      }
-
-      world.advance(F64(frame.milliseconds) / 1000, frame.speed, plan)
-      if world.survey.latest?.day == day { return chosen }
+      if frame.choice is some(who) { chosen = who }
+      world.advance(F64(frame.milliseconds) / 1000, frame.speed, plan, chosen)
+      if world.survey.latest?.day == day { return }
     }
   }
 }
@@ -83,10 +78,11 @@ test "each morning is compared with what it would have been without the latest c
   frames: [Frame; 3],
 ) {
   set_time_limit(5m)
-  var world = world_of(busy_town()), choices = List<Who>()
+  var world = world_of(busy_town()), chosen = Who.one_in_ten, choices = List<Who>()
   plans = plans_of(nights)
   for past, plan in plans {
-    choices.push(watch(edit world, past + 1, frames, plan))
+    watch(edit world, past + 1, frames, plan, edit chosen)
+    choices.push(chosen)
     real = Census.of(replay(plans[..past], choices))
     some(other_plans) = without_latest_change(plans[..past]) else {
       expect world.survey.comparison is none
@@ -121,12 +117,12 @@ test "each day keeps the trend of its own comparison, whatever is changed later"
 
 test "comparing never affects the city on screen" (nights: [Roadworks?; 8], frames: [Frame; 3]) {
   set_time_limit(5m)
-  var world = world_of(busy_town()), alone = busy_town()
+  var world = world_of(busy_town()), alone = busy_town(), chosen = Who.one_in_ten
   for past, plan in plans_of(nights) {
-    who = watch(edit world, past + 1, frames, plan)
+    watch(edit world, past + 1, frames, plan, edit chosen)
     finish_morning(edit alone)
     expect world.survey.latest == Census.of(alone) and world.city.drivers == alone.drivers
-    finish_day(edit alone, plan, who: who)
+    finish_day(edit alone, plan, who: chosen)
   }
 }
 
@@ -220,8 +216,7 @@ test "the notebook has a line for each run of changes, with what the panel gave 
   var world = world_of(busy_town()), readings = List<Reading>()
   plans = plans_of(nights_of(spells))
   for past, plan in plans {
-    world.choose(choices[past % choices.size])
-    live_a_day(edit world, plan)
+    live_a_day(edit world, plan, choices[past % choices.size])
     readings.push(read_panel(world))
     expect world.notebook.lines == lines_from(plans[..past + 1], readings)
   }
@@ -242,12 +237,11 @@ test "the card gives a verdict just when drivers have had twelve mornings to set
   }
 
   plans = plans_of(nights + List.filled(13, none))
-  var world = world_of(busy_town()), built_on = 0, unsettled_on = 0
+  var world = world_of(busy_town()), built_on = 0, unsettled_on = 0, who_before = Who.one_in_ten
   for past, plan in plans {
-    (day, who, who_before) = (past + 1, choices.get(past) else world.chosen, copy world.chosen)
+    (day, who) = (past + 1, choices.get(past) else who_before)
     is_change = as_seen(plan) != as_seen(world.city.plan)
-    world.choose(who)
-    live_a_day(edit world, plan)
+    live_a_day(edit world, plan, who)
     card = Lesson.of(world.survey)
     if card is not :invitation | :back_as_it_was {
       expect (card.suggestion == :skip_ahead) == (day < unsettled_on + 12)
@@ -255,5 +249,6 @@ test "the card gives a verdict just when drivers have had twelve mornings to set
 
     if is_change { (built_on, unsettled_on) = (day, day) }
     if who != who_before and who != :nobody and day >= built_on + 12 { unsettled_on = day }
+    who_before = who
   }
 }

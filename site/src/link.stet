@@ -1,6 +1,7 @@
-// A story as the part of an address after its "#". That has a version, the day, each night's works
-// and each choice, in base 64, and then a checksum. Works have their day, a count and that many
-// roads. A choice has its day, a count of no roads, and who reconsiders.
+// A bookmark as the part of an address after its "#". That has a version, the day, each night's
+// works and each choice, in base 64, and then a checksum. Works have their day, a count and that
+// many roads. A choice has its day, a count of no roads, and who reconsiders. If the choice that
+// stands is a new one, it comes last, with the link's own day.
 import codec
 import crc
 import cursor { Cursor }
@@ -8,7 +9,7 @@ import ./lesson { mornings_to_settle }
 import ./rules/inspection { could_be_made, is_lawful }
 import ./rules/night { Who }
 import ./rules/plan { Kind, Lanes, Plan, Road }
-import ./story { Choice, Story, Works, roads_after }
+import ./story { Bookmark, Choice, Story, Works, roads_after, who_at_first }
 
 pub const last_day = 1000
 pub const most_changed_roads = 2000
@@ -17,15 +18,11 @@ pub const most_changed_roads = 2000
 const version: u8 = 2
 const checksum_size = 8
 
-// A link may stop at an earlier day, but it still has the choice as it stands.
-fn stopping_at(day: Size, story: Story) -> Story { story.until(day).choosing(story.chosen()) }
-
-// Once drivers have settled, the days aren't worth waiting for. A choice only unsettles them when a
-// night has had it.
+// Once drivers have settled, the days aren't worth waiting for.
 fn up_to_verdict(story: Story) -> Story {
   works = story.works.last() else return Story {}
-  last_change = max(works.day, story.until(story.day).choices.last()?.day else 0)
-  stopping_at(min(story.day, last_change + mornings_to_settle + 1), story)
+  last_change = max(works.day, story.choices.last()?.day else 0)
+  story.until(min(story.day, last_change + mornings_to_settle + 1))
 }
 
 // As much of a story as its link holds.
@@ -36,18 +33,21 @@ pub fn shared_part(story: Story) -> Story {
     if changed_roads > most_changed_roads { day = min(day, works.day) }
   }
 
-  up_to_verdict(stopping_at(day, story))
+  up_to_verdict(story.until(day))
 }
 
 pub fn is_past_the_limit(story: Story) -> Bool { shared_part(story) != up_to_verdict(story) }
 
-// It's empty if nothing has been built.
-pub fn code_for(story: Story) -> Text {
-  shared = shared_part(story)
-  if shared.works.is_empty() { "" } else { seal(bytes_of(shared)) }
+// It's empty if nothing has been built. It may stop at an earlier day, but it still has the choice
+// that stands.
+pub fn code_for(bookmark: Bookmark) -> Text {
+  story = shared_part(bookmark.story)
+  if story.works.is_empty() { return "" }
+  seal(bytes_of(Bookmark { story, chosen: bookmark.chosen }))
 }
 
-fn bytes_of(story: Story) -> List<u8> {
+fn bytes_of(bookmark: Bookmark) -> List<u8> {
+  story = bookmark.story
   var bytes: List<u8> = [version]
   bytes.put_be16(u16(story.day))
   for works in story.works {
@@ -60,13 +60,18 @@ fn bytes_of(story: Story) -> List<u8> {
     }
   }
 
-  for choice in story.choices {
-    bytes.put_be16(u16(choice.day))
-    bytes.put_be16(0)
-    bytes.push(u8(Int(choice.who)))
+  for choice in story.choices { put_choice(edit bytes, choice) }
+  if bookmark.chosen != story.latest_who() {
+    put_choice(edit bytes, Choice { day: story.day, who: bookmark.chosen })
   }
 
   bytes
+}
+
+fn put_choice(edit bytes: List<u8>, choice: Choice) {
+  bytes.put_be16(u16(choice.day))
+  bytes.put_be16(0)
+  bytes.push(u8(Int(choice.who)))
 }
 
 // The checksum is in hex, since a chat may take a last "-" or "_" for punctuation.
@@ -81,23 +86,23 @@ pub table BadLink | reason: Str {
 }
 
 // `first` is the plan that the city starts with.
-pub fn story_in(code: Str, first: Plan) -> Story fails BadLink {
+pub fn bookmark_in(code: Str, first: Plan) -> Bookmark fails BadLink {
   claim if succeeds {
-    is_lawful_every_night(result.works, first) and result.day <= 1000
+    is_lawful_every_night(result.story.works, first) and result.story.day <= 1000
   }
 
-  if code.is_empty() { return Story {} }
-  story = read_story(unseal(code) else fail BadLink.damaged) catch e {
+  if code.is_empty() { return Bookmark {} }
+  bookmark = read_bookmark(unseal(code) else fail BadLink.damaged) catch e {
     match e {
       BadLink(why) => fail why
       cursor.Error(_) => fail BadLink.damaged
     }
   }
 
-  if not is_in_order(story) or not are_changes(story.choices) { fail BadLink.damaged }
-  if story != shared_part(story) { fail BadLink.damaged }
+  story = bookmark.story
+  if not is_in_order(story) or story != shared_part(story) { fail BadLink.damaged }
   if not could_be_built(story, first) { fail BadLink.impossible }
-  story
+  bookmark
 }
 
 fn unseal(code: Str) -> List<u8>? {
@@ -107,24 +112,26 @@ fn unseal(code: Str) -> List<u8>? {
   if seal(bytes) == code { bytes } else { none }
 }
 
-fn read_story(bytes: [u8]) -> Story {
+fn read_bookmark(bytes: [u8]) -> Bookmark {
   var input = cursor.new(bytes)
   written_by = input.u8()
   if 1 <= written_by < version { fail BadLink.outdated }
   if written_by != version { fail BadLink.damaged }
-  var story = Story { day: input.be16() }
+  var story = Story { day: input.be16() }, choices = List<Choice>()
   while not input.is_at_end() {
     var works = Works { day: input.be16(), roads: [] }
     for _ in 0..input.be16() { works.roads.push(read_road(edit input)) }
     if works.roads.is_empty() {
       who = Who.all.get(input.u8()) else fail BadLink.damaged
-      story.choices.push(Choice { day: works.day, who })
+      choices.push(Choice { day: works.day, who })
     } else {
       story.works.push(works)
     }
   }
 
-  story
+  if not are_changes(choices, story.day) { fail BadLink.damaged }
+  story.choices = choices.filter(choice => choice.day < story.day)
+  Bookmark { story, chosen: choices.last()?.who else who_at_first }
 }
 
 fn read_road(edit input: Cursor) -> Road {
@@ -145,15 +152,16 @@ fn is_in_order(story: Story) -> Bool {
   previous > 0
 }
 
-// Each choice is for a later night than the last, and differs from it.
-fn are_changes(choices: [Choice]) -> Bool {
-  var previous = Choice { day: 0, who: :one_in_ten }
+// Each choice is for a later night than the last, and differs from it. None is after the link's
+// day.
+fn are_changes(choices: [Choice], day: Size) -> Bool {
+  var previous = Choice { day: 0, who: who_at_first }
   for choice in choices {
     if choice.day <= previous.day or choice.who == previous.who { return false }
     previous = choice
   }
 
-  true
+  previous.day <= day
 }
 
 // Each night has to make just the changes that it lists, and leave roads that the tools could have.

@@ -8,7 +8,7 @@ test "a choice that's taken back before nightfall changes nothing" {
   var class = Class()
   class.draw_shortcut()
   class.choose_on(4, :everyone)
-  class.world.advance(0.1, :fast, class.plan)
+  class.wait_a_moment()
   class.choose_on(4, :one_in_ten)
   class.go_to(13)
   expect read(class.world.notebook.lines) == [shortcut_judged]
@@ -83,7 +83,7 @@ test "if drivers only start to reconsider after the verdict, the card waits for 
   class.draw_shortcut()
   class.choose_on(1, :nobody)
   class.go_to(13)
-  class.world.choose(:one_in_ten)
+  class.chosen = :one_in_ten
   expect class.card_on(14) is :no_difference
   for morning in 15..=25 {
     card = class.card_on(morning)
@@ -99,7 +99,7 @@ test "if drivers stop reconsidering after the verdict, the card keeps it" {
   var class = Class()
   class.draw_shortcut()
   class.go_to(13)
-  class.world.choose(:nobody)
+  class.chosen = :nobody
   for morning in 13..=16 { expect class.card_on(morning) is :paradox }
 }
 

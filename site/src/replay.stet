@@ -30,11 +30,7 @@ pub fn Replay.step(edit self) {
     @planned += 1
   }
 
-  @world.choose(@story.who_on(@world.city.day))
-  @world.advance(seconds_per_step, :fast, @plan)
+  @world.advance(seconds_per_step, :fast, @plan, @story.who_on(@world.city.day))
 }
 
-pub fn Replay.into_world(take self) -> World {
-  @world.choose(@story.chosen())
-  take @world
-}
+pub fn Replay.into_world(take self) -> World { take @world }

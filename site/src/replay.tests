@@ -58,34 +58,38 @@ fn expect_alike(world: World, other: World) {
   expect world.survey.latest?.commutes == other.survey.latest?.commutes
   expect world.survey.without_change?.commutes == other.survey.without_change?.commutes
   expect Lesson.of(world.survey) == Lesson.of(other.survey)
-  expect world.notebook == other.notebook and world.story() == other.story()
-  expect world.chosen == other.chosen
+  expect world.notebook == other.notebook and world.story == other.story
 }
 
 test "a day that's gone back to is the one that was lived, and so are the days after it" (
   evenings: [Evening; 8],
-  chosen: u8,
+  picked_day: u8,
 ) {
   set_time_limit(5m)
   var world = world_of(crowded_town()), plan = ring(), mornings = List<World>()
+  var chosen = Who.one_in_ten, chosen_by_morning = List<Who>()
   for evening in evenings {
-    while world.city.night is not none { world.advance(0.1, :fast, plan) }
+    while world.city.night is not none { world.advance(0.1, :fast, plan, chosen) }
     while world.is_too_early() { world.tick() }
     mornings.push(world)
+    chosen_by_morning.push(chosen)
     evening.use_tools(edit plan)
-    if evening.choice is some(who) { world.choose(who) }
-    live_a_day(edit world, plan)
+    if evening.choice is some(who) { chosen = who }
+    live_a_day(edit world, plan, chosen)
   }
 
-  day = Int(chosen) % evenings.size + 1
-  var again = relive(world_of(crowded_town()), world.story().until(day))
-  var plan_again = copy again.city.plan
+  day = Int(picked_day) % evenings.size + 1
+  bookmark = world.story.back_to(day)
+  expect bookmark.chosen == chosen_by_morning[day - 1]
+
+  var again = relive(world_of(crowded_town()), bookmark.story)
+  var plan_again = copy again.city.plan, chosen_again = bookmark.chosen
   for k in day..mornings.size {
     expect_alike(again, mornings[k - 1])
     copy_changes(edit plan_again, mornings[k - 1].city.plan, mornings[k].city.plan)
-    if evenings[k - 1].choice is some(who) { again.choose(who) }
-    live_a_day(edit again, plan_again)
-    while again.city.night is not none { again.advance(0.3, :normal, plan_again) }
+    if evenings[k - 1].choice is some(who) { chosen_again = who }
+    live_a_day(edit again, plan_again, chosen_again)
+    while again.city.night is not none { again.advance(0.3, :normal, plan_again, chosen_again) }
     while again.is_too_early() { again.tick() }
   }
 
@@ -113,8 +117,8 @@ test "going back lives each night with the choice that it had, and drops later c
   class.choose_on(2, :one_in_ten)
   class.choose_on(4, :nobody)
   class.go_to(4)
-  again = class.gone_back_to(4).world
-  expect again.survey.days.map(day => day.minutes.to_fixed(1)) == ["18.9", "32.5", "30.9"]
+  again = class.gone_back_to(4)
+  expect again.world.survey.days.map(day => day.minutes.to_fixed(1)) == ["18.9", "32.5", "30.9"]
   expect again.chosen is :one_in_ten
 }
 
@@ -123,7 +127,7 @@ test "a run of changes can be carried on after its link is opened" {
   var class = Class()
   class.plan.erase(class.road(:west_bridge))
   class.go_to(1)
-  while class.world.city.morning.now < 900 { class.world.advance(0.1, :fast, class.plan) }
+  while class.world.city.morning.now < 900 { class.wait_a_moment() }
   class = class.reopened_by_link()
   class.plan.restore(first_plan)
   class.go_to(14)

@@ -98,7 +98,7 @@ fn Session.perform(edit self, step: Step) {
 fn Session.wait(edit self) {
   (was_day, roads_before) = (@world.city.night is none, open_roads(@world.city.plan))
   shown_before = open_roads(@world.open_roads())
-  @world.advance(0.1, :fast, @editor.settled_plan())
+  @world.advance(0.1, :fast, @editor.settled_plan(), :one_in_ten)
 
   city = @world.city
   night_fell = was_day and city.night is not none

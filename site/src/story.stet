@@ -29,11 +29,13 @@ pub fn Works.build(self, edit plan: Plan) {
   }
 }
 
+// Who reconsiders in a new city.
+pub const who_at_first = Who.one_in_ten
+
 // Who reconsiders from the night after a day, in place of those who did the night before.
 pub data Choice { day: Size, who: Who }
 
-// The roadworks and choices that lead to the morning of `day`, oldest first. The last choice may be
-// for the night after that morning.
+// The roadworks and choices of the nights before the morning of `day`, oldest first.
 pub data Story { works: List<Works> = [], choices: List<Choice> = [], day: Size = 1 }
 
 pub fn Story.until(self, day: Size) -> Story {
@@ -44,18 +46,31 @@ pub fn Story.until(self, day: Size) -> Story {
   }
 }
 
-// Who reconsiders in the night after a day.
+// Who reconsidered in the night after a day.
 pub fn Story.who_on(self, day: Size) -> Who {
-  @choices.last_where(choice => choice.day <= day)?.who else :one_in_ten
+  @choices.last_where(choice => choice.day <= day)?.who else who_at_first
 }
 
-// Who will reconsider in the night that's still to come.
-pub fn Story.chosen(self) -> Who { @who_on(@day) }
+// Who reconsiders in its last night.
+pub fn Story.latest_who(self) -> Who { @choices.last()?.who else who_at_first }
 
-pub fn Story.choosing(self, who: Who) -> Story {
-  var story = @until(@day)
-  if story.chosen() != who { story.choices.push(Choice { day: @day, who }) }
-  story
+// Goes on to the next morning, by a night in which these drivers reconsider.
+pub fn Story.add_night(edit self, who: Who) {
+  claim @latest_who() == who
+  claim identical(@works, old @works) and @day == old @day + 1
+
+  if who != @latest_who() { @choices.push(Choice { day: @day, who }) }
+  @day += 1
+}
+
+// A place to take a city up again. `chosen` is the choice that stands there, which no night has had
+// yet.
+pub data Bookmark { story: Story = Story {}, chosen: Who = who_at_first }
+
+// Going back to a day also puts the choice back to that of the night before.
+pub fn Story.back_to(self, day: Size) -> Bookmark {
+  story = @until(day)
+  Bookmark { chosen: story.latest_who(), story }
 }
 
 // The roads that there are after these nights.

@@ -7,7 +7,7 @@ import ./rules/city { City }
 import ./rules/clock
 import ./rules/night { Night, Who }
 import ./rules/plan { Plan }
-import ./story { Choice, Story, Works }
+import ./story { Story, Works }
 import ./survey { Census, Survey }
 import ./twin { Twin }
 
@@ -29,17 +29,14 @@ const busy_nights_per_second = Speed.fast.nights_per_second / 10
 // The page opens on a rush hour that's already under way, and so does a day that's gone back to.
 const opening_time = 35 * clock.minute
 
-// `chosen` is who will reconsider from the next nightfall, and `tonight` is who was chosen at the
-// last. `works` and `choices` have all the nights' changes so far. There's no twin until the roads
-// first change. `owed_ticks` is the part of a tick that has passed since the last whole one.
+// `story` has each night from when it falls, so at night it leads to the next morning. There's no
+// twin until the roads first change. `owed_ticks` is the part of a tick that has passed since the
+// last whole one.
 pub type World {
   pub readonly city: City,
   pub readonly survey: Survey,
   pub readonly notebook: Notebook = Notebook(),
-  pub readonly chosen: Who = :one_in_ten,
-  tonight: Who = :one_in_ten,
-  works: List<Works> = [],
-  choices: List<Choice> = [],
+  pub readonly story: Story = Story {},
   twin: Twin? = none,
   owed_ticks: F64 = 0,
 }
@@ -51,14 +48,9 @@ pub fn World.new() -> World {
   World { city, survey: Survey() }
 }
 
-pub fn World.choose(edit self, who: Who) {
-  claim identical(self, World { ..old self, chosen: who })
-
-  @chosen = who
-}
-
-// `plan` has the roads as the person wants them, which the city builds when night comes.
-pub fn World.advance(edit self, seconds: F64, speed: Speed, plan: Plan) {
+// `plan` has the roads as the person wants them, and `chosen` is who they want to reconsider. The
+// city takes up both when night falls.
+pub fn World.advance(edit self, seconds: F64, speed: Speed, plan: Plan, chosen: Who) {
   claim if old @city.night is none and @city.night is not none {
     identical(@city.plan, plan)
   } else {
@@ -66,17 +58,21 @@ pub fn World.advance(edit self, seconds: F64, speed: Speed, plan: Plan) {
   }
 
   // The choice is taken as night falls, and each driver of either city goes by it until morning.
-  claim @chosen == old @chosen
-  claim @tonight
-    == if old @city.night is none and @city.night is not none { @chosen } else { old @tonight }
-  claim before Night.visit_next(who: who) { who == old @tonight }
+  claim if old @city.night is none and @city.night is not none {
+    @story.latest_who() == chosen
+  } else {
+    identical(@story, old @story)
+  }
+
+  claim before Night.visit_next(who: who) { who == old @story.latest_who() }
 
   if speed is :paused { return }
   if @is_waiting_for_twin() and edit @twin is some(twin) {
     twin.catch_up((seconds * catch_up_ticks_per_second).ceil().to_int_clamped())
   } else if @city.night is none {
-    @drive(seconds * speed.ticks_per_second, plan)
-  } else if @tonight is :everyone {
+    @drive(seconds * speed.ticks_per_second)
+    if @city.morning.is_over() and not @is_waiting_for_twin() { @begin_night(plan, chosen) }
+  } else if @story.latest_who() is :everyone {
     @sleep(seconds * busy_nights_per_second)
   } else {
     @sleep(seconds * speed.nights_per_second)
@@ -89,17 +85,14 @@ fn World.is_waiting_for_twin(self) -> Bool {
   has_finished_morning and @twin is some(twin) and twin.city.night is none
 }
 
-fn World.drive(edit self, ticks: F64, plan: Plan) {
+fn World.drive(edit self, ticks: F64) {
   @owed_ticks += ticks
   while @owed_ticks >= 1 and not @city.morning.is_over() {
     @tick()
     @owed_ticks -= 1
   }
 
-  if @city.morning.is_over() {
-    @owed_ticks = 0
-    if not @is_waiting_for_twin() { @begin_night(plan) }
-  }
+  if @city.morning.is_over() { @owed_ticks = 0 }
 }
 
 pub fn World.is_too_early(self) -> Bool {
@@ -113,41 +106,35 @@ pub fn World.tick(edit self) {
   if edit @twin is some(twin) { twin.drive() }
 }
 
-fn World.begin_night(edit self, plan: Plan) {
+fn World.begin_night(edit self, plan: Plan, chosen: Who) {
   proved require if @twin is some(twin) { twin.census?.day == @city.day }
 
-  @survey.add(Census.of(@city), @twin?.census, who: @tonight)
+  @survey.add(Census.of(@city), @twin?.census, who: @story.latest_who())
   @notebook.note_morning(@survey)
   if not plan.changes_since(@city.plan).is_empty() {
     if not @survey.is_in_a_run_of_changes() { @twin = Twin.of(@city) }
-    @works.push(Works.between(@city.day, @city.plan, plan))
+    @story.works.push(Works.between(@city.day, @city.plan, plan))
     twin = @twin else panic("a run of changes has a twin")
     @notebook.note_roadworks(@city.day, net_change.describe(plan.changes_since(twin.city.plan)))
   }
 
-  if @chosen != @tonight { @choices.push(Choice { day: @city.day, who: @chosen }) }
-  @tonight = @chosen
+  @story.add_night(chosen)
   @city.begin_night(plan)
 }
 
 // The twin's night may have begun before the city's or after it, but they go by the same choice.
 fn World.sleep(edit self, nights: F64) {
+  who = @story.latest_who()
   for _ in 0..(nights * F64(@city.drivers.size)).ceil().to_int_clamped() {
     if @city.night is none { return }
-    @city.pass_night(@tonight)
-    if edit @twin is some(twin) { twin.pass_night(@tonight) }
+    @city.pass_night(who)
+    if edit @twin is some(twin) { twin.pass_night(who) }
   }
 }
 
 // The roads that the cars were last driving on. Tonight's changes open in the morning.
 pub fn World.open_roads(self) -> read Plan {
   if @city.night is not none and @survey.latest is some(today) { today.plan } else { @city.plan }
-}
-
-// How to get to this morning, or to the next if it's night.
-pub fn World.story(self) -> Story {
-  day = if @city.night is none { @city.day } else { @city.day + 1 }
-  Story { works: @works, choices: @choices, day }.choosing(@chosen)
 }
 
 // The time that the picture shows, in ticks. It runs smoothly from the last tick to the next.

@@ -13,27 +13,27 @@ pub fn small_world(cars: Size) -> World {
 test "the city keeps the same pace at any frame rate" {
   var world = small_world(1)
   frames = each(1, 8, 128)
-  for _ in 0..2 * frames { world.advance(1 / F64(frames), :slow, ring()) }
+  for _ in 0..2 * frames { world.advance(1 / F64(frames), :slow, ring(), :one_in_ten) }
   expect world.city.morning.now == 20
 }
 
 test "a morning is surveyed once, and a pause holds the night" {
   var world = small_world(4)
-  world.advance(9, :paused, ring())
+  world.advance(9, :paused, ring(), :one_in_ten)
   expect world.city.morning.now == 0
 
-  world.advance(1, :fast, ring())
-  world.advance(9, :paused, ring())
+  world.advance(1, :fast, ring(), :one_in_ten)
+  world.advance(9, :paused, ring(), :one_in_ten)
   expect world.city.day == 1 and world.city.night is not none
 
-  world.advance(1, :fast, ring())
+  world.advance(1, :fast, ring(), :one_in_ten)
   expect world.city.day == 2 and world.survey.days.size == 1
 }
 
 // Goes on until the next morning has been surveyed. The plan is built in the night after it.
-pub fn live_a_day(edit world: World, plan: Plan) {
+pub fn live_a_day(edit world: World, plan: Plan, who: Who = :one_in_ten) {
   surveyed = world.survey.latest?.day
-  while world.survey.latest?.day == surveyed { world.advance(1, :fast, plan) }
+  while world.survey.latest?.day == surveyed { world.advance(1, :fast, plan, who) }
 }
 
 test "a twin that's out till noon is waited for, but not for long, and not during a pause" {
@@ -45,12 +45,12 @@ test "a twin that's out till noon is waited for, but not for long, and not durin
   plan.erase(2)
   live_a_day(edit world, plan)
   while world.city.night is not none or not world.city.morning.is_over() {
-    world.advance(0.01, :fast, plan)
+    world.advance(0.01, :fast, plan, :one_in_ten)
   }
 
   while world.city.night is none {
-    world.advance(9, :paused, plan)
-    world.advance(0.01, :slow, plan)
+    world.advance(9, :paused, plan, :one_in_ten)
+    world.advance(0.01, :slow, plan, :one_in_ten)
     frames_waited += 1
   }
 
@@ -64,8 +64,7 @@ test "a call has no more searching to do when everyone reconsiders than on a fas
   (who, speed, visited) =
     each((Who.one_in_ten, Speed.fast, 750), (:everyone, :fast, 75), (:everyone, :slow, 75))
   var world = small_world(1000)
-  world.choose(who)
-  live_a_day(edit world, ring())
-  world.advance(0.25, speed, ring())
+  live_a_day(edit world, ring(), who)
+  world.advance(0.25, speed, ring(), who)
   expect world.city.night?.next == visited
 }

@@ -51,7 +51,7 @@ test "a night that has begun finishes as it began, and the choice counts from th
   play_through(tab, 1)
   expect text(tab, ".today time") == "Night"
   tab.click("Everyone")
-  expect copy_link(tab) == "/#{code_for(shortcut_with([(2, :everyone)], 2))}"
+  expect copy_link(tab) == "/#{code_for(shortcut_with([], 2, chosen: :everyone))}"
   expect morning(tab, 2) == "2,933 drivers took a new route today: 18.6 min"
 
   // These are the rest of the 29,156 who'd have gone at once.

@@ -5,16 +5,14 @@ import ./steps {
   play_through, read_notebook, read_page, reload, start_again, text, wait_to_catch_up,
 }
 import ../link {
-  BadLink, busy_story, code_for, impossible_codes, outdated_code, story_of, widened_on_day_14,
+  BadLink, built, busy_story, code_for, impossible_codes, outdated_code, widened_on_day_14,
   with_bridges,
 }
-import ../map/streets { first_plan }
+import ../story { Bookmark }
 
 with test_tabs
 
-fn shortcut_link(day: Size) -> Text {
-  "/#{code_for(story_of(first_plan, [(1, with_bridges(2))], day))}"
-}
+fn shortcut_link(day: Size) -> Text { "/#{code_for(built([(1, with_bridges(2))], day))}" }
 
 const shortcut_line = "Day 1 | 1 road drawn (the shortcut) | One road too many | 12 mornings, figures for day 13 | 23.5 min | 18.9 min | +4.6 min | 32,996 | 5,408 | Go back"
 const widened_line = "Day 14 | 2 roads widened (West Bridge, East Bridge) | That helped | 12 mornings, figures for day 26 | 16.2 min | 26.0 min | −9.8 min | 0 | 39,367 | Go back"
@@ -58,7 +56,7 @@ test "a class goes back to try something else, shares that, reloads, and starts 
   )
 
   page = read_page(tab)
-  tab.visit("/#{code_for(story_of(first_plan, [(1, with_bridges(0))], 14))}")
+  tab.visit("/#{code_for(built([(1, with_bridges(0))], 14))}")
   wait(250ms)
   expect text(tab, ".catching-up p").ends_with(" of 14")
   tab.click("Cancel")
@@ -91,7 +89,7 @@ test "a link that's copied at night has that night's roads, and playing adds no 
   expect text(tab, ".today time") == "Night" and copy_link(tab) == shortcut_link(2)
   expect tab.is_visible("Link copied. It opens on day 2.")
 
-  tab.visit("/#{code_for(story_of(first_plan, [(1, with_bridges(3))], 2))}")
+  tab.visit("/#{code_for(built([(1, with_bridges(3))], 2))}")
   wait_to_catch_up(tab)
   play_through(tab, 3)
   tab.back()
@@ -159,7 +157,8 @@ test "a link or a reload from an earlier version is refused as that, and leaves 
 test "past the limit, the page says where links and reloads stop" {
   set_time_limit(16m)
   notice = "Links and reloads stop at day 2, the last day that fitted."
-  address = "/#{code_for(busy_story(2, extra: 1998))}"
+  busiest = Bookmark { story: busy_story(2, extra: 1998) }
+  address = "/#{code_for(busiest)}"
   tab = open_undrawn(address)
   expect is_paused_on(tab, 2) and not tab.is_visible(notice)
   tab.click("Put back the original roads")

@@ -6,7 +6,7 @@ import widgets/toasts
 import ../link
 import ../map/streets { first_plan }
 import ../notebook { Line }
-import ../story { Story }
+import ../story { Bookmark }
 import ./catching_up
 import ./choice
 import ./figures
@@ -23,6 +23,9 @@ var kept = Kept {}
 pub live set_aside = @kept.set_aside
 pub live is_storage_refused = @stored.has_failed
 
+// The link to the city as it stands.
+pub live city_code = link.code_for(Bookmark { story: figures.story, chosen: choice.who })
+
 fn keep(take now: Kept) {
   @kept = now
   @stored.set(@kept)
@@ -37,19 +40,19 @@ pub fn put_back() {
 pub fn clear_set_aside() { keep(Kept { ..@kept, set_aside: [] }) }
 
 // Call this while the figures are still those of the city that's being left.
-pub fn move_to(story: Story, is_for_a_link: Bool) {
+pub fn move_to(bookmark: Bookmark, is_for_a_link: Bool) {
   var aside = @kept.set_aside
-  notebook.set_aside(edit aside, figures.lines, story.day)
-  keep(Kept { code: link.code_for(story), set_aside: if is_for_a_link { [] } else { aside } })
+  notebook.set_aside(edit aside, figures.lines, bookmark.story.day)
+  keep(Kept { code: link.code_for(bookmark), set_aside: if is_for_a_link { [] } else { aside } })
 }
 
 // Until something's built, the address is left alone. So a reload that's canceled can be tried
 // again.
 task follow_the_city {
   run while not figures.story.works.is_empty()
-  restart on link.code_for(choice.story)
+  restart on @city_code
 
-  keep(Kept { ..@kept, code: link.code_for(choice.story) })
+  keep(Kept { ..@kept, code: @city_code })
 }
 
 task open_links {
@@ -71,12 +74,12 @@ task open_links {
 
 // Returns false if the link is refused.
 fn open(code: Str, is_for_a_link: Bool) -> Bool {
-  story = link.story_in(code, first_plan) catch refusal {
+  bookmark = link.bookmark_in(code, first_plan) catch refusal {
     toasts.show(refusal.reason, kind: :error, duration: 15s)
     put_back()
     return false
   }
 
-  catching_up.head_for(story, is_for_a_link)
+  catching_up.head_for(bookmark, is_for_a_link)
   true
 }

@@ -1,7 +1,7 @@
 // Lives the days over again, out of sight. The city on screen waits, in case that's canceled.
 import widgets/dialog { AlertDialog }
 import ../replay { Replay, seconds_per_step }
-import ../story { Story }
+import ../story { Bookmark }
 import ../world { World }
 import ./address
 import ./tools
@@ -11,16 +11,16 @@ import ./tools
 const pace = 20
 const time_per_frame = 30ms
 
-var goal: Story? = none
+var goal: Bookmark? = none
 pub var is_for_a_link = false
 var has_begun = false
 var day: Size = 1
 
 pub live is_under_way = @goal is not none
 
-pub fn head_for(take story: Story, is_for_a_link: Bool = false) {
+pub fn head_for(take bookmark: Bookmark, is_for_a_link: Bool = false) {
   tools.cancel()
-  (@goal, @is_for_a_link, @has_begun, @day) = (story, is_for_a_link, false, 1)
+  (@goal, @is_for_a_link, @has_begun, @day) = (bookmark, is_for_a_link, false, 1)
 }
 
 fn cancel() {
@@ -28,15 +28,15 @@ fn cancel() {
   address.put_back()
 }
 
-// Does a frame's share of the work, and gives the world once it has got there.
-pub fn go_on(edit replay: Replay?, start: World, seconds: F64) -> World? {
+// Does a frame's share of the work, and gives the world and its goal once it has got there.
+pub fn go_on(edit replay: Replay?, start: World, seconds: F64) -> (World, Bookmark)? {
   if not @is_under_way {
     replay = none
     return none
   }
 
   deadline = Clock.monotonic() + time_per_frame
-  if not replace(edit @has_begun, true) { replay = Replay(start, try @goal) }
+  if not replace(edit @has_begun, true) { replay = Replay(start, try @goal?.story) }
   edit current = replay else panic("it has begun")
   for _ in 0..(seconds * pace / seconds_per_step).ceil().to_int_clamped() {
     if current.is_over() { break }
@@ -46,13 +46,12 @@ pub fn go_on(edit replay: Replay?, start: World, seconds: F64) -> World? {
 
   @day = current.world.city.day
   if not current.is_over() { return none }
-  @goal = none
-  (try replay.take()).into_world()
+  ((try replay.take()).into_world(), try @goal.take())
 }
 
 // It's modal, so the page takes no edits meanwhile.
 pub view Progress() {
-  last_day = @goal?.day else return
+  last_day = @goal?.story.day else return
 
   <AlertDialog class="catching-up" aria-label="Catching up" on.close={cancel()}>
     <p role="status">"Catching up: day {@day} of {last_day}"</p>

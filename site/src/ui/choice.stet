@@ -1,15 +1,12 @@
 // The control for who reconsiders each night.
 import ../rules/night { Who }
-import ./figures
+import ../story { who_at_first }
 
-pub var who = Who.one_in_ten
-
-// The story that a link is made from, which has the choice as soon as it's made.
-pub live story = figures.story.choosing(@who)
+pub var who = who_at_first
 
 pub fn choose(chosen: Who) { @who = chosen }
 
-table label(option: Who) -> Str {
+pub table label(option: Who) -> Str {
   :nobody     => "Nobody"
   :one_in_ten => "One in ten"
   :everyone   => "Everyone"

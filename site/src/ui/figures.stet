@@ -54,5 +54,5 @@ fn copy_survey(world: World) {
   @built_plan = world.city.plan
   @cars_by_road = survey.latest?.cars_by_road else []
   @lines = world.notebook.lines
-  @story = world.story()
+  @story = world.story
 }

@@ -19,7 +19,7 @@ pub action close() {
   Window.focus("open-notebook")
 }
 
-fn go_back_to(day: Size) { catching_up.head_for(figures.story.until(day)) }
+fn go_back_to(day: Size) { catching_up.head_for(figures.story.back_to(day)) }
 
 fn clear_set_aside() {
   address.clear_set_aside()

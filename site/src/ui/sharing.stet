@@ -3,21 +3,23 @@ import browser
 import icons { Icon }
 import widgets/toasts
 import ../link
+import ../story { who_at_first }
+import ./address
 import ./choice
 import ./figures
 import ./tools
 
-live last_day = link.shared_part(figures.story).day
+live shared = link.shared_part(figures.story)
 live is_past_the_limit = link.is_past_the_limit(figures.story)
-live limit = "Links and reloads stop at day {@last_day}, the last day that fitted."
+live limit = "Links and reloads stop at day {@shared.day}, the last day that fitted."
 
 action copy_link() {
   skip if running
 
-  code = link.code_for(choice.story)
-  address = "{window.origin}/{if code.is_empty() { "" } else { "#" }}{code}"
+  code = address.city_code
+  in_full = "{window.origin}/{if code.is_empty() { "" } else { "#" }}{code}"
   notice = reach()
-  if await Clipboard.write(address) {
+  if await Clipboard.write(in_full) {
     toasts.show("Link copied. {notice}", duration: 8s)
   } else {
     toasts.show(
@@ -29,13 +31,13 @@ action copy_link() {
 }
 
 fn reach() -> Text {
-  var notice: Text = if @is_past_the_limit { @limit } else { "It opens on day {@last_day}." }
+  var notice: Text = if @is_past_the_limit { @limit } else { "It opens on day {@shared.day}." }
   if not tools.desk.plan.changes_since(figures.built_plan).is_empty() {
     notice.add(" Changes that aren't built yet are left out.")
   }
 
-  if link.shared_part(choice.story).chosen() != choice.who {
-    notice.add(" It's a new city, so one in ten will reconsider.")
+  if @shared.works.is_empty() and choice.who != who_at_first {
+    notice.add(" It's a new city, so {choice.label(who_at_first).lower_ascii()} will reconsider.")
   }
 
   notice
