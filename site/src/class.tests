@@ -68,12 +68,12 @@ fn class_after(bookmark: Bookmark) -> Class {
 pub fn Class.read_on(edit self, day: Size) -> List<Text> {
   @go_to(day)
   caption = Caption.of(@world.survey) else panic("the roads have changed")
-  [Lesson.of(@world.survey).headline, caption.effect] + caption.details
+  [@world.lesson().headline, caption.effect] + caption.details
 }
 
 pub fn Class.card_on(edit self, day: Size) -> Lesson {
   @go_to(day)
-  Lesson.of(@world.survey)
+  @world.lesson()
 }
 
 pub fn Class.average_on(edit self, day: Size) -> Text {

@@ -2,7 +2,6 @@
 // first, with the latest change and without it.
 import shading { vec2 }
 import ./caption { Caption }
-import ./lesson { Lesson }
 import ./net_change
 import ./notebook { Figures, Line }
 import ./rules/city { City, Roadworks, as_seen, carry_out, finish_day, finish_morning }
@@ -144,7 +143,7 @@ test "a road that nobody can use is never credited or blamed, whatever came befo
     expect found.minutes_by_district.all(minutes => minutes == 0)
   }
 
-  expect Lesson.of(world.survey) is :no_difference
+  expect world.lesson() is :no_difference
 }
 
 test "the card says that it's back as it was just when the latest change came to nothing" (
@@ -159,7 +158,7 @@ test "the card says that it's back as it was just when the latest change came to
     live_a_day(edit world, plan)
     other_plans = without_latest_change(plans[..past]) else continue
     is_back = as_seen(plans[past - 1]) == as_seen(other_plans[past - 1])
-    expect (Lesson.of(world.survey).headline == "Back as it was") == is_back
+    expect (world.lesson().headline == "Back as it was") == is_back
   }
 }
 
@@ -174,7 +173,7 @@ fn nights_of(spells: [Spell]) -> List<Roadworks?> {
 type Reading { headline: Text, figures: Figures? }
 
 fn read_panel(world: World) -> Reading {
-  headline: Text = Lesson.of(world.survey).headline
+  headline: Text = world.lesson().headline
   (some(day), some(change)) = (world.survey.days.last(), world.survey.comparison)
     else return Reading { headline, figures: none }
   without = day.minutes_without else panic("there's a comparison")
@@ -242,7 +241,7 @@ test "the card gives a verdict just when drivers have had twelve mornings to set
     (day, who) = (past + 1, choices.get(past) else who_before)
     is_change = as_seen(plan) != as_seen(world.city.plan)
     live_a_day(edit world, plan, who)
-    card = Lesson.of(world.survey)
+    card = world.lesson()
     if card is not :invitation | :back_as_it_was {
       expect (card.suggestion == :skip_ahead) == (day < unsettled_on + 12)
     }

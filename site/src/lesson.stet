@@ -2,11 +2,10 @@
 import ./map/streets { first_plan, road_at }
 import ./rules/night { Who }
 import ./rules/plan { Plan }
-import ./survey { Day, Survey }
+import ./settling { twelfth_for_card }
+import ./story { Story }
+import ./survey { Survey }
 import ./words { Trend, trend_of }
-
-// At one in ten, most drivers have had a night to reconsider by now. Other choices wait as long.
-pub const mornings_to_settle = 12
 
 pub type Suggestion = build_shortcut | skip_ahead | erase_shortcut
 
@@ -79,26 +78,13 @@ table conclusion(experiment: Experiment, has_settled: Bool, trend: Trend) -> Les
   _          | true  | :same    => :no_difference
 }
 
-// It's the twelfth morning of the latest roads. If drivers begin to reconsider in another way after
-// that one, they have to settle again.
-fn verdict_day(days: [Day]) -> Int {
-  var for_roads = 0, for_choice = 0
-  for k, day in days {
-    twelfth = day.number + mornings_to_settle - 1
-    if day.has_new_roads { for_roads = twelfth }
-    is_new_choice = k > 0 and day.who != days[k - 1].who
-    if is_new_choice and day.who is not :nobody and day.number > for_roads { for_choice = twelfth }
-  }
-
-  max(for_roads, for_choice)
-}
-
-pub fn Lesson.of(survey: Survey) -> Lesson {
+pub fn Lesson.of(survey: Survey, story: Story) -> Lesson {
   without = survey.without_change else return :invitation
   latest = survey.latest else return :invitation
   if latest.stranded > 0 { return :gridlock }
 
-  has_settled = latest.day >= verdict_day(survey.days)
+  // The card speaks of the latest morning, so the night after that doesn't count yet.
+  has_settled = latest.day >= twelfth_for_card(story.until(latest.day))
   trend = trend_of(latest.minutes - without.minutes)
   conclusion(experiment_between(without.plan, latest.plan), has_settled, trend)
 }

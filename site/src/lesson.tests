@@ -1,4 +1,5 @@
 import ./map/streets { build_shortcut }
+import ./story { Choice, Works }
 import ./survey { Census, census_of }
 
 fn first_census(plan: Plan) -> Census { Census { ..census_of(1, [], 20, []), plan } }
@@ -19,7 +20,7 @@ fn lesson_after(
     survey.add(Census { ..first, day, plan: after, minutes, stranded }, without)
   }
 
-  Lesson.of(survey)
+  Lesson.of(survey, Story { works: [Works.between(1, before, after)], day: 1 + mornings })
 }
 
 fn with_shortcut() -> Plan {
@@ -56,9 +57,9 @@ test "gridlock comes before all else, but only if it's in the city on screen" {
   var survey = Survey()
   (clear, jammed) = (first_census(first_plan), Census { ..first_census(first_plan), stranded: 1 })
   survey.add(jammed, clear)
-  expect Lesson.of(survey) is :gridlock
+  expect Lesson.of(survey, Story {}) is :gridlock
   survey.add(clear, jammed)
-  expect Lesson.of(survey) is :back_as_it_was
+  expect Lesson.of(survey, Story {}) is :back_as_it_was
 }
 
 test "new road isn't blamed for a delay if other road was erased" {
@@ -69,15 +70,20 @@ test "new road isn't blamed for a delay if other road was erased" {
 
 // Another road is widened on each night that's true.
 fn lesson_after_nights(nights: [Bool]) -> Lesson {
-  var survey = Survey(), census = first_census(first_plan)
+  var survey = Survey(), story = Story {}, census = first_census(first_plan)
   survey.add(census, none)
   for road, is_widened in nights {
-    if is_widened { census.plan.widen(road) }
+    if is_widened {
+      census.plan.widen(road)
+      story.works.push(Works { day: census.day, roads: [census.plan.roads[road]] })
+    }
+
+    story.add_night(:one_in_ten)
     census.day += 1
     survey.add(census, Census { ..census, plan: first_plan })
   }
 
-  Lesson.of(survey)
+  Lesson.of(survey, story)
 }
 
 test "the last of twelve changes in a row doesn't get a verdict on its first morning" {
@@ -100,12 +106,11 @@ test "gridlock and roads that are back as they were come before the wait for a n
     (0, first_plan, Lesson.back_as_it_was),
   )
   var survey = Survey()
-  for day in 1..=2 {
-    without = Census { ..first_census(first_plan), day }
-    survey.add(Census { ..without, plan, stranded }, without, who: Who.all[day])
-  }
-
-  expect Lesson.of(survey) == card
+  without = Census { ..first_census(first_plan), day: 15 }
+  survey.add(Census { ..without, plan, stranded }, without)
+  works = Works.between(1, first_plan, with_shortcut())
+  story = Story { works: [works], choices: [Choice { day: 14, who: :everyone }], day: 15 }
+  expect Lesson.of(survey, story) == card
 }
 
 test "the card never speaks of drivers who reconsider in a way that wasn't chosen" {

@@ -5,10 +5,10 @@
 import codec
 import crc
 import cursor { Cursor }
-import ./lesson { mornings_to_settle }
 import ./rules/inspection { could_be_made, is_lawful }
 import ./rules/night { Who }
 import ./rules/plan { Kind, Lanes, Plan, Road }
+import ./settling { twelfth_for_link }
 import ./story { Bookmark, Choice, Story, Works, roads_after, who_at_first }
 
 pub const last_day = 1000
@@ -18,11 +18,10 @@ pub const most_changed_roads = 2000
 const version: u8 = 2
 const checksum_size = 8
 
-// Once drivers have settled, the days aren't worth waiting for.
-fn up_to_verdict(story: Story) -> Story {
-  works = story.works.last() else return Story {}
-  last_change = max(works.day, story.choices.last()?.day else 0)
-  story.until(min(story.day, last_change + mornings_to_settle + 1))
+// Once drivers have settled, the days aren't worth waiting for. With nothing built, none are.
+fn without_settled_days(story: Story) -> Story {
+  if story.works.is_empty() { return Story {} }
+  story.until(min(story.day, twelfth_for_link(story) + 1))
 }
 
 // As much of a story as its link holds.
@@ -33,10 +32,10 @@ pub fn shared_part(story: Story) -> Story {
     if changed_roads > most_changed_roads { day = min(day, works.day) }
   }
 
-  up_to_verdict(story.until(day))
+  without_settled_days(story.until(day))
 }
 
-pub fn is_past_the_limit(story: Story) -> Bool { shared_part(story) != up_to_verdict(story) }
+pub fn is_past_the_limit(story: Story) -> Bool { shared_part(story) != without_settled_days(story) }
 
 // It's empty if nothing has been built. It may stop at an earlier day, but it still has the choice
 // that stands.

@@ -30,7 +30,7 @@ pub fn widened_on_day_14(day: Size) -> Bookmark {
   built([(1, with_bridges(2)), (14, with_bridges(3))], day)
 }
 
-test "a link opens on its own day, but no later than the day after the last verdict" {
+test "a link opens on its own day, but no later than the day after its twelfth morning" {
   (copied, opens) = each((15, 15), (26, 26), (27, 27), (28, 27), (30, 27), (5000, 27))
   expect bookmark_in(code_for(widened_on_day_14(copied)), first_plan) == widened_on_day_14(opens)
   expect not is_past_the_limit(widened_on_day_14(copied).story)

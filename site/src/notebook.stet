@@ -1,7 +1,8 @@
 // A line for each experiment, which is a run of changes on one night after another.
 import fields
 import json { Json }
-import ./lesson { Lesson, mornings_to_settle }
+import ./lesson { Lesson }
+import ./settling { twelfth_for_notebook }
 import ./survey { Survey }
 import ./words { Trend, change_in_minutes, trend_of }
 
@@ -51,15 +52,16 @@ spec fn keeps_finished_lines(before: [Line], after: [Line]) -> Bool {
 
 pub fn Notebook.new() -> Notebook { Notebook {} }
 
-// Call this once the survey has each new morning.
-pub fn Notebook.note_morning(edit self, survey: Survey) {
+// Call this once the survey has each new morning, with what the card says of it.
+pub fn Notebook.note_morning(edit self, survey: Survey, card: Lesson) {
   claim keeps_finished_lines(old @lines, @lines)
 
   if @lines.last()?.standing != :under_way { return }
   edit line = @lines[@lines.size - 1]
   line.mornings += 1
   line.figures = Figures.of(survey)
-  if line.mornings == mornings_to_settle { line.standing = :judged(Lesson.of(survey).headline) }
+  today = line.last_day + line.mornings
+  if today == twelfth_for_notebook(line.last_day) { line.standing = :judged(card.headline) }
 }
 
 // Roads are changed in the night after this day. `net_change` is that of their whole run.

@@ -62,7 +62,7 @@ test "a line is under way even in gridlock, and keeps that as its headline on th
   var plan = ring()
   plan.erase(0)
   for _ in 1..=12 { live_a_day(edit world, plan) }
-  expect Lesson.of(world.survey) is :gridlock and world.notebook.lines[0].standing is :under_way
+  expect world.lesson() is :gridlock and world.notebook.lines[0].standing is :under_way
   live_a_day(edit world, plan)
   expect world.notebook.lines[0].standing == :judged("Gridlock")
 }

@@ -1,5 +1,4 @@
 // The lesson that the page teaches has to be true of the whole city, with all of its drivers.
-import ./lesson { Lesson }
 import ./map/people
 import ./map/streets { build_shortcut, first_plan }
 import ./rules/city { City, finish_day, finish_morning }
@@ -72,7 +71,7 @@ test "the shortcut's figures are README.md's, whether it's built at once or afte
   live_a_day(edit world, plan)
   lessons = List.filled_by(12, _ => {
     live_a_day(edit world, plan)
-    Lesson.of(world.survey)
+    world.lesson()
   })
 
   // The average starts at 19 minutes, is shorter for three or four mornings, and is 24 on the

@@ -1,5 +1,4 @@
 import ./class { Class }
-import ./lesson { Lesson }
 import ./map/main_roads { Crossing }
 import ./map/streets { first_plan }
 import ./notebook { read, shortcut_judged, shortcut_under_way }
@@ -57,7 +56,7 @@ fn expect_alike(world: World, other: World) {
     and world.survey.comparison == other.survey.comparison
   expect world.survey.latest?.commutes == other.survey.latest?.commutes
   expect world.survey.without_change?.commutes == other.survey.without_change?.commutes
-  expect Lesson.of(world.survey) == Lesson.of(other.survey)
+  expect world.lesson() == other.lesson()
   expect world.notebook == other.notebook and world.story == other.story
 }
 

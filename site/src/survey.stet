@@ -5,7 +5,6 @@ import ./map/people { district_of_junction }
 import ./rules/city { City }
 import ./rules/clock { Ticks }
 import ./rules/network { road_of }
-import ./rules/night { Who }
 import ./rules/plan { Plan }
 import ./words { Trend, trend_of }
 
@@ -46,15 +45,13 @@ pub fn Census.of(city: City) -> Census {
 fn average_minutes(ticks: Int, cars: Int) -> F64 { clock.to_minutes(ticks) / F64(max(cars, 1)) }
 
 // `trend` is from that morning's own comparison, and is `same` if it had none. `minutes_without` is
-// the average without the latest change, for the mornings since that was made. `who` reconsidered
-// in the night before.
+// the average without the latest change, for the mornings since that was made.
 pub data Day {
   key number: Size,
   minutes: F64,
   minutes_without: F64?,
   trend: Trend,
   has_new_roads: Bool,
-  who: Who,
 }
 
 // How a morning differs from what it would have been without the latest change. A driver is `later`
@@ -94,12 +91,7 @@ pub fn Survey.new() -> Survey { Survey {} }
 // day does. This says whether a change in the night after the latest morning would join another.
 pub fn Survey.is_in_a_run_of_changes(self) -> Bool { @days.last()?.has_new_roads == true }
 
-pub fn Survey.add(
-  edit self,
-  take census: Census,
-  take without_change: Census?,
-  who: Who = :one_in_ten,
-) {
+pub fn Survey.add(edit self, take census: Census, take without_change: Census?) {
   has_new_roads = @latest is some(latest) and not census.plan.changes_since(latest.plan).is_empty()
   if has_new_roads and not @is_in_a_run_of_changes() {
     for edit day in @days { day.minutes_without = none }
@@ -113,7 +105,6 @@ pub fn Survey.add(
     minutes_without: without_change?.minutes,
     trend: trend_of(@comparison?.minutes else 0),
     has_new_roads,
-    who,
   })
 
   if @days.size > days_kept { @days.remove(0) }

@@ -1,4 +1,5 @@
 // Runs the city and its twin against the real clock, and surveys each morning as it ends.
+import ./lesson { Lesson }
 import ./map/people
 import ./map/streets { first_plan }
 import ./net_change
@@ -109,8 +110,8 @@ pub fn World.tick(edit self) {
 fn World.begin_night(edit self, plan: Plan, chosen: Who) {
   proved require if @twin is some(twin) { twin.census?.day == @city.day }
 
-  @survey.add(Census.of(@city), @twin?.census, who: @story.latest_who())
-  @notebook.note_morning(@survey)
+  @survey.add(Census.of(@city), @twin?.census)
+  @notebook.note_morning(@survey, @lesson())
   if not plan.changes_since(@city.plan).is_empty() {
     if not @survey.is_in_a_run_of_changes() { @twin = Twin.of(@city) }
     @story.works.push(Works.between(@city.day, @city.plan, plan))
@@ -136,6 +137,9 @@ fn World.sleep(edit self, nights: F64) {
 pub fn World.open_roads(self) -> read Plan {
   if @city.night is not none and @survey.latest is some(today) { today.plan } else { @city.plan }
 }
+
+// What the card says of the latest morning.
+pub fn World.lesson(self) -> Lesson { Lesson.of(@survey, @story) }
 
 // The time that the picture shows, in ticks. It runs smoothly from the last tick to the next.
 pub fn World.now(self) -> F32 { F32(F64(@city.morning.now - 1) + @owed_ticks) }

@@ -49,7 +49,7 @@ fn copy_survey(world: World) {
   @days = survey.days
   @comparison = survey.comparison
   @caption = Caption.of(survey)
-  @lesson = Lesson.of(survey)
+  @lesson = world.lesson()
   @surveyed_plan = survey.latest?.plan else first_plan
   @built_plan = world.city.plan
   @cars_by_road = survey.latest?.cars_by_road else []
