@@ -48,9 +48,9 @@ pub table explanation(lesson: Lesson, who: Who) -> Str {
 }
 
 // `shortcut` is the bridge between the quays, added to the first plan and with nothing else.
-type Experiment = nothing | shortcut | more_road | less_road | some_of_each
+type KindOfChange = nothing | shortcut | more_road | less_road | some_of_each
 
-fn experiment_between(before: Plan, after: Plan) -> Experiment {
+fn kind_of_change(before: Plan, after: Plan) -> KindOfChange {
   changes = after.changes_since(before)
   if changes.is_empty() { return :nothing }
 
@@ -65,7 +65,7 @@ fn experiment_between(before: Plan, after: Plan) -> Experiment {
   }
 }
 
-table conclusion(experiment: Experiment, has_settled: Bool, trend: Trend) -> Lesson {
+table conclusion(change: KindOfChange, has_settled: Bool, trend: Trend) -> Lesson {
   :nothing   | _     | _        => :back_as_it_was
   :shortcut  | false | :longer  => :filling_up
   :shortcut  | false | _        => :early_gains
@@ -86,5 +86,5 @@ pub fn Lesson.of(survey: Survey, story: Story) -> Lesson {
   // The card speaks of the latest morning, so the night after that doesn't count yet.
   has_settled = latest.day >= twelfth_for_card(story.until(latest.day))
   trend = trend_of(latest.minutes - without.minutes)
-  conclusion(experiment_between(without.plan, latest.plan), has_settled, trend)
+  conclusion(kind_of_change(without.plan, latest.plan), has_settled, trend)
 }

@@ -64,13 +64,18 @@ pub fn Notebook.note_morning(edit self, survey: Survey, card: Lesson) {
   if today == twelfth_for_notebook(line.last_day) { line.standing = :judged(card.headline) }
 }
 
-// Roads are changed in the night after this day. `net_change` is that of their whole run.
-pub fn Notebook.note_roadworks(edit self, day: Size, take net_change: List<Text>) {
+// Roads are changed in the night after this day. `net_change` is that of their whole experiment.
+pub fn Notebook.note_roadworks(
+  edit self,
+  day: Size,
+  take net_change: List<Text>,
+  joins_a_run: Bool,
+) {
   claim keeps_finished_lines(old @lines, @lines)
 
   if @lines.last()?.standing == :under_way {
     edit line = @lines[@lines.size - 1]
-    if line.last_day + 1 == day {
+    if joins_a_run {
       (line.last_day, line.net_change, line.mornings) = (day, net_change, 0)
       return
     }

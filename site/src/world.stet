@@ -112,15 +112,20 @@ fn World.begin_night(edit self, plan: Plan, chosen: Who) {
 
   @survey.add(Census.of(@city), @twin?.census)
   @notebook.note_morning(@survey, @lesson())
-  if not plan.changes_since(@city.plan).is_empty() {
-    if not @survey.is_in_a_run_of_changes() { @twin = Twin.of(@city) }
-    @story.works.push(Works.between(@city.day, @city.plan, plan))
-    twin = @twin else panic("a run of changes has a twin")
-    @notebook.note_roadworks(@city.day, net_change.describe(plan.changes_since(twin.city.plan)))
-  }
-
+  if not plan.changes_since(@city.plan).is_empty() { @note_roadworks(plan) }
   @story.add_night(chosen)
   @city.begin_night(plan)
+}
+
+// A change either joins the experiment of the night before, or begins one, with a twin and a line
+// of its own.
+fn World.note_roadworks(edit self, plan: Plan) {
+  joins_a_run = @survey.is_in_a_run_of_changes()
+  if not joins_a_run { @twin = Twin.of(@city) }
+  twin = @twin else panic("a run of changes has a twin")
+  so_far = net_change.describe(plan.changes_since(twin.city.plan))
+  @notebook.note_roadworks(@city.day, so_far, joins_a_run)
+  @story.works.push(Works.between(@city.day, @city.plan, plan))
 }
 
 // The twin's night may have begun before the city's or after it, but they go by the same choice.
