@@ -5,7 +5,7 @@ import graphics
 import widgets/toasts { ToastList }
 import widgets/tooltips { Tooltips }
 import ./draw/marks
-import ./draw/roads { Stroke }
+import ./draw/roads { Stripe }
 import ./draw/scene { Scene }
 import ./replay { Replay }
 import ./story { Bookmark }
@@ -99,13 +99,13 @@ fn show_frame(canvas: HTMLCanvasElement, edit world: World, edit scene: Scene, s
   scene.draw(canvas, world, marks_on(world, scene.age), speed, F32(seconds))
 }
 
-fn marks_on(world: World, seconds: F32) -> List<Stroke> {
+fn marks_on(world: World, seconds: F32) -> List<Stripe> {
   grain = viewport.grain
-  var strokes = marks.roadworks(tools.desk.plan, world.open_roads())
-  if teacher.is_inviting { strokes.extend(marks.invitation(seconds, grain)) }
-  if follower.car is some(car) { strokes.extend(marks.journey(car, world, grain)) }
-  if tools.pointer is some(pointer) { strokes.extend(marks.cursor(tools.desk, pointer, grain)) }
-  strokes
+  var stripes = marks.roadworks(tools.desk.plan, world.open_roads())
+  if teacher.is_inviting { stripes.extend(marks.invitation(seconds, grain)) }
+  if follower.car is some(car) { stripes.extend(marks.journey(car, world, grain)) }
+  if tools.pointer is some(pointer) { stripes.extend(marks.cursor(tools.desk, pointer, grain)) }
+  stripes
 }
 
 // A computer that can't keep up gets a slower city, and not a jerkier picture.

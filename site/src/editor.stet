@@ -1,7 +1,7 @@
 // Turns a pointer's presses and drags into changes to the plan. Each stroke is one step to undo.
 import shading { Vec2 }
 import extra/undo { History }
-import ./draw/roads { covers, flyover_at }
+import ./map/footprint { covers, flyover_at }
 import ./map/geometry { distance_to_segment, fraction_along }
 import ./rules/plan { JunctionId, Plan, Refusal, Road, RoadId }
 

@@ -1,6 +1,7 @@
 import random { Rng }
 import shading { direction, vec2 }
-import ./draw/roads { half_width, surfaces }
+import ./draw/roads { surfaces }
+import ./map/footprint { half_width }
 import ./map/streets { first_plan, road_at }
 import ./rules/plan { Road, ring }
 
@@ -223,8 +224,8 @@ test "a click on a drawn road takes the one that the picture has on top there" (
   set_time_limit(2m)
   var rng = random.new(seed)
   plan = with_flyovers(edit rng)
-  strokes = surfaces(plan)
-  curbs = strokes[..strokes.size / 2]
+  stripes = surfaces(plan)
+  curbs = stripes[..stripes.size / 2]
   for road in plan.roads[first_plan.roads.size..] {
     for _ in 0..10 {
       pointer = Pointer { at: somewhere_on(edit rng, road, plan), reach: any_reach(edit rng) }

@@ -2,11 +2,11 @@
 import graphics { Fragment }
 import random { Rng }
 import shading { Quad, Rgb, Rgba, Vec2, exp, floor, fract, mix, noise, rgb, smoothstep, vec2 }
+import ../map/footprint { half_width }
 import ../map/people { district_of_junction }
 import ../map/streets { first_plan }
 import ../rules/morning { Morning }
 import ../rules/plan { Road }
-import ./roads { half_width }
 
 const slate = rgb(0.009, 0.009, 0.012)
 const lamplight = rgb(0.9, 0.55, 0.5)

@@ -1,11 +1,11 @@
 // The cars' lights. Each frame, a car leaves a streak from where it last was to where it is now.
 import graphics { Fragment }
 import shading { Quad, Rgb, Vec2, floor, fract, mix, random, rgb, saturate, smoothstep }
+import ../map/footprint { half_width }
 import ../map/geometry { distance_to_segment }
 import ../rules/city { City }
 import ../rules/network { road_of }
 import ../rules/traffic { CarId, StreetId }
-import ./roads { half_width }
 
 const halogen = rgb(1, 0.42, 0.08)
 const xenon = rgb(0.8, 0.85, 1)

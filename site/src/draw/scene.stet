@@ -9,14 +9,14 @@ import ./film
 import ./glow { Glow }
 import ./ground { Ground }
 import ./headlights { Headlights }
-import ./roads { Stroke }
+import ./roads { Stripe }
 
 // What's kept from frame to frame. It can be made again from the world if the GPU is lost.
 // `exposed` is how long the camera has been still, in seconds.
 pub type Scene {
   ground: Ground,
   day: Size? = none,
-  roads: gpu.Buffer<Stroke>,
+  roads: gpu.Buffer<Stripe>,
   buildings: gpu.Buffer<Building>,
   occupancy: Occupancy = Occupancy {},
   glow: Glow,
@@ -58,7 +58,7 @@ pub fn Scene.draw(
   edit self,
   canvas: HTMLCanvasElement,
   world: World,
-  marks: [Stroke],
+  marks: [Stripe],
   speed: Speed,
   seconds: F32,
 ) {
@@ -83,7 +83,7 @@ pub fn Scene.draw(
       film.develop(city.sample(pixel.uv).rgb() + lights)
     })
 
-    draw_strokes(edit pass, gpu.Buffer.of(marks), grain)
+    draw_stripes(edit pass, gpu.Buffer.of(marks), grain)
   })
 }
 
@@ -127,15 +127,15 @@ fn Scene.draw_city(self, edit frame: Frame, halo: Texture, grain: F32) -> Textur
         building.color_at(pixel, grain, @occupancy, overhead)
       },
     )
-    draw_strokes(edit pass, @roads, grain)
+    draw_stripes(edit pass, @roads, grain)
   })
 }
 
-fn draw_strokes(edit pass: RenderPass, strokes: gpu.Buffer<Stroke>, grain: F32) {
+fn draw_stripes(edit pass: RenderPass, stripes: gpu.Buffer<Stripe>, grain: F32) {
   pass.draw_quads(
-    strokes,
+    stripes,
     :alpha,
-    stroke => stroke.quad(grain),
-    (pixel, stroke) => stroke.color_at(pixel, grain),
+    stripe => stripe.quad(grain),
+    (pixel, stripe) => stripe.color_at(pixel, grain),
   )
 }
