@@ -2,12 +2,12 @@
 // in the night after that morning, which is also the first to have a choice on that day.
 import shading { vec2 }
 import ./caption { Caption }
-import ./editor { Pointer }
 import ./lesson { Lesson }
 import ./link
 import ./map/main_roads { Crossing }
 import ./map/streets { build_shortcut, first_plan, road_at }
 import ./notebook { read }
+import ./pointer { Pointer }
 import ./replay { relive }
 import ./rules/night { Who }
 import ./rules/plan { Plan, RoadId }

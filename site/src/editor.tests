@@ -1,7 +1,8 @@
 import random { Rng }
-import shading { direction, vec2 }
+import shading { Vec2, direction, vec2 }
 import ./draw/roads { surfaces }
 import ./map/footprint { half_width }
+import ./map/geometry { distance_to_segment }
 import ./map/streets { first_plan, road_at }
 import ./rules/plan { Road, ring }
 
@@ -189,6 +190,22 @@ test "a click or a drag on a drawn road changes it, and nothing that it flies ov
   var expected = copy plan
   expected.roads[first_plan.roads.size].lanes = lanes_left
   expect after(plan, tool, path).changes_since(plan) == expected.changes_since(plan)
+}
+
+test "a click takes a road by an edge that shows beside a drawn one, and a drag takes the drawn one" {
+  plan = Plan {
+    junctions: [vec2(0, 0), vec2(20, 0), vec2(30, 0)],
+    roads: [
+      Road { from: 0, to: 1, kind: :avenue, lanes: 5 },
+      Road { from: 0, to: 2, kind: :new_road, lanes: 3 },
+    ],
+  }
+
+  (path, expected) =
+    each(([at(10, 1.2), at(10, 1.2)], [6, 3]), ([at(-5, 1.2), at(10, 1.2)], [5, 4]))
+  var editor = Editor(plan)
+  stroke(edit editor, :widen, path.map(pointer => Pointer { ..pointer, reach: 2 }))
+  expect lanes(editor) == expected
 }
 
 test "with nothing drawn, a drag over West Bridge widens it and the avenue beyond" {

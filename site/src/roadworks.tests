@@ -1,8 +1,9 @@
 // Someone uses the tools on the real map, in any order, while the days go by.
 import shading { Vec2, vec2 }
-import ./editor { Editor, Pointer, Tool }
+import ./editor { Editor, Tool }
 import ./map/main_roads { Crossing }
 import ./map/streets { build_shortcut, first_plan }
+import ./pointer { Pointer }
 import ./rules/city { City }
 import ./rules/driver { Driver }
 import ./rules/network { Network }

@@ -1,8 +1,9 @@
 // What's penciled over the city: tonight's roadworks, a route, and what the pointer would act on.
 import shading { Rgb, Vec2, black, rgb, white }
-import ../editor { Editor, Pointer, Tool }
+import ../editor { Editor, Tool }
 import ../map/footprint { half_width }
 import ../map/main_roads { Crossing }
+import ../pointer { Pointer }
 import ../rules/network { road_of }
 import ../rules/plan { Plan, Work }
 import ../rules/traffic { CarId }

@@ -1,8 +1,9 @@
 // Passes the pointer's events to the editor, and tells the person when it refuses something.
 import extra/gestures { Pointers }
 import widgets/toasts
-import ../editor { Editor, Pointer, Tool }
+import ../editor { Editor, Tool }
 import ../map/streets { first_plan }
+import ../pointer { Pointer }
 import ../rules/plan { Plan, Refusal }
 import ./follower
 import ./viewport
