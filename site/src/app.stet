@@ -8,8 +8,6 @@ import ./draw/marks
 import ./draw/roads { Stripe }
 import ./draw/scene { Scene }
 import ./replay { Replay }
-import ./story { Bookmark }
-import ./ui/address
 import ./ui/catching_up { Progress }
 import ./ui/choice
 import ./ui/figures
@@ -17,6 +15,7 @@ import ./ui/follower
 import ./ui/hint { Hint }
 import ./ui/labels { Labels }
 import ./ui/notes { Notes }
+import ./ui/opening
 import ./ui/panel { Panel }
 import ./ui/playback
 import ./ui/teacher
@@ -60,7 +59,7 @@ task play {
     if replace(edit @gpu_was_lost, false) { scene = none }
     if catching_up.go_on(edit replay, start, seconds) is some((arrived, goal)) {
       world = arrived
-      arrive_in(world, goal)
+      opening.arrive_in(world, goal)
       if edit scene is some(picture) { picture.start_over() }
     }
 
@@ -73,19 +72,6 @@ task play {
     if scene is none { scene = Scene(world, viewport.camera) }
     if edit scene is some(picture) { show_frame(canvas, edit world, edit picture, seconds) }
   }
-}
-
-// Nothing is left over from the city that this one replaces, apart from any set-aside lines.
-fn arrive_in(world: World, goal: Bookmark) {
-  address.move_to(goal, catching_up.is_for_a_link)
-  notes.close()
-  figures.start_over(world)
-  tools.start_over(world.city.plan)
-  choice.choose(goal.chosen)
-  follower.pick(none)
-
-  is_plain_address = catching_up.is_for_a_link and world.city.day == 1
-  playback.choose(if is_plain_address { :normal } else { :paused })
 }
 
 fn show_frame(canvas: HTMLCanvasElement, edit world: World, edit scene: Scene, seconds: F64) {

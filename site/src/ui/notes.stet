@@ -4,9 +4,9 @@ import icons { Icon }
 import extra/data_table { Query }
 import widgets/dialog { Dialog }
 import ../notebook { Line, Wording }
-import ./address
-import ./catching_up
 import ./figures
+import ./kept
+import ./opening { go_back_to }
 
 var is_open = false
 
@@ -19,10 +19,8 @@ pub action close() {
   Window.focus("open-notebook")
 }
 
-fn go_back_to(day: Size) { catching_up.head_for(figures.story.back_to(day)) }
-
 fn clear_set_aside() {
-  address.clear_set_aside()
+  kept.clear_set_aside()
   Window.focus("close-notebook")
 }
 
@@ -50,11 +48,11 @@ pub view Notes() {
       "One morning's average commute, what it would have been with no change, and how many people were later or earlier by a minute or more."
     </p>
     <Lines/>
-    if address.is_storage_refused and not address.set_aside.is_empty() {
+    if kept.is_storage_refused and not kept.set_aside.is_empty() {
       <p class="warning">"This browser won't keep the set-aside lines through a reload."</p>
     }
     <footer>
-      if not address.set_aside.is_empty() {
+      if not kept.set_aside.is_empty() {
         <button on.click={clear_set_aside()}>"Clear set-aside lines"</button>
       }
       <button on.click={go_back_to(1)}>"Start again"</button>
@@ -95,7 +93,7 @@ fn rows_of(current: [Line], aside: [Line]) -> List<Row> {
 }
 
 view Lines() {
-  live rows = rows_of(figures.lines, address.set_aside)
+  live rows = rows_of(figures.lines, kept.set_aside)
 
   // The lines differ in height, so they're all drawn, as one page.
   live table =

@@ -1,5 +1,4 @@
 // Copies the city's link, and says what it leaves out.
-import browser
 import icons { Icon }
 import widgets/toasts
 import ../link
@@ -16,10 +15,8 @@ live limit = "Links and reloads stop at day {@shared.day}, the last day that fit
 action copy_link() {
   skip if running
 
-  code = address.city_code
-  in_full = "{window.origin}/{if code.is_empty() { "" } else { "#" }}{code}"
   notice = reach()
-  if await Clipboard.write(in_full) {
+  if await Clipboard.write(address.to_share()) {
     toasts.show("Link copied. {notice}", duration: 8s)
   } else {
     toasts.show(
