@@ -54,10 +54,10 @@ test "left alone, everyone keeps exactly the same commute" {
   // That lasts for ever, whomever chance picks, because not one of them would switch.
   city.begin_night(first_plan)
   night = city.night else panic("night has begun")
-  var drivers = copy city.drivers, router = Router(night.times)
+  var drivers = copy city.drivers, router = Router(night.times())
   for edit driver in drivers {
-    route = router.propose(driver.trip, night.times) else panic("the first plan is connected")
-    expect not driver.consider(route, night.times)
+    route = router.propose(driver.trip) else panic("the first plan is connected")
+    expect not driver.consider(route, night.times())
   }
 }
 

@@ -52,7 +52,7 @@ fn Session.new() -> Session {
   drivers = List.filled_by(40, car => {
     home = car * count / 40
     trip = Trip { home, job: (home + count / 2) % count, leaves: car }
-    Driver(trip, router.propose(trip, times) else panic("the first plan is connected"))
+    Driver(trip, router.propose(trip) else panic("the first plan is connected"))
   })
 
   world = world_of(City(first_plan, drivers))

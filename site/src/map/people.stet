@@ -21,13 +21,13 @@ pub fn commuters() -> List<Driver> {
 
   trips = List.filled_by(homes.size, car => {
     home = homes[car]
-    job = if jobs[car] == home { next_door(home, empty_streets.network) } else { jobs[car] }
+    job = if jobs[car] == home { next_door(home, router.times().network) } else { jobs[car] }
     Trip { home, job, leaves: time_to_leave(edit rng) }
   })
 
   // Made in the order that they leave, those who drive together are also together in memory.
   trips.sorted_by(trip => trip.leaves).map(trip => {
-    Driver(trip, router.propose(trip, empty_streets) else panic("the first plan is connected"))
+    Driver(trip, router.propose(trip) else panic("the first plan is connected"))
   })
 }
 

@@ -22,7 +22,7 @@ pub type City {
   // The streets that are driven are the plan's, and they're the ones that drivers judge by at
   // night.
   claim @network.is_built_from(@plan)
-  claim if @night is some(night) { night.times.network == @network }
+  claim if @night is some(night) { night.times().network == @network }
   // Each car drives its own driver's route, and routes only change while everyone is at home.
   claim @morning.follows_routes(@drivers)
   claim if @night is not none { @morning.is_fresh() }
@@ -53,7 +53,7 @@ pub fn City.begin_night(edit self, take plan: Plan) {
   claim identical(@drivers, old @drivers) and identical(@plan, old plan)
 
   // The times that drivers go by tonight are the ones that were measured this morning.
-  claim @night is some(night) and identical(night.times.stopwatch, old @morning.stopwatch)
+  claim @night is some(night) and identical(night.times().stopwatch, old @morning.stopwatch)
 
   @network = Network.of(plan)
   @plan = plan
@@ -64,13 +64,13 @@ pub fn City.begin_night(edit self, take plan: Plan) {
 // Visits one more driver, or begins the next morning if there are none left.
 pub fn City.pass_night(edit self, who: Who) {
   require @night is not none
-  claim old @night is some(night) and only_improves(old @drivers, @drivers, night.times)
+  claim old @night is some(night) and only_improves(old @drivers, @drivers, night.times())
   claim if who is :nobody {
-    old @night is some(night) and keeps_open_routes(old @drivers, @drivers, night.times)
+    old @night is some(night) and keeps_open_routes(old @drivers, @drivers, night.times())
   }
 
   claim if @night is some(later) {
-    old @night is some(night) and identical(later.times, night.times)
+    old @night is some(night) and identical(later.times(), night.times())
   }
 
   // The morning opens on the very streets that were judged.

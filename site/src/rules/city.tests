@@ -148,7 +148,7 @@ pub fn crowded_town() -> City {
   var router = Router(times)
   drivers = List.filled_by(400, car => {
     trip = Trip { home: car % 5, job: (car + 1 + car / 5 % 4) % 5, leaves: car / 200 }
-    Driver(trip, router.propose(trip, times) else panic("the ring is connected"))
+    Driver(trip, router.propose(trip) else panic("the ring is connected"))
   })
 
   City(ring(), drivers)

@@ -10,7 +10,6 @@ import ./travel_times { TravelTimes, leads_to_work }
 pub type Who = nobody | one_in_ten | everyone
 
 pub type Night {
-  pub readonly times: TravelTimes,
   pub readonly next: CarId = 0,
   pub readonly switched: Size = 0,
   luck: Rng,
@@ -18,15 +17,18 @@ pub type Night {
 }
 
 pub fn Night.new(day: Size, take times: TravelTimes) -> Night {
-  Night { router: Router(times), times, luck: random.new(day) }
+  Night { router: Router(times), luck: random.new(day) }
 }
+
+// The times that drivers go by tonight.
+pub fn Night.times(self) -> read TravelTimes { @router.times() }
 
 // The next driver reconsiders if they're picked, or if a street on their route is being erased.
 // Each night has its own luck, so one that uses none changes nothing for the next.
 pub fn Night.visit_next(edit self, edit drivers: [Driver], who: Who) {
-  claim identical(@times, old @times)
-  claim only_improves(old drivers, drivers, @times)
-  claim if who is :nobody { keeps_open_routes(old drivers, drivers, @times) }
+  claim identical(@times(), old @times())
+  claim only_improves(old drivers, drivers, @times())
+  claim if who is :nobody { keeps_open_routes(old drivers, drivers, @times()) }
   claim if who is :everyone { Router.propose(trip: (old drivers)[old @next].trip) called }
 
   edit driver = drivers[@next]
@@ -36,11 +38,11 @@ pub fn Night.visit_next(edit self, edit drivers: [Driver], who: Who) {
     :everyone => true
   }
 
-  is_cut_off = driver.route.any(street => not @times.network.streets[street].is_open())
+  is_cut_off = driver.route.any(street => not @times().network.streets[street].is_open())
   if is_chosen or is_cut_off {
-    usual = @times.arrival(driver.trip, driver.route)
-    if @router.propose(driver.trip, @times, to_beat: usual) is some(route) {
-      if driver.consider(route, @times) { @switched += 1 }
+    usual = @times().arrival(driver.trip, driver.route)
+    if @router.propose(driver.trip, to_beat: usual) is some(route) {
+      if driver.consider(route, @times()) { @switched += 1 }
     }
   }
 

@@ -29,7 +29,7 @@ fn grid_drivers(edit rng: Rng) -> List<Driver> {
   var router = Router(times)
   List.filled_by(16 * 15, k => {
     trip = Trip { home: k % 16, job: (k + 1 + k / 16) % 16, leaves: rng.below(180) }
-    Driver(trip, router.propose(trip, times) else panic("the grid is connected"))
+    Driver(trip, router.propose(trip) else panic("the grid is connected"))
   })
 }
 

@@ -12,13 +12,14 @@ import ./travel_times { Outlook, TravelTimes, Trip }
 const unreached = 1_000_000_000
 
 // `to_job` has the time from each junction to a job when the streets are empty. Traffic can only
-// add to that, which makes it a safe guide for the search. A router suits only the times that it
-// was made for.
+// add to that, which makes it a safe guide for the search.
 pub type Router { outlook: Outlook, to_job: Map<JunctionId, List<Ticks>> }
 
-pub fn Router.new(times: TravelTimes) -> Router {
+pub fn Router.new(take times: TravelTimes) -> Router {
   Router { outlook: Outlook.of(times), to_job: Map() }
 }
+
+pub fn Router.times(self) -> read TravelTimes { @outlook.times }
 
 // A junction to search on from. `best_case` is the soonest that a route through it could arrive.
 type Lead { junction: JunctionId, reached: Ticks, best_case: Ticks }
@@ -34,21 +35,17 @@ type Search { reached: List<Ticks>, came_by: List<StreetId> }
 // It's none unless the best route arrives before `to_beat` by the outlook, which is never too
 // hopeful. So a driver who has that time to beat takes any proposal, and one that they'd turn down
 // can't stand in the way of another.
-pub fn Router.propose(
-  edit self,
-  trip: Trip,
-  times: TravelTimes,
-  to_beat: Ticks? = none,
-) -> List<StreetId>? {
-  if not @to_job.has(trip.job) { @to_job[trip.job] = empty_times_to(trip.job, times.network) }
+pub fn Router.propose(edit self, trip: Trip, to_beat: Ticks? = none) -> List<StreetId>? {
+  network = @outlook.times.network
+  if not @to_job.has(trip.job) { @to_job[trip.job] = empty_times_to(trip.job, network) }
   remaining = @to_job[trip.job]
   found = search(
-    times.network,
+    network,
     trip.home,
     trip.leaves,
     trip.job,
     to_beat else unreached,
-    (street, entered) => @outlook.along(street, entered, times),
+    (street, entered) => @outlook.along(street, entered),
     junction => remaining[junction],
   )
   if found.reached[trip.job] == unreached { return none }
@@ -56,7 +53,7 @@ pub fn Router.propose(
   var route = List<StreetId>(), at = trip.job
   while at != trip.home {
     route.push(found.came_by[at])
-    at = times.network.streets[found.came_by[at]].from
+    at = network.streets[found.came_by[at]].from
   }
 
   route.reversed()

@@ -3,7 +3,7 @@ import ./travel_times { Stopwatch, across_the_ring, by_avenues, by_side_streets,
 
 fn proposal(trip: Trip, times: TravelTimes, to_beat: Ticks? = none) -> List<StreetId>? {
   var router = Router(times)
-  router.propose(trip, times, to_beat)
+  router.propose(trip, to_beat)
 }
 
 test "a route avoids a jam, unless that will have cleared by the time the driver gets there" {

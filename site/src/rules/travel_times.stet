@@ -140,9 +140,9 @@ pub spec fn TravelTimes.route_time(self, legs: Int, route: [StreetId], leaves: T
 // Where a street's average drops from one period to the next, `along` lets a car off it sooner for
 // having entered it later. An outlook holds such a car back. For each slot, `not_before` has the
 // latest that entering in an earlier period would have got anyone off the street.
-pub type Outlook { not_before: List<i32> }
+pub type Outlook { pub readonly times: TravelTimes, not_before: List<i32> }
 
-pub fn Outlook.of(times: TravelTimes) -> Outlook {
+pub fn Outlook.of(take times: TravelTimes) -> Outlook {
   var not_before: List<i32> = List.filled(times.network.streets.size * period_count, 0)
   for street in 0..times.network.streets.size {
     var latest = 0
@@ -152,12 +152,11 @@ pub fn Outlook.of(times: TravelTimes) -> Outlook {
     }
   }
 
-  Outlook { not_before }
+  Outlook { times, not_before }
 }
 
-// `times` are those that the outlook was made from.
-pub fn Outlook.along(self, street: StreetId, entered: Ticks, times: TravelTimes) -> Ticks {
-  max(times.along(street, entered), @not_before[slot(street, entered)] - entered)
+pub fn Outlook.along(self, street: StreetId, entered: Ticks) -> Ticks {
+  max(@times.along(street, entered), @not_before[slot(street, entered)] - entered)
 }
 
 pub data Trip { home: JunctionId, job: JunctionId, leaves: Ticks }

@@ -52,6 +52,6 @@ test "by an outlook, a car gets off a street when the last would that entered it
   outlook = Outlook.of(times)
   for entered in 0..clock.noon + 300 {
     latest = max(latest, entered + times.along(2, entered))
-    expect entered + outlook.along(2, entered, times) == latest
+    expect entered + outlook.along(2, entered) == latest
   }
 }
