@@ -56,8 +56,8 @@ pub fn Story.latest_who(self) -> Who { @choices.last()?.who else who_at_first }
 
 // Goes on to the next morning, by a night in which these drivers reconsider.
 pub fn Story.add_night(edit self, who: Who) {
-  claim @latest_who() == who
-  claim identical(@works, old @works) and @day == old @day + 1
+  claim @latest_who() == who and @day == old @day + 1
+  claim identical(@works, old @works) and @choices.starts_with(old @choices)
 
   if who != @latest_who() { @choices.push(Choice { day: @day, who }) }
   @day += 1

@@ -108,6 +108,7 @@ pub fn World.tick(edit self) {
 }
 
 fn World.begin_night(edit self, plan: Plan, chosen: Who) {
+  proved require @city.night is none
   proved require if @twin is some(twin) { twin.census?.day == @city.day }
 
   @survey.add(Census.of(@city), @twin?.census)
@@ -120,6 +121,8 @@ fn World.begin_night(edit self, plan: Plan, chosen: Who) {
 // A change either joins the experiment of the night before, or begins one, with a twin and a line
 // of its own.
 fn World.note_roadworks(edit self, plan: Plan) {
+  proved require @city.night is none
+
   joins_a_run = @survey.is_in_a_run_of_changes()
   if not joins_a_run { @twin = Twin.of(@city) }
   twin = @twin else panic("a run of changes has a twin")
