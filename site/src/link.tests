@@ -73,7 +73,7 @@ pub fn shortcut_with(choices: [(Size, Who)], day: Size, chosen: Who? = none) -> 
   Bookmark { chosen: chosen else story.latest_who(), story }
 }
 
-test "a link is as it always was if nothing was chosen, and one with choices goes on opening" {
+test "this version's links keep their spelling, with choices or without" {
   expect code_for(widened_on_day_14(27)) == "AgAbAAEAAQA8AD1DAA4AAgAAAAEzAAIAAzMc9befa74"
   expect bookmark_in("AgAFAAEAAQA8AD1DAAEAAAIAAgAAAQAFAAAA731f93cc", first_plan)
     == shortcut_with([(1, :everyone), (2, :one_in_ten)], 5, chosen: :nobody)

@@ -78,6 +78,4 @@ fn street_along(road: Road, plan: Plan) -> Street {
 fn at_least_one(amount: F32) -> Size { max(amount.round().to_int_clamped(), 1) }
 
 // Each road is two streets, and the first runs from the road's `from` to its `to`.
-pub fn streets_of(road: RoadId) -> (StreetId, StreetId) { (2 * road, 2 * road + 1) }
-
 pub fn road_of(street: StreetId) -> RoadId { street / 2 }
