@@ -1,8 +1,8 @@
 // The control for who reconsiders, in the page.
-import test_tabs { BrowserTab, becomes_true, css, wait }
+import test_tabs { BrowserTab, css }
 import ./steps {
   copy_link, drag_map, is_paused_on, open_undrawn, play_through, read_notebook, read_page, reload,
-  start_again, text, wait_to_catch_up,
+  start_again, text, wait_for_the_verdict, wait_to_catch_up,
 }
 import ../link { code_for, shortcut_with }
 
@@ -133,7 +133,7 @@ test "a class that takes up the card's question can hurry on to a new verdict" {
   expect text(tab, ".lesson h2") == "The shortcut is open"
 
   tab.click("Hurry on to the verdict")
-  expect becomes_true(120s, () => tab.attribute("Normal", "aria-pressed") == "true")
+  wait_for_the_verdict(tab)
   expect text(tab, ".commute h2 small") == "on day 26"
   expect text(tab, ".lesson h2") == "One road too many"
 }

@@ -1,8 +1,9 @@
 import shading { vec2 }
 import test_tabs { BrowserTab, TestColor, becomes_true, css, open_tab, wait }
 import ./steps {
-  brightest_near, click_map, color_at, drag_map, laptop, on_canvas, open_city, open_undrawn,
-  play_through, point_at, skip, text,
+  brightest_near, click_map, color_at, drag_map, expect_the_paradox, is_paused_on, laptop,
+  on_canvas, open_city, open_undrawn, play_through, point_at, skip, start_again, text,
+  wait_for_morning, wait_for_the_verdict,
 }
 import ../draw/buildings
 
@@ -312,6 +313,36 @@ test "the lesson's buttons lead from the missing bridge to the paradox" {
 
   tab.click("Erase the shortcut")
   expect not tab.is_visible("Shortcut")
+}
+
+fn card_and_average_on(tab: BrowserTab, day: Size) -> Text {
+  wait_for_morning(tab, day)
+  "{text(tab, ".lesson h2")}: {text(tab, ".commute strong")}"
+}
+
+test "README.md's lesson runs as shown" {
+  set_time_limit(30m)
+  tab = open_undrawn(window: laptop)
+  start_again(tab)
+  expect is_paused_on(tab, 1)
+
+  tab.click("Draw it for me")
+  tab.click("Hurry on to the verdict")
+  expect card_and_average_on(tab, 1) == "Roadworks: 18.9 min"
+  expect card_and_average_on(tab, 2) == "The shortcut is open: 18.6 min"
+  expect card_and_average_on(tab, 5).starts_with("The shortcut is open")
+  expect card_and_average_on(tab, 6).starts_with("The old bridges are filling up")
+
+  wait_for_the_verdict(tab)
+  tab.click("Pause")
+  expect text(tab, ".commute h2 small") == "on day 13"
+  expect_the_paradox(tab)
+
+  tab.click("Erase the shortcut")
+  tab.click("Hurry on to the verdict")
+  wait_for_the_verdict(tab)
+  expect card_and_average_on(tab, 26) == "Less road, less delay: 19.2 min"
+  expect tab.is_visible("19.2 min against 26.0 without the latest change")
 }
 
 test "P brings back the speed from before the pause, and choosing a speed stops the hurrying" {

@@ -48,10 +48,20 @@ pub fn wait_to_catch_up(tab: BrowserTab) {
   wait(250ms)
 }
 
+// Waits until the panel has this day's figures.
+pub fn wait_for_morning(tab: BrowserTab, day: Size) {
+  expect becomes_true(120s, () => text(tab, ".commute h2 small") == "on day {day}")
+}
+
+// After "Hurry on to the verdict", the page slows down by itself.
+pub fn wait_for_the_verdict(tab: BrowserTab) {
+  expect becomes_true(120s, () => tab.attribute("Normal", "aria-pressed") == "true")
+}
+
 // Goes fast until this day's morning is over, and pauses in the night after it.
 pub fn play_through(tab: BrowserTab, day: Size) {
   tab.click("Fast")
-  expect becomes_true(120s, () => text(tab, ".commute h2 small") == "on day {day}")
+  wait_for_morning(tab, day)
   tab.click("Pause")
 }
 
