@@ -14,7 +14,7 @@ fn story_of(first: Plan, plans: [(Size, Plan)], day: Size) -> Story {
 }
 
 // The same of the real map, where nothing is ever chosen.
-pub fn built(plans: [(Size, Plan)], day: Size) -> Bookmark {
+pub fn bookmark_of(plans: [(Size, Plan)], day: Size) -> Bookmark {
   Bookmark { story: story_of(first_plan, plans, day) }
 }
 
@@ -27,7 +27,7 @@ pub fn with_bridges(lanes: Lanes) -> Plan {
 }
 
 pub fn widened_on_day_14(day: Size) -> Bookmark {
-  built([(1, with_bridges(2)), (14, with_bridges(3))], day)
+  bookmark_of([(1, with_bridges(2)), (14, with_bridges(3))], day)
 }
 
 test "a link opens on its own day, but no later than the day after its twelfth morning" {
@@ -37,7 +37,7 @@ test "a link opens on its own day, but no later than the day after its twelfth m
 }
 
 test "with nothing built, a link is the plain address" {
-  expect code_for(built([], 9)) == ""
+  expect code_for(bookmark_of([], 9)) == ""
   expect bookmark_in("", first_plan) == Bookmark { story: Story { day: 1 }, chosen: :one_in_ten }
   expect not is_past_the_limit(Story { day: 5000 })
 }
@@ -66,7 +66,7 @@ test "a link isn't called outdated if no earlier version could have written it" 
 // another is `chosen`, the last of them still stands.
 pub fn shortcut_with(choices: [(Size, Who)], day: Size, chosen: Who? = none) -> Bookmark {
   story = Story {
-    ..built([(1, with_bridges(2))], day).story,
+    ..bookmark_of([(1, with_bridges(2))], day).story,
     choices: choices.map(((night, who)) => Choice { day: night, who }),
   }
 
@@ -137,14 +137,14 @@ pub fn impossible_codes() -> List<Text> {
   (no_bridges.roads[0].lanes, no_bridges.roads[1].lanes) = (0, 0)
   far_away.roads[first_plan.roads.size].to = first_plan.junctions.size
 
-  var seven_lanes = bytes_of(built([(1, with_bridges(2))], 2))
+  var seven_lanes = bytes_of(bookmark_of([(1, with_bridges(2))], 2))
   seven_lanes[seven_lanes.size - 1] += 4
   [
-    code_for(built([(1, no_bridges)], 2)),
+    code_for(bookmark_of([(1, no_bridges)], 2)),
     seal(seven_lanes),
-    code_for(built([(1, far_away)], 2)),
-    code_for(built([(1, no_bridges), (2, first_plan)], 3)),
-    code_for(built([(1, with_bridges(1))], 2)),
+    code_for(bookmark_of([(1, far_away)], 2)),
+    code_for(bookmark_of([(1, no_bridges), (2, first_plan)], 3)),
+    code_for(bookmark_of([(1, with_bridges(1))], 2)),
   ]
 }
 
@@ -214,7 +214,7 @@ test "a choice doesn't take a link past day 1,000" {
 }
 
 test "if not even the first night fits, the link is the plain address" {
-  story = each(busy_story(2, extra: 1999), built([(1000, with_bridges(2))], 1001).story)
+  story = each(busy_story(2, extra: 1999), bookmark_of([(1000, with_bridges(2))], 1001).story)
   expect code_for(Bookmark { story }) == "" and is_past_the_limit(story)
 }
 

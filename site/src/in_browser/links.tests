@@ -5,14 +5,14 @@ import ./steps {
   play_through, read_notebook, read_page, reload, start_again, text, wait_to_catch_up,
 }
 import ../link {
-  BadLink, built, busy_story, code_for, impossible_codes, outdated_code, widened_on_day_14,
+  BadLink, bookmark_of, busy_story, code_for, impossible_codes, outdated_code, widened_on_day_14,
   with_bridges,
 }
 import ../story { Bookmark }
 
 with test_tabs
 
-fn shortcut_link(day: Size) -> Text { "/#{code_for(built([(1, with_bridges(2))], day))}" }
+fn shortcut_link(day: Size) -> Text { "/#{code_for(bookmark_of([(1, with_bridges(2))], day))}" }
 
 const shortcut_line = "Day 1 | 1 road drawn (the shortcut) | One road too many | 12 mornings, figures for day 13 | 23.5 min | 18.9 min | +4.6 min | 32,996 | 5,408 | Go back"
 const widened_line = "Day 14 | 2 roads widened (West Bridge, East Bridge) | That helped | 12 mornings, figures for day 26 | 16.2 min | 26.0 min | −9.8 min | 0 | 39,367 | Go back"
@@ -56,7 +56,7 @@ test "a class goes back to try something else, shares that, reloads, and starts 
   )
 
   page = read_page(tab)
-  tab.visit("/#{code_for(built([(1, with_bridges(0))], 14))}")
+  tab.visit("/#{code_for(bookmark_of([(1, with_bridges(0))], 14))}")
   wait(250ms)
   expect text(tab, ".catching-up p").ends_with(" of 14")
   tab.click("Cancel")
@@ -89,7 +89,7 @@ test "a link that's copied at night has that night's roads, and playing adds no 
   expect text(tab, ".today time") == "Night" and copy_link(tab) == shortcut_link(2)
   expect tab.is_visible("Link copied. It opens on day 2.")
 
-  tab.visit("/#{code_for(built([(1, with_bridges(3))], 2))}")
+  tab.visit("/#{code_for(bookmark_of([(1, with_bridges(3))], 2))}")
   wait_to_catch_up(tab)
   play_through(tab, 3)
   tab.back()

@@ -31,13 +31,13 @@ task open_addresses {
 // The page has just loaded, with a new city.
 fn open_first_address(code: Str) {
   if code == kept.code {
-    reload()
+    reopen_own_city()
   } else if code.is_empty() {
     kept.set("", [])
   } else if read_or_refuse(code) is some(bookmark) {
     open_link(bookmark)
   } else {
-    reload()  // A bad link doesn't cost the tab its own city.
+    reopen_own_city()  // A bad link doesn't cost the tab its own city.
   }
 }
 
@@ -53,7 +53,7 @@ fn open_link(take bookmark: Bookmark) {
 }
 
 // Brings back the tab's own city, if anything was built there.
-fn reload() {
+fn reopen_own_city() {
   if kept.code.is_empty() { return }
   if read_or_refuse(kept.code) is some(bookmark) {
     catching_up.head_for(Goal { bookmark, set_aside: kept.set_aside, speed: :paused })
