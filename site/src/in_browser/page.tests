@@ -1,3 +1,4 @@
+// The picture, the tools, the panel and the lesson, in the page.
 import shading { vec2 }
 import test_tabs { BrowserTab, TestColor, becomes_true, css, open_tab, wait }
 import ./steps {
